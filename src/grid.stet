@@ -1,0 +1,54 @@
+// Places and directions inside the fence.
+
+pub const width = 26
+pub const height = 18
+
+pub type Column = Int where 0 <= it < width
+pub type Row = Int where 0 <= it < height
+
+// A move that's no longer than the field.
+pub type Offset = Int where -width <= it <= width
+
+pub data Cell { x: Column, y: Row }
+
+pub table Direction | dx: Offset | dy: Offset {
+  north             | 0          | -1
+  east              | 1          | 0
+  south             | 0          | 1
+  west              | -1         | 0
+  north_east        | 1          | -1
+  south_east        | 1          | 1
+  south_west        | -1         | 1
+  north_west        | -1         | -1
+}
+
+// Every cell, in reading order.
+pub const cells: List<Cell> =
+  List.filled_by(width * height, i => Cell { x: i % width, y: i / width })
+
+// Returns none beyond the fence.
+pub fn Cell.shifted(self, dx: Offset, dy: Offset) -> Cell? {
+  Cell { x: try Column.of(@x + dx), y: try Row.of(@y + dy) }
+}
+
+pub fn Cell.next(self, direction: Direction) -> Cell? { @shifted(direction.dx, direction.dy) }
+
+// The straight-line distance, squared so that it stays exact.
+pub fn Cell.squared_distance(self, other: Cell) -> Int {
+  (@x - other.x) * (@x - other.x) + (@y - other.y) * (@y - other.y)
+}
+
+// The circle reaches half a cell past `radius`, so a radius of 1 takes in all eight neighbors.
+pub fn Cell.is_within(self, radius: Offset, other: Cell) -> Bool {
+  @squared_distance(other) <= radius * radius + radius
+}
+
+test "nothing lies beyond the fence" {
+  expect Cell { x: 0, y: 5 }.next(:west) is none
+  expect Cell { x: width - 1, y: height - 1 }.next(:south) is none
+  expect Cell { x: 3, y: 5 }.next(:north_east) == Cell { x: 4, y: 4 }
+}
+
+test "a radius of 1 is a cell and its eight neighbors" {
+  expect cells.count(cell => cell.is_within(1, Cell { x: 5, y: 5 })) == 9
+}

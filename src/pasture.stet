@@ -1,0 +1,51 @@
+// The ground: grass of different heights, and a pond.
+import random { Rng }
+import ./grid { Cell }
+
+pub const tallest = 4
+
+// Grass of height 0 has been grazed bare.
+pub type Height = Int where 0 <= it <= tallest
+
+pub type Pasture {
+  grass: [[Height; grid.width]; grid.height],
+  pub readonly pond: Cell,  // The water is this cell and its eight neighbors.
+}
+
+const lush_patches = 9
+const pond_margin = 4  // This leaves the cattle room to walk between the pond and the fence.
+
+pub fn Pasture.level(height: Height, pond: Cell) -> Pasture {
+  Pasture { grass: [[height; grid.width]; grid.height], pond }
+}
+
+// Grows lush patches in thinner grass. It's ragged everywhere, so that a cow's choices differ.
+pub fn Pasture.grow(edit rng: Rng) -> Pasture {
+  pond = Cell {
+    x: rng.between(pond_margin, grid.width - 1 - pond_margin),
+    y: rng.between(pond_margin, grid.height - 1 - pond_margin),
+  }
+
+  var pasture = Pasture.level(0, pond)
+  patches = rng.sample(grid.cells, lush_patches)
+  for cell in grid.cells {
+    if pasture.is_water(cell) { continue }
+    is_lush = patches.any(patch => cell.is_within(3, patch))
+    pasture.plant(cell, if is_lush { rng.between(2, tallest) } else { rng.between(1, 3) })
+  }
+
+  pasture
+}
+
+pub fn Pasture.plant(edit self, cell: Cell, height: Height) { @grass[cell.y][cell.x] = height }
+
+pub fn Pasture.height_at(self, cell: Cell) -> Height { @grass[cell.y][cell.x] }
+
+pub fn Pasture.is_water(self, cell: Cell) -> Bool { cell.is_within(1, @pond) }
+
+test "a new pasture has a whole pond, and grass everywhere else" (seed: u32) {
+  var rng = random.new(seed)
+  pasture = Pasture.grow(edit rng)
+  expect grid.cells.count(cell => pasture.is_water(cell)) == 9
+  expect grid.cells.all(cell => pasture.is_water(cell) == (pasture.height_at(cell) == 0))
+}
