@@ -1,6 +1,7 @@
 // Draws the pasture and what's in it. Everything can be told apart without color.
 import extra/tui { Frame, Style }
-import ./grid { Cell }
+import ./grid { Cell, Heading }
+import ./herd { Cow }
 import ./morning { Morning }
 import ./pasture { Height }
 
@@ -18,14 +19,39 @@ fn tile(text: Str, color: u8, background: u8, bold: Bool = false) -> Tile {
 table grass_tile(height: Height) -> Tile {
   0 => tile("   ", 137, 58)
   1 => tile(" . ", 143, 22)
-  2 => tile(" , ", 107, 22)
-  3 => tile("\"\"\"", 71, 22)
-  4 => tile("|||", 113, 22)
+  2 => tile(" v ", 107, 22)
+  3 => tile(`\ /`, 77, 22)
+  4 => tile(`\|/`, 155, 28)
 }
 
 fn ground_tile(morning: Morning, cell: Cell) -> Tile {
   if morning.pasture.is_water(cell) { return tile("~ ~", 117, 25) }
   grass_tile(morning.pasture.height_at(cell))
+}
+
+// The color of each cow's coat.
+pub const coats: [u8; herd.size] = [180, 173, 223, 138, 179]
+
+// A cow's face is on the side that she's heading for.
+table face(heading: Heading) -> Str {
+  :north => `\"/`
+  :east  => "}:)"
+  :south => `\o/`
+  :west  => "(:\{"
+}
+
+// Her back has her number on it, and her tail.
+fn back(cow: Cow, number: Int) -> Text {
+  match cow.heading {
+    :east => "~{number} "
+    :west => " {number}~"
+    :north | :south => "({number})"
+  }
+}
+
+fn draw_cow(edit frame: Frame, id: herd.Id, cow: Cow) {
+  put(edit frame, cow.back, tile(back(cow, id + 1), 16, coats[id]))
+  put(edit frame, cow.head, tile(face(cow.heading), 16, coats[id], bold: true))
 }
 
 fn put(edit frame: Frame, cell: Cell, tile: Tile) {
@@ -34,5 +60,6 @@ fn put(edit frame: Frame, cell: Cell, tile: Tile) {
 
 pub fn draw(edit frame: Frame, morning: Morning) {
   for cell in grid.cells { put(edit frame, cell, ground_tile(morning, cell)) }
+  for id, cow in morning.herd.cows { draw_cow(edit frame, id, cow) }
   put(edit frame, morning.you, tile("(@>", 16, 231, bold: true))
 }

@@ -22,6 +22,25 @@ pub table Direction | dx: Offset | dy: Offset {
   north_west        | -1         | -1
 }
 
+// The ways that a cow can face.
+pub table Heading | direction: Direction {
+  north           | :north
+  east            | :east
+  south           | :south
+  west            | :west
+}
+
+pub table left_of(heading: Heading) -> Heading {
+  :north => :west
+  :east  => :north
+  :south => :east
+  :west  => :south
+}
+
+pub fn opposite(heading: Heading) -> Heading { left_of(left_of(heading)) }
+
+pub fn right_of(heading: Heading) -> Heading { left_of(opposite(heading)) }
+
 // Every cell, in reading order.
 pub const cells: List<Cell> =
   List.filled_by(width * height, i => Cell { x: i % width, y: i / width })
@@ -32,6 +51,9 @@ pub fn Cell.shifted(self, dx: Offset, dy: Offset) -> Cell? {
 }
 
 pub fn Cell.next(self, direction: Direction) -> Cell? { @shifted(direction.dx, direction.dy) }
+
+// How many steps a cow would take from here to there.
+pub fn Cell.paces_to(self, other: Cell) -> Int { (@x - other.x).abs() + (@y - other.y).abs() }
 
 // The straight-line distance, squared so that it stays exact.
 pub fn Cell.squared_distance(self, other: Cell) -> Int {

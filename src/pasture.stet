@@ -39,9 +39,16 @@ pub fn Pasture.grow(edit rng: Rng) -> Pasture {
 
 pub fn Pasture.plant(edit self, cell: Cell, height: Height) { @grass[cell.y][cell.x] = height }
 
+// Nothing grows back within a morning.
+pub fn Pasture.graze(edit self, cell: Cell) { @plant(cell, 0) }
+
 pub fn Pasture.height_at(self, cell: Cell) -> Height { @grass[cell.y][cell.x] }
 
 pub fn Pasture.is_water(self, cell: Cell) -> Bool { cell.is_within(1, @pond) }
+
+pub fn Pasture.is_shore(self, cell: Cell) -> Bool {
+  cell.is_within(2, @pond) and not @is_water(cell)
+}
 
 test "a new pasture has a whole pond, and grass everywhere else" (seed: u32) {
   var rng = random.new(seed)

@@ -4,9 +4,12 @@ import extra/tui { Key, Style }
 import ./app { App }
 import ./field
 import ./grid
-import ./morning { Move, Refusal }
+import ./herd
+import ./morning { Morning, Move, Refusal }
 
 const dawn_hour = 6
+const card_columns = 16
+const names: [Str; herd.size] = ["Bess", "Clover", "Dot", "Fern", "Hazel"]
 
 // The letters make a square around S. The other keys make one on a number pad.
 table move_for(key: Key) -> Move? {
@@ -40,8 +43,24 @@ pub fn show(edit app: App) {
     field.draw(edit frame, app.morning)
   })
 
+  ui.row(() => {
+    for id in 0..herd.size { cow_card(app.morning, id) }
+  })
+
   ui.label(if app.refusal is some(refusal) { excuse(refusal) } else { "" })
   ui.label("qwe/a d/zxc or arrows walk   s wait   Esc quit", style: Style { dim: true })
+}
+
+// Says when a cow will step, and what besides the grass will sway her.
+fn cow_card(morning: Morning, id: herd.Id) {
+  cow = morning.herd.cows[id]
+  thirst = if cow.is_drinking { "drinks" } else { cow.thirst().word }
+  moods = [thirst, morning.herd.company(id).word].filter(word => not word.is_empty())
+  style = Style { color: :numbered(field.coats[id]), bold: cow.steps_in == 1 }
+  ui.column(width: :fixed(card_columns), () => {
+    ui.label("{id + 1} {names[id]} {"•".repeat(cow.steps_in)}", style: style)
+    ui.label(if moods.is_empty() { "grazing" } else { moods.join(" ") }, style: Style { dim: true })
+  })
 }
 
 fn clock(minute: Size) -> Text { "{dawn_hour + minute / 60}:{(minute % 60).zero_pad(2)}" }

@@ -1,0 +1,176 @@
+// The cattle. They're told nothing of birds or insects, and once they're placed nothing about them
+// is random, so the player can work out where they'll go.
+import arrays
+import random { Rng }
+import ./grid { Cell, Heading }
+import ./pasture { Height, Pasture }
+
+pub const size = 5
+
+pub type Id = Int where 0 <= it < size
+
+// A step's appeal is the height of its grass, plus a mood's pull if it leads toward what the cow
+// wants, or minus that pull if it leads away.
+pub table Thirst | pull: u8 | word: Str {
+  slaked         | 0        | ""
+  thirsty        | 1        | "thirsty"
+  parched        | 8        | "parched"
+}
+
+pub table Company | pull: u8 | word: Str {
+  close           | 0        | ""
+  lonely          | 1        | "lonely"
+  lost            | 3        | "lost"
+}
+
+const driest_at_dawn = 65
+const drinking_minutes = 6
+const hurrying_minutes = 2
+
+// A cow covers two cells.
+pub data Cow {
+  head: Cell,
+  back: Cell,
+  heading: Heading,
+  steps_in: Size = 1,  // At 1, she steps right after the player's next move.
+  dry_minutes: Size = 0,
+  is_drinking: Bool = false,
+}
+
+// Where a hoof comes down, and which way the cow is going.
+pub data Step { cell: Cell, heading: Heading }
+
+pub data Herd { cows: [Cow; size] }
+
+table thirst_at(dry_minutes: Size) -> Thirst {
+  0..=69  => :slaked
+  70..=99 => :thirsty
+  else    => :parched
+}
+
+table company_at(paces: Int) -> Company {
+  0..=5 => :close
+  6..=9 => :lonely
+  else  => :lost
+}
+
+table grazing_minutes(height: Height) -> Size {
+  0 or 1 => 2
+  2 or 3 => 3
+  4      => 4
+}
+
+pub fn Cow.thirst(self) -> Thirst { thirst_at(@dry_minutes) }
+
+pub fn Cow.covers(self, cell: Cell) -> Bool { cell == @head or cell == @back }
+
+// The steps that she could take inside the fence, in the order that settles a tie.
+pub fn Cow.steps(self) -> List<Step> {
+  headings = [@heading, grid.left_of(@heading), grid.right_of(@heading)]
+  headings.filter_map(heading => Step { cell: try @head.next(heading.direction), heading })
+}
+
+// Starts the herd loosely around the pond, each cow facing away from it.
+pub fn Herd.scatter(pasture: Pasture, edit rng: Rng) -> Herd {
+  places: [(grid.Offset, grid.Offset, Heading); size] = [
+    (-3, -2, :west),
+    (0, -3, :north),
+    (3, -1, :east),
+    (2, 3, :south),
+    (-3, 2, :west),
+  ]
+
+  Herd {
+    cows: arrays.map(places, ((dx, dy, heading)) => {
+      back = pasture.pond.shifted(dx, dy) else panic("the pond is well inside the fence")
+      head = back.next(heading.direction) else panic("the pond is well inside the fence")
+      Cow {
+        head,
+        back,
+        heading,
+        steps_in: 2 + rng.below(3),
+        dry_minutes: rng.below(driest_at_dawn),
+      }
+    }),
+  }
+}
+
+pub fn Herd.covers(self, cell: Cell) -> Bool { @cows.any(cow => cow.covers(cell)) }
+
+// Where the head of the nearest other cow is.
+fn Herd.companion(self, id: Id) -> Cell {
+  others = List.filled_by(size - 1, i => @cows[(id + 1 + i) % size].head)
+  others.min_by(other => other.paces_to(@cows[id].head)) else panic("a herd has several cows")
+}
+
+pub fn Herd.company(self, id: Id) -> Company { company_at(@companion(id).paces_to(@cows[id].head)) }
+
+fn Herd.appeal(self, id: Id, pasture: Pasture, step: Step) -> Int {
+  cow = @cows[id]
+  pasture.height_at(step.cell)
+    + sway(cow.thirst().pull, cow.head, step.cell, pasture.pond)
+    + sway(@company(id).pull, cow.head, step.cell, @companion(id))
+}
+
+fn sway(pull: u8, from: Cell, to: Cell, goal: Cell) -> Int {
+  if to.paces_to(goal) < from.paces_to(goal) { Int(pull) } else { -Int(pull) }
+}
+
+// Returns none if she's boxed in.
+pub fn Herd.choose_step(self, id: Id, pasture: Pasture) -> Step? {
+  // She never walks into the pond or another cow.
+  claim if result is some(step) {
+    not pasture.is_water(step.cell)
+      and every cow in @cows { step.cell != cow.head and step.cell != cow.back }
+  }
+
+  // If any step is open she takes one, and none that's open appeals to her more.
+  claim if result is some(step) { @cows[id].steps().has(step) }
+  claim every other in @cows[id].steps() {
+    if not pasture.is_water(other.cell) and not @covers(other.cell) {
+      result is some(step) and @appeal(id, pasture, other) <= @appeal(id, pasture, step)
+    }
+  }
+
+  open =
+    @cows[id].steps().filter(step => not pasture.is_water(step.cell) and not @covers(step.cell))
+  open.max_by(step => @appeal(id, pasture, step))
+}
+
+// Lets a minute go by for one cow, and returns the step that she takes, if any.
+pub fn Herd.pass_minute(edit self, id: Id, edit pasture: Pasture) -> Step? {
+  // She moves only when her countdown runs out, and then as she chose before the minute began.
+  claim result
+    == if old @cows[id].steps_in > 1 { none } else { (old self).choose_step(id, old pasture) }
+
+  if @cows[id].steps_in > 1 {
+    @cows[id].steps_in -= 1
+    @cows[id].dry_minutes += 1
+    return none
+  }
+
+  choice = @choose_step(id, pasture)
+  edit cow = @cows[id]
+  if choice is some(step) { cow.take_step(step, edit pasture) } else { cow.turn_around() }
+  cow.dry_minutes += 1
+  choice
+}
+
+fn Cow.take_step(edit self, step: Step, edit pasture: Pasture) {
+  (@back, @head, @heading) = (@head, step.cell, step.heading)
+  @is_drinking = @thirst() is not :slaked and pasture.is_shore(@head)
+  if @is_drinking {
+    (@steps_in, @dry_minutes) = (drinking_minutes, 0)
+  } else if @thirst() is :parched {
+    @steps_in = hurrying_minutes
+  } else {
+    @steps_in = grazing_minutes(pasture.height_at(@head))
+  }
+
+  pasture.graze(@head)
+}
+
+fn Cow.turn_around(edit self) {
+  (@back, @head, @heading) = (@head, @back, grid.opposite(@heading))
+  (@steps_in, @is_drinking) = (hurrying_minutes, false)
+}

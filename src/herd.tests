@@ -1,0 +1,86 @@
+const pond = Cell { x: 10, y: 14 }
+const ahead = Cell { x: 11, y: 8 }
+const left = Cell { x: 10, y: 7 }
+const right = Cell { x: 10, y: 9 }
+
+fn facing_east(x: grid.Column, y: grid.Row) -> Cow {
+  Cow { head: Cell { x, y }, back: Cell { x: x - 1, y }, heading: :east }
+}
+
+// Cow 0 has the pond to her right, and her nearest companion this many paces to her left.
+fn herd_with(dry_minutes: Size = 0, companion_paces: Int = 3) -> Herd {
+  cow = Cow { ..facing_east(10, 8), dry_minutes }
+  rise = min(companion_paces, 8)
+  companion = facing_east(10 - (companion_paces - rise), 8 - rise)
+  Herd { cows: [cow, companion, facing_east(24, 0), facing_east(24, 1), facing_east(24, 2)] }
+}
+
+fn grass(on_left: Height, in_front: Height, on_right: Height) -> Pasture {
+  var pasture = Pasture.level(1, pond)
+  for (cell, height) in [(left, on_left), (ahead, in_front), (right, on_right)] {
+    pasture.plant(cell, height)
+  }
+
+  pasture
+}
+
+fn chosen(herd: Herd, pasture: Pasture) -> Cell? { herd.choose_step(0, pasture)?.cell }
+
+test "a contented cow takes the tallest grass, and in a tie goes ahead, or else left" (
+  l: Height,
+  a: Height,
+  r: Height,
+) {
+  expected = if a >= l and a >= r { ahead } else if l >= r { left } else { right }
+  expect chosen(herd_with(), grass(l, a, r)) == expected
+}
+
+test "thirst tips a close choice toward the pond, and a parched cow ignores the grass" {
+  expect chosen(herd_with(69), grass(1, 3, 2)) == ahead
+  expect chosen(herd_with(70), grass(1, 3, 2)) == right
+  expect chosen(herd_with(99), grass(1, 4, 1)) == ahead
+  expect chosen(herd_with(100, 10), grass(4, 4, 0)) == right
+}
+
+test "a cow that has strayed turns toward her nearest companion" {
+  expect chosen(herd_with(companion_paces: 5), grass(2, 3, 1)) == ahead
+  expect chosen(herd_with(companion_paces: 6), grass(2, 3, 1)) == left
+  expect chosen(herd_with(companion_paces: 9), grass(0, 4, 1)) == ahead
+  expect chosen(herd_with(companion_paces: 10), grass(0, 4, 1)) == left
+}
+
+test "she grazes a cell bare, and stays longer where it was tall" {
+  (height, minutes) = each((1, 2), (2, 3), (3, 3), (4, 4))
+  var herd = herd_with(), pasture = grass(0, height, 0)
+  expect herd.pass_minute(0, edit pasture) == Step { cell: ahead, heading: :east }
+  expect pasture.height_at(ahead) == 0
+  for _ in 1..minutes { expect herd.pass_minute(0, edit pasture) is none }
+  expect herd.pass_minute(0, edit pasture) is not none
+}
+
+test "a cow that's boxed in turns around" {
+  var herd = herd_with(), pasture = Pasture.level(1, pond)
+  herd.cows[0] = facing_east(25, 0)
+  herd.cows[2] = facing_east(25, 1)
+  herd.cows[3] = facing_east(5, 1)
+  expect herd.pass_minute(0, edit pasture) is none
+  expect herd.cows[0].head == Cell { x: 24, y: 0 } and herd.cows[0].heading == :west
+}
+
+test "all morning the cows keep apart and out of the pond, and each gets a drink" (seed: u32) {
+  var rng = random.new(seed)
+  var pasture = Pasture.grow(edit rng)
+  var herd = Herd.scatter(pasture, edit rng), have_drunk = Set<Int>()
+  for _ in 0..180 {
+    covered = herd.cows.flat_map(cow => [cow.head, cow.back])
+    expect Set.of(covered).size == 2 * size and not covered.any(cell => pasture.is_water(cell))
+    for id in 0..size {
+      _ = herd.pass_minute(id, edit pasture)
+      cow = herd.cows[id]
+      expect cow.back.next(cow.heading.direction) == cow.head
+      if cow.is_drinking { have_drunk.add(id) }
+    }
+  }
+
+  expect have_drunk.size == size
+}
