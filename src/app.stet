@@ -1,5 +1,6 @@
 // The state of the interface around a morning.
-import ./morning { Morning, Move, Refusal }
+import ./flock { Refusal }
+import ./morning { Morning, Move }
 
 pub type App {
   pub readonly morning: Morning,

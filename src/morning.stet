@@ -1,30 +1,45 @@
 // One morning in the pasture, which goes on by a minute for each move that the player makes.
 import random
-import ./grid { Cell, Direction }
+import ./flock { Bird, Egret, Flock }
+import ./grid { Direction }
 import ./herd { Herd }
 import ./pasture { Pasture }
 
 pub type Move = wait | walk(Direction)
 
-// Why a move can't be made. Trying one takes no time.
-pub type Refusal = fenced
+pub type Event = nearly_trodden(Bird, herd.Id)
 
 pub type Morning {
   pub readonly pasture: Pasture,
   pub readonly herd: Herd,
-  pub readonly you: Cell,
+  pub readonly flock: Flock,
   pub readonly minute: Size = 0,
+  pub readonly events: List<Event> = [],  // what happened in the last minute
 }
 
 // The same seed always gives the same morning.
 pub fn Morning.new(seed: u32) -> Morning {
   var rng = random.new(seed)
   pasture = Pasture.grow(edit rng)
-  Morning { pasture, herd: Herd.scatter(pasture, edit rng), you: pasture.pond }
+  flock = Flock { egrets: [Egret { cell: pasture.pond }] }
+  Morning { pasture, herd: Herd.scatter(pasture, edit rng), flock }
 }
 
+// Fails with a `flock.Refusal` if the move can't be made.
 pub fn Morning.play(edit self, move: Move) {
-  if move is :walk(direction) { @you = @you.next(direction) else fail Refusal.fenced }
-  for id in 0..herd.size { _ = @herd.pass_minute(id, edit @pasture) }
+  claim if fails { identical(self, old self) }
+
+  if move is :walk(direction) { @flock.walk(:you, direction, @herd) }
+  @events.clear()
+  @flock.calm_down()
+  for id in 0..herd.size { @move_cow(id) }
   @minute += 1
+}
+
+fn Morning.move_cow(edit self, id: herd.Id) {
+  step = @herd.pass_minute(id, edit @pasture) else return
+  if @flock.standing_at(step.cell) is some(bird) {
+    @flock.flush(bird, step.cell, @herd)
+    @events.push(:nearly_trodden(bird, id))
+  }
 }

@@ -3,9 +3,10 @@ import extra/term_ui as ui
 import extra/tui { Key, Style }
 import ./app { App }
 import ./field
+import ./flock { Refusal }
 import ./grid
 import ./herd
-import ./morning { Morning, Move, Refusal }
+import ./morning { Morning, Move }
 
 const dawn_hour = 6
 const card_columns = 16
@@ -25,7 +26,10 @@ table move_for(key: Key) -> Move? {
   else                     => none
 }
 
-table excuse(refusal: Refusal) -> Str { :fenced => "The fence is in the way." }
+table excuse(refusal: Refusal) -> Str {
+  :fenced         => "The fence is in the way."
+  :cow_in_the_way => "A cow is in the way."
+}
 
 // This runs again after every key or timer, so change the state only inside a handler.
 pub fn show(edit app: App) {
@@ -47,7 +51,7 @@ pub fn show(edit app: App) {
     for id in 0..herd.size { cow_card(app.morning, id) }
   })
 
-  ui.label(if app.refusal is some(refusal) { excuse(refusal) } else { "" })
+  ui.label(news(app))
   ui.label("qwe/a d/zxc or arrows walk   s wait   Esc quit", style: Style { dim: true })
 }
 
@@ -61,6 +65,17 @@ fn cow_card(morning: Morning, id: herd.Id) {
     ui.label("{id + 1} {names[id]} {"•".repeat(cow.steps_in)}", style: style)
     ui.label(if moods.is_empty() { "grazing" } else { moods.join(" ") }, style: Style { dim: true })
   })
+}
+
+fn news(app: App) -> Text {
+  if app.refusal is some(refusal) { return excuse(refusal) }
+  app.morning.events.filter_map(event => describe(event)).join(" ")
+}
+
+fn describe(event: morning.Event) -> Text? {
+  match event {
+    :nearly_trodden(:you, id) => "{names[id]} nearly treads on you!"
+  }
 }
 
 fn clock(minute: Size) -> Text { "{dawn_hour + minute / 60}:{(minute % 60).zero_pad(2)}" }

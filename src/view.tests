@@ -29,15 +29,15 @@ test "the letters around S and the arrows walk the way that they lie" {
     ("\x1b[D", -1, 0),
   )
   var app = App.new(1)
-  start = app.morning.you
+  start = app.morning.flock.egret(:you).cell
   _ = type_keys(edit app, keys)
-  expect app.morning.you == start.shifted(dx, dy)
+  expect app.morning.flock.egret(:you).cell == start.shifted(dx, dy)
 }
 
 test "a move that's refused is explained until the next one" {
   var app = App.new(1)
-  expect type_keys(edit app, "w".repeat(grid.height)).contains("fence")
-  expect not type_keys(edit app, "s").contains("fence")
+  expect type_keys(edit app, "w".repeat(grid.height)).contains("in the way")
+  expect not type_keys(edit app, "s").contains("in the way")
 }
 
 test "each cow is on the field, and has a card below it" {
