@@ -4,6 +4,7 @@ import ./grid { Cell, Heading }
 import ./herd { Cow }
 import ./morning { Morning }
 import ./pasture { Height }
+import ./swarm { Leap }
 
 const cell_columns = 3
 
@@ -54,6 +55,28 @@ fn draw_cow(edit frame: Frame, id: herd.Id, cow: Cow) {
   put(edit frame, cow.head, tile(face(cow.heading), 16, coats[id], bold: true))
 }
 
+// Marks the cell that these leaps end on, with a star for each that's about to land.
+fn landing_tile(leaps: [Leap]) -> Tile {
+  match leaps.count(leap => not leap.is_high) {
+    0 => tile(" + ", 16, 142, bold: true)
+    1 => tile(" * ", 16, 226, bold: true)
+    2 => tile("* *", 16, 226, bold: true)
+    else => tile("***", 16, 226, bold: true)
+  }
+}
+
+// A mark that an animal is standing on shows at the cell's edge.
+fn draw_landings(edit frame: Frame, morning: Morning) {
+  for cell, leaps in morning.swarm.leaps().group_by(leap => leap.to) {
+    mark = landing_tile(leaps)
+    if morning.flock.is_free(cell, morning.herd) {
+      put(edit frame, cell, mark)
+    } else {
+      put(edit frame, cell, Tile { ..mark, text: mark.text.trim()[..1] })
+    }
+  }
+}
+
 fn put(edit frame: Frame, cell: Cell, tile: Tile) {
   frame.put(cell.x * cell_columns, cell.y, tile.text, tile.style)
 }
@@ -62,4 +85,5 @@ pub fn draw(edit frame: Frame, morning: Morning) {
   for cell in grid.cells { put(edit frame, cell, ground_tile(morning, cell)) }
   for id, cow in morning.herd.cows { draw_cow(edit frame, id, cow) }
   put(edit frame, morning.flock.egret(:you).cell, tile("(@>", 16, 231, bold: true))
+  draw_landings(edit frame, morning)
 }

@@ -1,18 +1,21 @@
 // One morning in the pasture, which goes on by a minute for each move that the player makes.
-import random
+import random { Rng }
 import ./flock { Bird, Egret, Flock }
 import ./grid { Direction }
 import ./herd { Herd }
 import ./pasture { Pasture }
+import ./swarm { Catch, Swarm }
 
 pub type Move = wait | walk(Direction)
 
-pub type Event = nearly_trodden(Bird, herd.Id)
+pub type Event = caught(Catch) | nearly_trodden(Bird, herd.Id)
 
 pub type Morning {
   pub readonly pasture: Pasture,
   pub readonly herd: Herd,
   pub readonly flock: Flock,
+  pub readonly swarm: Swarm,
+  rng: Rng,
   pub readonly minute: Size = 0,
   pub readonly events: List<Event> = [],  // what happened in the last minute
 }
@@ -22,15 +25,24 @@ pub fn Morning.new(seed: u32) -> Morning {
   var rng = random.new(seed)
   pasture = Pasture.grow(edit rng)
   flock = Flock { egrets: [Egret { cell: pasture.pond }] }
-  Morning { pasture, herd: Herd.scatter(pasture, edit rng), flock }
+  herd = Herd.scatter(pasture, edit rng)
+  swarm = Swarm.hatch(pasture, edit rng)
+  Morning { pasture, herd, flock, swarm, rng }
 }
 
 // Fails with a `flock.Refusal` if the move can't be made.
 pub fn Morning.play(edit self, move: Move) {
   claim if fails { identical(self, old self) }
 
+  // No grasshopper appears or vanishes, and one that's eaten stays eaten by the same bird.
+  claim @swarm.hoppers.size == old @swarm.hoppers.size
+  claim every i in 0..@swarm.hoppers.size {
+    if old @swarm.hoppers[i] is :eaten(bird) { @swarm.hoppers[i] == :eaten(bird) }
+  }
+
   if move is :walk(direction) { @flock.walk(:you, direction, @herd) }
   @events.clear()
+  for caught in @swarm.land(@flock) { @events.push(:caught(caught)) }
   @flock.calm_down()
   for id in 0..herd.size { @move_cow(id) }
   @minute += 1
@@ -38,6 +50,7 @@ pub fn Morning.play(edit self, move: Move) {
 
 fn Morning.move_cow(edit self, id: herd.Id) {
   step = @herd.pass_minute(id, edit @pasture) else return
+  @swarm.stir(step, @pasture, edit @rng)
   if @flock.standing_at(step.cell) is some(bird) {
     @flock.flush(bird, step.cell, @herd)
     @events.push(:nearly_trodden(bird, id))

@@ -16,6 +16,7 @@ fn staged(you: Cell) -> Morning {
     }
   }
 
+  morning.swarm = Swarm.hiding_at([])
   morning.flock.egrets[0] = Egret { cell: you }
   morning
 }
@@ -42,6 +43,19 @@ test "a cow steps where she likes, and an egret that's underfoot is flustered fo
   expect you.is_flustered and you.cell.paces_to(hoof) == 1
   morning.play(:wait)
   expect not morning.flock.egret(:you).is_flustered
+}
+
+test "a grasshopper that a step stirs can be caught by the next moves" {
+  var morning = staged(Cell { x: 13, y: 8 })
+  morning.swarm = Swarm.hiding_at([Cell { x: 11, y: 8 }])
+  morning.rng = random.new(each(0..20))
+  morning.play(:wait)
+  [leap] = morning.swarm.leaps() else panic("it didn't leap")
+  way = Direction.all.first_where(way => Cell { x: 13, y: 8 }.next(way) == leap.to)
+  morning.play(if way is some(direction) { :walk(direction) } else { :wait })
+  if leap.is_high { morning.play(:wait) }
+  expect morning.swarm.eaten_by(:you) == 1
+  expect morning.events == [:caught(Catch { bird: :you, cell: leap.to })]
 }
 
 test "no two animals ever stand in one place" (seed: u32, moves: List<Move>) {

@@ -42,7 +42,10 @@ pub fn show(edit app: App) {
 
   if ui.is_pressed(:escape) { ui.quit() }
 
-  ui.label(clock(app.morning.minute), style: Style { bold: true })
+  ui.label("{clock(app.morning.minute)}   Eaten {app.morning.swarm.eaten_by(:you)}", style: Style {
+    bold: true,
+  })
+
   ui.canvas(width: :fixed(field.columns), height: :fixed(grid.height), (edit frame) => {
     field.draw(edit frame, app.morning)
   })
@@ -69,11 +72,19 @@ fn cow_card(morning: Morning, id: herd.Id) {
 
 fn news(app: App) -> Text {
   if app.refusal is some(refusal) { return excuse(refusal) }
-  app.morning.events.filter_map(event => describe(event)).join(" ")
+  events = app.morning.events
+  catches = events.count(event => event is :caught(caught) and caught.bird == :you)
+  var sentences = events.filter_map(event => describe(event))
+  if catches > 0 {
+    sentences.insert(0, "Snap! {catches.with_noun("grasshopper", "grasshoppers")}.")
+  }
+
+  sentences.join(" ")
 }
 
 fn describe(event: morning.Event) -> Text? {
   match event {
+    :caught(_) => none
     :nearly_trodden(:you, id) => "{names[id]} nearly treads on you!"
   }
 }

@@ -1,0 +1,146 @@
+// Every grasshopper in the pasture. Each keeps its place in one list all morning, even once it's
+// eaten, so the birds' scores are counted from that list and can't disagree with it.
+import random { Rng }
+import ./flock { Bird, Flock }
+import ./grid { Cell }
+import ./herd { Step }
+import ./pasture { Pasture }
+
+pub data Leap {
+  from: Cell,
+  to: Cell,
+  is_high: Bool,  // A high leap lands a minute later than a low one.
+}
+
+pub type Hopper = hidden(Cell) | leaping(Leap) | eaten(Bird)
+
+pub data Catch { bird: Bird, cell: Cell }
+
+pub type Swarm { pub readonly hoppers: List<Hopper> }
+
+const rich_patches = 5
+const longest_leap = 3
+
+pub fn Swarm.hiding_at(cells: [Cell]) -> Swarm {
+  Swarm { hoppers: cells.map(cell => :hidden(cell)) }
+}
+
+// Most of them live in a few patches, which have nothing to do with the height of the grass.
+pub fn Swarm.hatch(pasture: Pasture, edit rng: Rng) -> Swarm {
+  patches = rng.sample(grid.cells, rich_patches)
+  var homes = List<Cell>()
+  for cell in grid.cells {
+    if pasture.is_water(cell) { continue }
+    is_rich = patches.any(patch => cell.is_within(3, patch))
+    homes.grow_by(if is_rich { rng.between(2, 4) } else { rng.below(2) }, cell)
+  }
+
+  Swarm.hiding_at(homes)
+}
+
+pub fn Swarm.leaps(self) -> List<Leap> {
+  @hoppers.filter_map(hopper => if hopper is :leaping(leap) { leap } else { none })
+}
+
+pub fn Swarm.eaten_by(self, bird: Bird) -> Size { @hoppers.count(hopper => hopper == :eaten(bird)) }
+
+// Whether `to` is farther than the hoof is from the cell that the cow stepped out of.
+spec fn is_away(step: Step, to: Cell) -> Bool {
+  way = step.heading.direction
+  to != step.cell and (to.x - step.cell.x) * way.dx + (to.y - step.cell.y) * way.dy >= 0
+}
+
+// A leap ends in a fan ahead of the hoof. If that's all fence or water, it goes to one side.
+fn escapes(step: Step, pasture: Pasture) -> List<Leap> {
+  claim every leap in result {
+    leap.from == step.cell and is_away(step, leap.to) and not pasture.is_water(leap.to)
+  }
+
+  var leaps = List<Leap>()
+  for ahead in 1..=longest_leap {
+    for aside in -1..=1 {
+      if leap_by(step, ahead, aside, pasture) is some(leap) { leaps.push(leap) }
+    }
+  }
+
+  if not leaps.is_empty() { return leaps }
+  for aside in [-2, -1, 1, 2] {
+    if leap_by(step, 0, aside, pasture) is some(leap) { leaps.push(leap) }
+  }
+
+  leaps
+}
+
+fn leap_by(step: Step, ahead: Int, aside: Int, pasture: Pasture) -> Leap? {
+  way = step.heading.direction
+  to = try step.cell.shifted(way.dx * ahead - way.dy * aside, way.dy * ahead + way.dx * aside)
+  if pasture.is_water(to) { return none }
+  Leap { from: step.cell, to, is_high: ahead == longest_leap }
+}
+
+// Sends up the grasshoppers that a hoof comes down on.
+pub fn Swarm.stir(edit self, step: Step, pasture: Pasture, edit rng: Rng) {
+  // Only those under the hoof change, and they leap away from the cow onto dry ground.
+  claim @hoppers.size == old @hoppers.size
+  claim every i in 0..@hoppers.size {
+    @hoppers[i] == old @hoppers[i]
+      or (old @hoppers[i] == :hidden(step.cell)
+        and @hoppers[i] is :leaping(leap)
+        and leap.from == step.cell
+        and is_away(step, leap.to)
+        and not pasture.is_water(leap.to))
+  }
+
+  leaps = escapes(step, pasture)
+  if leaps.is_empty() { return }
+  for edit hopper in @hoppers {
+    if hopper == :hidden(step.cell) { hopper = :leaping(leaps[rng.below(leaps.size)]) }
+  }
+}
+
+// What becomes of a grasshopper in the next minute, unless a hoof finds it.
+fn descend(hopper: Hopper, flock: Flock) -> Hopper {
+  :leaping(leap) = hopper else return hopper
+  if leap.is_high { return :leaping(Leap { ..leap, is_high: false }) }
+  if flock.standing_at(leap.to) is some(bird) and not flock.egret(bird).is_flustered {
+    :eaten(bird)
+  } else {
+    :hidden(leap.to)
+  }
+}
+
+// Brings each leap a minute nearer to the ground, and returns the catches.
+pub fn Swarm.land(edit self, flock: Flock) -> List<Catch> {
+  // Those that are hidden or eaten stay so.
+  claim @hoppers.size == old @hoppers.size
+  claim every i in 0..@hoppers.size {
+    old @hoppers[i] is :leaping(_) or @hoppers[i] == old @hoppers[i]
+  }
+
+  // A bird eats only what's landing on its own cell.
+  claim every i in 0..@hoppers.size {
+    if old @hoppers[i] is :leaping(leap) and @hoppers[i] is :eaten(bird) {
+      not leap.is_high and flock.egret(bird).cell == leap.to
+    }
+  }
+
+  // One that lands is eaten if a bird is ready for it, and is otherwise hidden where it fell.
+  claim every i in 0..@hoppers.size {
+    if old @hoppers[i] is :leaping(leap) and not leap.is_high {
+      if flock.standing_at(leap.to) is some(bird) and not flock.egret(bird).is_flustered {
+        @hoppers[i] == :eaten(bird)
+      } else {
+        @hoppers[i] == :hidden(leap.to)
+      }
+    }
+  }
+
+  var catches = List<Catch>()
+  for edit hopper in @hoppers {
+    :leaping(leap) = hopper else continue
+    hopper = descend(hopper, flock)
+    if hopper is :eaten(bird) { catches.push(Catch { bird, cell: leap.to }) }
+  }
+
+  catches
+}

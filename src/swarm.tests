@@ -1,0 +1,58 @@
+import ./flock { Egret }
+import ./grid { Heading }
+
+const meadow = Pasture.level(2, Cell { x: 20, y: 13 })
+const hoof = Cell { x: 10, y: 8 }
+const target = Cell { x: 12, y: 8 }
+
+// Where a great many grasshoppers land after this step.
+fn landings(cell: Cell, heading: Heading) -> Set<(Int, Int)> {
+  var swarm = Swarm.hiding_at(List.filled(200, cell)), rng = random.new(1)
+  swarm.stir(Step { cell, heading }, meadow, edit rng)
+  expect swarm.leaps().size == 200
+  Set.of(swarm.leaps().map(leap => (Int(leap.to.x), Int(leap.to.y))))
+}
+
+fn leaping_to_target(is_high: Bool) -> Swarm {
+  Swarm { hoppers: List.filled(2, Hopper.leaping(Leap { from: hoof, to: target, is_high })) }
+}
+
+fn flock_with(you: Egret) -> Flock { Flock { egrets: [you] } }
+
+test "they leap into a fan that's three cells wide and three deep" {
+  var fan = Set<(Int, Int)>()
+  for x in 9..=11 {
+    for y in 5..=7 { fan.add((x, y)) }
+  }
+
+  expect landings(hoof, :north) == fan
+}
+
+test "at the fence they leap to the side" {
+  expect landings(Cell { x: 0, y: 1 }, :west) == Set.of([(0, 0), (0, 2), (0, 3)])
+}
+
+test "wherever a cow can step, there's somewhere to leap" {
+  for cell in grid.cells.filter(cell => not meadow.is_water(cell)) {
+    expect Heading.all.all(heading => not escapes(Step { cell, heading }, meadow).is_empty())
+  }
+}
+
+test "a bird eats all that land on its cell, and has to wait for a high leap" {
+  var swarm = leaping_to_target(is_high: true)
+  flock = flock_with(Egret { cell: target })
+  expect swarm.land(flock).is_empty() and swarm.eaten_by(:you) == 0
+  expect swarm.land(flock) == List.filled(2, Catch { bird: :you, cell: target })
+  expect swarm.eaten_by(:you) == 2 and swarm.leaps().is_empty()
+}
+
+test "those that are missed can't be picked up later, but a hoof stirs them again" {
+  var swarm = leaping_to_target(is_high: false), rng = random.new(1)
+  you = each(Egret { cell: Cell { x: 11, y: 8 } }, Egret { cell: target, is_flustered: true })
+  expect swarm.land(flock_with(you)).is_empty()
+  expect swarm.land(flock_with(Egret { cell: target })).is_empty()
+  swarm.stir(Step { cell: hoof, heading: :east }, meadow, edit rng)
+  expect swarm.leaps().is_empty()
+  swarm.stir(Step { cell: target, heading: :east }, meadow, edit rng)
+  expect swarm.leaps().size == 2
+}
