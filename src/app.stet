@@ -1,15 +1,25 @@
 // The state of the interface around a morning.
 import ./flock { Refusal }
 import ./morning { Morning, Move }
+import ./outlook { Outlook }
 
 pub type App {
   pub readonly morning: Morning,
+  pub readonly outlook: Outlook,
   pub readonly refusal: Refusal? = none,  // why the last key did nothing
 }
 
-pub fn App.new(seed: u32) -> App { App { morning: Morning.new(seed) } }
+pub fn App.new(seed: u32) -> App {
+  morning = Morning.new(seed)
+  App { morning, outlook: Outlook.new(morning) }
+}
 
 pub fn App.play(edit self, move: Move) {
   @refusal = none
-  @morning.play(move) catch refusal { @refusal = refusal }
+  @morning.play(move) catch refusal {
+    @refusal = refusal
+    return
+  }
+
+  @outlook.look(@morning)
 }

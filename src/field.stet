@@ -3,12 +3,15 @@ import extra/tui { Frame, Style }
 import ./grid { Cell, Heading }
 import ./herd { Cow }
 import ./morning { Morning }
+import ./outlook { Outlook }
 import ./pasture { Height }
 import ./swarm { Leap }
 
 const cell_columns = 3
 
 pub const columns = grid.width * cell_columns
+
+const remembered = Style { color: :numbered(65), background: :numbered(235), dim: true }
 
 // What one cell shows.
 data Tile { text: Str, style: Style }
@@ -25,9 +28,12 @@ table grass_tile(height: Height) -> Tile {
   4 => tile(`\|/`, 155, 28)
 }
 
-fn ground_tile(morning: Morning, cell: Cell) -> Tile {
+fn ground_tile(morning: Morning, outlook: Outlook, cell: Cell) -> Tile {
   if morning.pasture.is_water(cell) { return tile("~ ~", 117, 25) }
-  grass_tile(morning.pasture.height_at(cell))
+  height = outlook.height_at(cell) else return tile("   ", 238, 233)
+  grass = grass_tile(height)
+  if outlook.sees(cell) { return grass }
+  Tile { text: grass.text, style: remembered }
 }
 
 // The color of each cow's coat.
@@ -66,8 +72,8 @@ fn landing_tile(leaps: [Leap]) -> Tile {
 }
 
 // A mark that an animal is standing on shows at the cell's edge.
-fn draw_landings(edit frame: Frame, morning: Morning) {
-  for cell, leaps in morning.swarm.leaps().group_by(leap => leap.to) {
+fn draw_landings(edit frame: Frame, morning: Morning, outlook: Outlook) {
+  for cell, leaps in outlook.leaps.group_by(leap => leap.to) {
     mark = landing_tile(leaps)
     if morning.flock.is_free(cell, morning.herd) {
       put(edit frame, cell, mark)
@@ -81,9 +87,9 @@ fn put(edit frame: Frame, cell: Cell, tile: Tile) {
   frame.put(cell.x * cell_columns, cell.y, tile.text, tile.style)
 }
 
-pub fn draw(edit frame: Frame, morning: Morning) {
-  for cell in grid.cells { put(edit frame, cell, ground_tile(morning, cell)) }
+pub fn draw(edit frame: Frame, morning: Morning, outlook: Outlook) {
+  for cell in grid.cells { put(edit frame, cell, ground_tile(morning, outlook, cell)) }
   for id, cow in morning.herd.cows { draw_cow(edit frame, id, cow) }
   put(edit frame, morning.flock.egret(:you).cell, tile("(@>", 16, 231, bold: true))
-  draw_landings(edit frame, morning)
+  draw_landings(edit frame, morning, outlook)
 }

@@ -1,14 +1,14 @@
 // One morning in the pasture, which goes on by a minute for each move that the player makes.
 import random { Rng }
 import ./flock { Bird, Egret, Flock }
-import ./grid { Direction }
+import ./grid { Cell, Direction }
 import ./herd { Herd }
 import ./pasture { Pasture }
 import ./swarm { Catch, Swarm }
 
 pub type Move = wait | walk(Direction)
 
-pub type Event = caught(Catch) | nearly_trodden(Bird, herd.Id)
+pub type Event = caught(Catch) | stepped(herd.Id, Cell) | nearly_trodden(Bird, herd.Id)
 
 pub type Morning {
   pub readonly pasture: Pasture,
@@ -51,6 +51,7 @@ pub fn Morning.play(edit self, move: Move) {
 fn Morning.move_cow(edit self, id: herd.Id) {
   step = @herd.pass_minute(id, edit @pasture) else return
   @swarm.stir(step, @pasture, edit @rng)
+  @events.push(:stepped(id, step.cell))
   if @flock.standing_at(step.cell) is some(bird) {
     @flock.flush(bird, step.cell, @herd)
     @events.push(:nearly_trodden(bird, id))

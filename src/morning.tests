@@ -1,4 +1,3 @@
-import ./grid { Cell }
 import ./herd { Cow }
 
 // A morning in which cow 0 is about to step east from (10, 8), and the others are dozing.
@@ -39,7 +38,8 @@ test "a cow steps where she likes, and an egret that's underfoot is flustered fo
   var morning = staged(hoof)
   morning.play(:wait)
   you = morning.flock.egret(:you)
-  expect morning.herd.cows[0].head == hoof and morning.events == [:nearly_trodden(:you, 0)]
+  expect morning.herd.cows[0].head == hoof
+    and morning.events == [:stepped(0, hoof), :nearly_trodden(:you, 0)]
   expect you.is_flustered and you.cell.paces_to(hoof) == 1
   morning.play(:wait)
   expect not morning.flock.egret(:you).is_flustered

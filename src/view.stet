@@ -6,7 +6,7 @@ import ./field
 import ./flock { Refusal }
 import ./grid
 import ./herd
-import ./morning { Morning, Move }
+import ./morning { Move }
 
 const dawn_hour = 6
 const card_columns = 16
@@ -47,26 +47,28 @@ pub fn show(edit app: App) {
   })
 
   ui.canvas(width: :fixed(field.columns), height: :fixed(grid.height), (edit frame) => {
-    field.draw(edit frame, app.morning)
+    field.draw(edit frame, app.morning, app.outlook)
   })
 
   ui.row(() => {
-    for id in 0..herd.size { cow_card(app.morning, id) }
+    for id in 0..herd.size { cow_card(app, id) }
   })
 
   ui.label(news(app))
   ui.label("qwe/a d/zxc or arrows walk   s wait   Esc quit", style: Style { dim: true })
 }
 
-// Says when a cow will step, and what besides the grass will sway her.
-fn cow_card(morning: Morning, id: herd.Id) {
-  cow = morning.herd.cows[id]
+// Says when a cow will step, what besides the grass will sway her, and what she stirred lately.
+fn cow_card(app: App, id: herd.Id) {
+  cow = app.morning.herd.cows[id]
   thirst = if cow.is_drinking { "drinks" } else { cow.thirst().word }
-  moods = [thirst, morning.herd.company(id).word].filter(word => not word.is_empty())
+  moods = [thirst, app.morning.herd.company(id).word].filter(word => not word.is_empty())
+  counts = app.outlook.stirred[id].map(count => if count is some(n) { "{n}" } else { "?" })
   style = Style { color: :numbered(field.coats[id]), bold: cow.steps_in == 1 }
   ui.column(width: :fixed(card_columns), () => {
     ui.label("{id + 1} {names[id]} {"•".repeat(cow.steps_in)}", style: style)
     ui.label(if moods.is_empty() { "grazing" } else { moods.join(" ") }, style: Style { dim: true })
+    ui.label("stirs {counts.join(" ")}", style: Style { dim: true })
   })
 }
 
@@ -84,7 +86,7 @@ fn news(app: App) -> Text {
 
 fn describe(event: morning.Event) -> Text? {
   match event {
-    :caught(_) => none
+    :caught(_) | :stepped(_, _) => none
     :nearly_trodden(:you, id) => "{names[id]} nearly treads on you!"
   }
 }

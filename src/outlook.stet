@@ -1,0 +1,49 @@
+// What the player can see, and remembers seeing. Cattle and the pond show from anywhere, but grass,
+// leaps and other birds show only nearby.
+import ./grid { Cell }
+import ./herd
+import ./morning { Morning }
+import ./pasture { Height }
+import ./swarm { Leap }
+
+const ground_sight = 4
+const remembered_steps = 4
+
+// How many grasshoppers a step stirred, or none if the step was out of sight.
+pub type Stirred = Size?
+
+pub type Outlook {
+  eye: Cell,
+  radius: grid.Offset = 0,
+  grass: Map<Cell, Height> = Map(),  // as it was when it was last seen
+  pub readonly leaps: List<Leap> = [],
+  pub readonly stirred: List<List<Stirred>> = List.filled(herd.size, []),  // each cow's last steps
+}
+
+pub fn Outlook.new(morning: Morning) -> Outlook {
+  var outlook = Outlook { eye: morning.pasture.pond }
+  outlook.look(morning)
+  outlook
+}
+
+pub fn Outlook.sees(self, cell: Cell) -> Bool { cell.is_within(@radius, @eye) }
+
+// Returns none for grass that has never been in sight.
+pub fn Outlook.height_at(self, cell: Cell) -> Height? { @grass.get(cell) }
+
+// Call this once after each minute.
+pub fn Outlook.look(edit self, morning: Morning) {
+  (@eye, @radius) = (morning.flock.egret(:you).cell, ground_sight)
+  for cell in grid.cells {
+    if @sees(cell) { @grass[cell] = morning.pasture.height_at(cell) }
+  }
+
+  leaps = morning.swarm.leaps()
+  @leaps = leaps.filter(leap => @sees(leap.from) or @sees(leap.to))
+  for event in morning.events {
+    :stepped(id, hoof) = event else continue
+    count: Stirred = if @sees(hoof) { leaps.count(leap => leap.from == hoof) } else { none }
+    @stirred[id].push(count)
+    if @stirred[id].size > remembered_steps { _ = @stirred[id].remove(0) }
+  }
+}

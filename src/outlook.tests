@@ -1,0 +1,36 @@
+test "grass is known only once it's been near, and is remembered as it was" {
+  var morning = Morning.new(1)
+  var outlook = Outlook.new(morning), seen = Map<Cell, Height>(), was_stale = false
+  for minute in 0..80 {
+    you = morning.flock.egret(:you).cell
+    for cell in grid.cells {
+      if cell.squared_distance(you) <= 20 { seen[cell] = morning.pasture.height_at(cell) }
+      expect outlook.height_at(cell) == seen.get(cell)
+      if seen.get(cell) is some(height) and height != morning.pasture.height_at(cell) {
+        was_stale = true
+      }
+    }
+
+    morning.play(if minute < 12 { :walk(:west) } else { :wait }) catch _ { morning.play(:wait) }
+    outlook.look(morning)
+  }
+
+  expect was_stale
+}
+
+test "a cow's record has a count for each recent step that was in sight" (seed: u32) {
+  var morning = Morning.new(seed)
+  var outlook = Outlook.new(morning), record = List<Stirred>()
+  for _ in 0..30 {
+    before = copy morning
+    morning.play(:wait)
+    outlook.look(morning)
+    hoof = morning.herd.cows[1].head
+    if not before.herd.cows[1].covers(hoof) {
+      count = morning.swarm.hoppers.count(hopper => hopper is :leaping(leap) and leap.from == hoof)
+      record.push(if outlook.sees(hoof) { count } else { none })
+    }
+
+    expect outlook.stirred[1] == record.last_items(4)
+  }
+}
