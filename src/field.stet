@@ -90,6 +90,6 @@ fn put(edit frame: Frame, cell: Cell, tile: Tile) {
 pub fn draw(edit frame: Frame, morning: Morning, outlook: Outlook) {
   for cell in grid.cells { put(edit frame, cell, ground_tile(morning, outlook, cell)) }
   for id, cow in morning.herd.cows { draw_cow(edit frame, id, cow) }
-  put(edit frame, morning.flock.egret(:you).cell, tile("(@>", 16, 231, bold: true))
+  put(edit frame, morning.cell_of(:you), tile("(@>", 16, 231, bold: true))
   draw_landings(edit frame, morning, outlook)
 }

@@ -6,37 +6,72 @@ pub type Bird = you
 
 pub const size = 1
 
+pub type Perch = ground(Cell) | riding(herd.Id)
+
 pub data Egret {
-  cell: Cell,
+  perch: Perch,
   is_flustered: Bool = false,  // A flustered egret misses whatever lands next.
 }
 
 // Why a move can't be made. Trying one takes no time.
-pub type Refusal = fenced | cow_in_the_way
+pub type Refusal = fenced | cow_in_the_way | too_far(herd.Id)
 
 pub data Flock { egrets: [Egret; size] }
 
+// How far the player sees.
+pub table sight_from(perch: Perch) -> grid.Offset {
+  :ground(_) => 4
+  :riding(_) => 11
+}
+
 pub fn Flock.egret(self, bird: Bird) -> Egret { @egrets[Int(bird)] }
 
+pub fn Flock.cell_of(self, bird: Bird, herd: Herd) -> Cell {
+  match @egret(bird).perch {
+    :ground(cell) => cell
+    :riding(id) => herd.cows[id].back
+  }
+}
+
 pub fn Flock.standing_at(self, cell: Cell) -> Bird? {
-  Bird.all.first_where(bird => @egret(bird).cell == cell)
+  Bird.all.first_where(bird => @egret(bird).perch == :ground(cell))
 }
 
 pub fn Flock.is_free(self, cell: Cell, herd: Herd) -> Bool {
   not herd.covers(cell) and @standing_at(cell) is none
 }
 
+// A rider flutters down to the first cell that way that's clear of the cattle. That flusters it, or
+// it could wait on a back and drop onto each leap without having to guess.
 pub fn Flock.walk(edit self, bird: Bird, direction: Direction, herd: Herd) {
-  cell = @egret(bird).cell.next(direction) else fail Refusal.fenced
-  if herd.covers(cell) { fail Refusal.cow_in_the_way }
-  @egrets[Int(bird)].cell = cell
+  is_riding = @egret(bird).perch is :riding(_)
+  var cell = @cell_of(bird, herd).next(direction) else fail Refusal.fenced
+  while herd.covers(cell) {
+    if not is_riding { fail Refusal.cow_in_the_way }
+    cell = cell.next(direction) else fail Refusal.fenced
+  }
+
+  edit egret = @egrets[Int(bird)]
+  egret.perch = :ground(cell)
+  if is_riding { egret.is_flustered = true }
+}
+
+// Flies the player to the back of a cow that's in sight.
+pub fn Flock.ride(edit self, id: herd.Id, cattle: Herd) {
+  (from, sight) = (@cell_of(:you, cattle), sight_from(@egret(:you).perch))
+  cow = cattle.cows[id]
+  if not (cow.back.is_within(sight, from) or cow.head.is_within(sight, from)) {
+    fail Refusal.too_far(id)
+  }
+
+  @egrets[Int(Bird.you)].perch = :riding(id)
 }
 
 // Sends a bird flapping to the free cell that's nearest to `goal`.
 pub fn Flock.flush(edit self, bird: Bird, goal: Cell, herd: Herd) {
   free = grid.cells.filter(cell => @is_free(cell, herd))
   cell = free.min_by(cell => cell.squared_distance(goal)) else panic("the field is never full")
-  @egrets[Int(bird)] = Egret { cell, is_flustered: true }
+  @egrets[Int(bird)] = Egret { perch: :ground(cell), is_flustered: true }
 }
 
 pub fn Flock.calm_down(edit self) {

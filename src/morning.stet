@@ -6,7 +6,7 @@ import ./herd { Herd }
 import ./pasture { Pasture }
 import ./swarm { Catch, Swarm }
 
-pub type Move = wait | walk(Direction)
+pub type Move = wait | walk(Direction) | ride(herd.Id)
 
 pub type Event = caught(Catch) | stepped(herd.Id, Cell) | nearly_trodden(Bird, herd.Id)
 
@@ -24,11 +24,13 @@ pub type Morning {
 pub fn Morning.new(seed: u32) -> Morning {
   var rng = random.new(seed)
   pasture = Pasture.grow(edit rng)
-  flock = Flock { egrets: [Egret { cell: pasture.pond }] }
+  flock = Flock { egrets: [Egret { perch: :ground(pasture.pond) }] }
   herd = Herd.scatter(pasture, edit rng)
   swarm = Swarm.hatch(pasture, edit rng)
   Morning { pasture, herd, flock, swarm, rng }
 }
+
+pub fn Morning.cell_of(self, bird: Bird) -> Cell { @flock.cell_of(bird, @herd) }
 
 // Fails with a `flock.Refusal` if the move can't be made.
 pub fn Morning.play(edit self, move: Move) {
@@ -40,7 +42,19 @@ pub fn Morning.play(edit self, move: Move) {
     if old @swarm.hoppers[i] is :eaten(bird) { @swarm.hoppers[i] == :eaten(bird) }
   }
 
-  if move is :walk(direction) { @flock.walk(:you, direction, @herd) }
+  // A rider gets no food.
+  claim if @flock.egret(:you).perch is :riding(_) {
+    every i in 0..@swarm.hoppers.size {
+      if @swarm.hoppers[i] == :eaten(:you) { old @swarm.hoppers[i] == :eaten(:you) }
+    }
+  }
+
+  match move {
+    :wait => {}
+    :walk(direction) => @flock.walk(:you, direction, @herd)
+    :ride(id) => @flock.ride(id, @herd)
+  }
+
   @events.clear()
   for caught in @swarm.land(@flock) { @events.push(:caught(caught)) }
   @flock.calm_down()

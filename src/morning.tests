@@ -16,7 +16,7 @@ fn staged(you: Cell) -> Morning {
   }
 
   morning.swarm = Swarm.hiding_at([])
-  morning.flock.egrets[0] = Egret { cell: you }
+  morning.flock.egrets[0] = Egret { perch: :ground(you) }
   morning
 }
 
@@ -25,7 +25,7 @@ test "a move takes a minute, and one that's refused takes none" {
   morning.play(:walk(:west))
   expect morning.play(:walk(:west)) fails :fenced
   morning.play(:wait)
-  expect morning.flock.egret(:you).cell == Cell { x: 0, y: 5 } and morning.minute == 2
+  expect morning.cell_of(:you) == Cell { x: 0, y: 5 } and morning.minute == 2
 }
 
 test "an egret can't walk through either end of a cow" {
@@ -40,7 +40,7 @@ test "a cow steps where she likes, and an egret that's underfoot is flustered fo
   you = morning.flock.egret(:you)
   expect morning.herd.cows[0].head == hoof
     and morning.events == [:stepped(0, hoof), :nearly_trodden(:you, 0)]
-  expect you.is_flustered and you.cell.paces_to(hoof) == 1
+  expect you.is_flustered and morning.cell_of(:you).paces_to(hoof) == 1
   morning.play(:wait)
   expect not morning.flock.egret(:you).is_flustered
 }
@@ -58,11 +58,43 @@ test "a grasshopper that a step stirs can be caught by the next moves" {
   expect morning.events == [:caught(Catch { bird: :you, cell: leap.to })]
 }
 
+test "a rider is carried along, and catches nothing" {
+  var morning = staged(Cell { x: 10, y: 7 })
+  morning.swarm = Swarm.hiding_at(grid.cells + grid.cells)
+  for _ in 0..30 {
+    morning.play(:ride(0))
+    expect morning.cell_of(:you) == morning.herd.cows[0].back
+  }
+
+  expect morning.swarm.eaten_by(:you) == 0 and morning.herd.cows[0].back != Cell { x: 9, y: 8 }
+}
+
+test "a cow that's too far to reach from the ground can be reached from a back" {
+  var morning = staged(Cell { x: 10, y: 7 })
+  expect morning.play(:ride(4)) fails :too_far(4)
+  morning.play(:ride(0))
+  morning.play(:ride(4))
+  expect morning.flock.egret(:you).perch == :riding(4)
+}
+
+test "a rider gets down past the cow's head, too late for what's landing" {
+  var morning = staged(Cell { x: 10, y: 7 })
+  morning.swarm = Swarm.hiding_at(List.filled(50, Cell { x: 11, y: 8 }))
+  morning.play(:ride(0))
+  down = Cell { x: 12, y: 8 }
+  expect morning.swarm.leaps().any(leap => leap.to == down and not leap.is_high)
+  morning.play(:walk(:east))
+  expect morning.flock.egret(:you).perch == :ground(down) and morning.swarm.eaten_by(:you) == 0
+}
+
 test "no two animals ever stand in one place" (seed: u32, moves: List<Move>) {
   var morning = Morning.new(seed)
   for move in moves {
     morning.play(move) catch _ {}
-    birds = morning.flock.egrets.map(egret => egret.cell)
+    birds = morning.flock.egrets.filter_map(egret => {
+      if egret.perch is :ground(cell) { cell } else { none }
+    })
+
     cells = birds + morning.herd.cows.flat_map(cow => [cow.head, cow.back])
     expect Set.of(cells).size == cells.size
   }

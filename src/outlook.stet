@@ -1,12 +1,12 @@
 // What the player can see, and remembers seeing. Cattle and the pond show from anywhere, but grass,
 // leaps and other birds show only nearby.
+import ./flock
 import ./grid { Cell }
 import ./herd
 import ./morning { Morning }
 import ./pasture { Height }
 import ./swarm { Leap }
 
-const ground_sight = 4
 const remembered_steps = 4
 
 // How many grasshoppers a step stirred, or none if the step was out of sight.
@@ -33,7 +33,7 @@ pub fn Outlook.height_at(self, cell: Cell) -> Height? { @grass.get(cell) }
 
 // Call this once after each minute.
 pub fn Outlook.look(edit self, morning: Morning) {
-  (@eye, @radius) = (morning.flock.egret(:you).cell, ground_sight)
+  (@eye, @radius) = (morning.cell_of(:you), flock.sight_from(morning.flock.egret(:you).perch))
   for cell in grid.cells {
     if @sees(cell) { @grass[cell] = morning.pasture.height_at(cell) }
   }

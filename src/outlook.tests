@@ -2,7 +2,7 @@ test "grass is known only once it's been near, and is remembered as it was" {
   var morning = Morning.new(1)
   var outlook = Outlook.new(morning), seen = Map<Cell, Height>(), was_stale = false
   for minute in 0..80 {
-    you = morning.flock.egret(:you).cell
+    you = morning.cell_of(:you)
     for cell in grid.cells {
       if cell.squared_distance(you) <= 20 { seen[cell] = morning.pasture.height_at(cell) }
       expect outlook.height_at(cell) == seen.get(cell)
@@ -33,4 +33,16 @@ test "a cow's record has a count for each recent step that was in sight" (seed: 
 
     expect outlook.stirred[1] == record.last_items(4)
   }
+}
+
+test "the view is wider from a back, and narrows again on the ground" {
+  var morning = Morning.new(1)
+  var outlook = Outlook.new(morning)
+  on_ground = grid.cells.count(cell => outlook.sees(cell))
+  morning.play(:ride(2))
+  outlook.look(morning)
+  expect grid.cells.count(cell => outlook.sees(cell)) > 3 * on_ground
+  morning.play(:walk(:north))
+  outlook.look(morning)
+  expect grid.cells.count(cell => outlook.sees(cell)) == on_ground
 }

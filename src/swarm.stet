@@ -117,10 +117,10 @@ pub fn Swarm.land(edit self, flock: Flock) -> List<Catch> {
     old @hoppers[i] is :leaping(_) or @hoppers[i] == old @hoppers[i]
   }
 
-  // A bird eats only what's landing on its own cell.
+  // A bird eats only what's landing on its own cell, and only if it's on the ground.
   claim every i in 0..@hoppers.size {
     if old @hoppers[i] is :leaping(leap) and @hoppers[i] is :eaten(bird) {
-      not leap.is_high and flock.egret(bird).cell == leap.to
+      not leap.is_high and flock.egret(bird).perch == :ground(leap.to)
     }
   }
 

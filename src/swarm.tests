@@ -40,7 +40,7 @@ test "wherever a cow can step, there's somewhere to leap" {
 
 test "a bird eats all that land on its cell, and has to wait for a high leap" {
   var swarm = leaping_to_target(is_high: true)
-  flock = flock_with(Egret { cell: target })
+  flock = flock_with(Egret { perch: :ground(target) })
   expect swarm.land(flock).is_empty() and swarm.eaten_by(:you) == 0
   expect swarm.land(flock) == List.filled(2, Catch { bird: :you, cell: target })
   expect swarm.eaten_by(:you) == 2 and swarm.leaps().is_empty()
@@ -48,9 +48,12 @@ test "a bird eats all that land on its cell, and has to wait for a high leap" {
 
 test "those that are missed can't be picked up later, but a hoof stirs them again" {
   var swarm = leaping_to_target(is_high: false), rng = random.new(1)
-  you = each(Egret { cell: Cell { x: 11, y: 8 } }, Egret { cell: target, is_flustered: true })
+  you = each(
+    Egret { perch: :ground(Cell { x: 11, y: 8 }) },
+    Egret { perch: :ground(target), is_flustered: true },
+  )
   expect swarm.land(flock_with(you)).is_empty()
-  expect swarm.land(flock_with(Egret { cell: target })).is_empty()
+  expect swarm.land(flock_with(Egret { perch: :ground(target) })).is_empty()
   swarm.stir(Step { cell: hoof, heading: :east }, meadow, edit rng)
   expect swarm.leaps().is_empty()
   swarm.stir(Step { cell: target, heading: :east }, meadow, edit rng)

@@ -23,12 +23,18 @@ table move_for(key: Key) -> Move? {
   :char('z') or :end       => :walk(:south_west)
   :char('x') or :down      => :walk(:south)
   :char('c') or :page_down => :walk(:south_east)
+  :char('1')               => :ride(0)
+  :char('2')               => :ride(1)
+  :char('3')               => :ride(2)
+  :char('4')               => :ride(3)
+  :char('5')               => :ride(4)
   else                     => none
 }
 
-table excuse(refusal: Refusal) -> Str {
+table excuse(refusal: Refusal) -> Text {
   :fenced         => "The fence is in the way."
   :cow_in_the_way => "A cow is in the way."
+  :too_far(id)    => "{names[id]} is too far off. Get nearer, or ride a cow that is."
 }
 
 // This runs again after every key or timer, so change the state only inside a handler.
@@ -55,7 +61,7 @@ pub fn show(edit app: App) {
   })
 
   ui.label(news(app))
-  ui.label("qwe/a d/zxc or arrows walk   s wait   Esc quit", style: Style { dim: true })
+  ui.label("qwe/a d/zxc or arrows walk   s wait   1-5 ride   Esc quit", style: Style { dim: true })
 }
 
 // Says when a cow will step, what besides the grass will sway her, and what she stirred lately.

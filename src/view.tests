@@ -29,9 +29,9 @@ test "the letters around S and the arrows walk the way that they lie" {
     ("\x1b[D", -1, 0),
   )
   var app = App.new(1)
-  start = app.morning.flock.egret(:you).cell
+  start = app.morning.cell_of(:you)
   _ = type_keys(edit app, keys)
-  expect app.morning.flock.egret(:you).cell == start.shifted(dx, dy)
+  expect app.morning.cell_of(:you) == start.shifted(dx, dy)
 }
 
 test "a move that's refused is explained until the next one" {
@@ -48,4 +48,11 @@ test "each cow is on the field, and has a card below it" {
     expect lines[1 + grid.height].contains("{id + 1} {names[id]} {"•".repeat(cow.steps_in)} ")
       or lines[1 + grid.height].ends_with("{id + 1} {names[id]} {"•".repeat(cow.steps_in)}")
   }
+}
+
+test "a cow's number flies the egret to her back" {
+  var app = App.new(1)
+  id = each(0..herd.size)
+  _ = type_keys(edit app, "2{id + 1}")
+  expect app.morning.flock.egret(:you).perch == :riding(id)
 }
