@@ -1,5 +1,6 @@
 // Draws the pasture and what's in it. Everything can be told apart without color.
 import extra/tui { Frame, Style }
+import ./flock { Bird }
 import ./grid { Cell, Heading }
 import ./herd { Cow }
 import ./morning { Morning }
@@ -83,6 +84,13 @@ fn draw_landings(edit frame: Frame, morning: Morning, outlook: Outlook) {
   }
 }
 
+table bird_tile(bird: Bird) -> Tile {
+  :you   => tile("(@>", 16, 231, bold: true)
+  :sedge => tile("(S>", 16, 152, bold: true)
+  :pike  => tile("(P>", 16, 146, bold: true)
+  :duke  => tile("(D>", 231, 61, bold: true)
+}
+
 fn put(edit frame: Frame, cell: Cell, tile: Tile) {
   frame.put(cell.x * cell_columns, cell.y, tile.text, tile.style)
 }
@@ -90,6 +98,10 @@ fn put(edit frame: Frame, cell: Cell, tile: Tile) {
 pub fn draw(edit frame: Frame, morning: Morning, outlook: Outlook) {
   for cell in grid.cells { put(edit frame, cell, ground_tile(morning, outlook, cell)) }
   for id, cow in morning.herd.cows { draw_cow(edit frame, id, cow) }
-  put(edit frame, morning.cell_of(:you), tile("(@>", 16, 231, bold: true))
+  for bird in Bird.all {
+    cell = morning.cell_of(bird)
+    if outlook.sees(cell) { put(edit frame, cell, bird_tile(bird)) }
+  }
+
   draw_landings(edit frame, morning, outlook)
 }

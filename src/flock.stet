@@ -1,10 +1,17 @@
 // Where the egrets stand. They can wade, so only the fence and other animals are in their way.
+import arrays
 import ./grid { Cell, Direction }
 import ./herd { Herd }
 
-pub type Bird = you
+// From the smallest to the biggest.
+pub table Bird | title: Str {
+  you          | "You"
+  sedge        | "Sedge"
+  pike         | "Pike"
+  duke         | "Duke"
+}
 
-pub const size = 1
+pub const size = 4
 
 pub type Perch = ground(Cell) | riding(herd.Id)
 
@@ -14,7 +21,7 @@ pub data Egret {
 }
 
 // Why a move can't be made. Trying one takes no time.
-pub type Refusal = fenced | cow_in_the_way | too_far(herd.Id)
+pub type Refusal = fenced | cow_in_the_way | bird_in_the_way(Bird) | too_far(herd.Id)
 
 pub data Flock { egrets: [Egret; size] }
 
@@ -22,6 +29,13 @@ pub data Flock { egrets: [Egret; size] }
 pub table sight_from(perch: Perch) -> grid.Offset {
   :ground(_) => 4
   :riding(_) => 11
+}
+
+// The player starts in the pond, with a head start on the rivals, who come in from the corners.
+pub fn Flock.arriving(pond: Cell) -> Flock {
+  (right, bottom) = (grid.width - 1, grid.height - 1)
+  cells = [pond, Cell { x: right, y: 0 }, Cell { x: right, y: bottom }, Cell { x: 0, y: bottom }]
+  Flock { egrets: arrays.map(cells, cell => Egret { perch: :ground(cell) }) }
 }
 
 pub fn Flock.egret(self, bird: Bird) -> Egret { @egrets[Int(bird)] }
@@ -41,6 +55,15 @@ pub fn Flock.is_free(self, cell: Cell, herd: Herd) -> Bool {
   not herd.covers(cell) and @standing_at(cell) is none
 }
 
+// The cells that a bird on the ground can be on after one move, starting with its own.
+pub fn Flock.reach(self, bird: Bird, herd: Herd) -> List<Cell> {
+  here = @cell_of(bird, herd)
+  neighbors = Direction.all.filter_map(direction => here.next(direction))
+  [here] + neighbors.filter(cell => @is_free(cell, herd))
+}
+
+pub fn Flock.place(edit self, bird: Bird, cell: Cell) { @egrets[Int(bird)].perch = :ground(cell) }
+
 // A rider flutters down to the first cell that way that's clear of the cattle. That flusters it, or
 // it could wait on a back and drop onto each leap without having to guess.
 pub fn Flock.walk(edit self, bird: Bird, direction: Direction, herd: Herd) {
@@ -51,9 +74,9 @@ pub fn Flock.walk(edit self, bird: Bird, direction: Direction, herd: Herd) {
     cell = cell.next(direction) else fail Refusal.fenced
   }
 
-  edit egret = @egrets[Int(bird)]
-  egret.perch = :ground(cell)
-  if is_riding { egret.is_flustered = true }
+  if @standing_at(cell) is some(other) { fail Refusal.bird_in_the_way(other) }
+  @place(bird, cell)
+  if is_riding { @egrets[Int(bird)].is_flustered = true }
 }
 
 // Flies the player to the back of a cow that's in sight.

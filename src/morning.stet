@@ -1,9 +1,10 @@
 // One morning in the pasture, which goes on by a minute for each move that the player makes.
 import random { Rng }
-import ./flock { Bird, Egret, Flock }
+import ./flock { Bird, Flock }
 import ./grid { Cell, Direction }
 import ./herd { Herd }
 import ./pasture { Pasture }
+import ./rival { Rival }
 import ./swarm { Catch, Swarm }
 
 pub type Move = wait | walk(Direction) | ride(herd.Id)
@@ -15,6 +16,7 @@ pub type Morning {
   pub readonly herd: Herd,
   pub readonly flock: Flock,
   pub readonly swarm: Swarm,
+  pub readonly rivals: List<Rival>,
   rng: Rng,
   pub readonly minute: Size = 0,
   pub readonly events: List<Event> = [],  // what happened in the last minute
@@ -24,10 +26,11 @@ pub type Morning {
 pub fn Morning.new(seed: u32) -> Morning {
   var rng = random.new(seed)
   pasture = Pasture.grow(edit rng)
-  flock = Flock { egrets: [Egret { perch: :ground(pasture.pond) }] }
+  flock = Flock.arriving(pasture.pond)
+  rivals = [Rival.new(:sedge, 2), Rival.new(:pike, 3), Rival.new(:duke, 4)]
   herd = Herd.scatter(pasture, edit rng)
   swarm = Swarm.hatch(pasture, edit rng)
-  Morning { pasture, herd, flock, swarm, rng }
+  Morning { pasture, herd, flock, swarm, rivals, rng }
 }
 
 pub fn Morning.cell_of(self, bird: Bird) -> Cell { @flock.cell_of(bird, @herd) }
@@ -56,10 +59,22 @@ pub fn Morning.play(edit self, move: Move) {
   }
 
   @events.clear()
-  for caught in @swarm.land(@flock) { @events.push(:caught(caught)) }
-  @flock.calm_down()
+  @move_rivals()
+  @land_leaps()
   for id in 0..herd.size { @move_cow(id) }
   @minute += 1
+}
+
+fn Morning.move_rivals(edit self) {
+  leaps = @swarm.leaps()
+  for rival in @rivals { rival.act(edit @flock, @herd, leaps) }
+}
+
+fn Morning.land_leaps(edit self) {
+  catches = @swarm.land(@flock)
+  for caught in catches { @events.push(:caught(caught)) }
+  for edit rival in @rivals { rival.watch(catches) }
+  @flock.calm_down()
 }
 
 fn Morning.move_cow(edit self, id: herd.Id) {

@@ -1,6 +1,7 @@
+import ./flock { Egret }
 import ./herd { Cow }
 
-// A morning in which cow 0 is about to step east from (10, 8), and the others are dozing.
+// A morning in which cow 0 is about to step east from (10, 8), and the other animals are dozing.
 fn staged(you: Cell) -> Morning {
   var morning = Morning.new(1)
   morning.pasture = Pasture.level(2, Cell { x: 20, y: 14 })
@@ -16,6 +17,8 @@ fn staged(you: Cell) -> Morning {
   }
 
   morning.swarm = Swarm.hiding_at([])
+  morning.rivals = []
+  morning.flock = Flock.arriving(morning.pasture.pond)
   morning.flock.egrets[0] = Egret { perch: :ground(you) }
   morning
 }
@@ -31,6 +34,11 @@ test "a move takes a minute, and one that's refused takes none" {
 test "an egret can't walk through either end of a cow" {
   var morning = staged(Cell { x: 10, y: 7 })
   expect morning.play(:walk(each(:south, :south_west))) fails :cow_in_the_way
+}
+
+test "an egret can't walk into another" {
+  var morning = staged(Cell { x: 24, y: 0 })
+  expect morning.play(:walk(:east)) fails :bird_in_the_way(:sedge)
 }
 
 test "a cow steps where she likes, and an egret that's underfoot is flustered for a minute" {

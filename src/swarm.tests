@@ -17,7 +17,11 @@ fn leaping_to_target(is_high: Bool) -> Swarm {
   Swarm { hoppers: List.filled(2, Hopper.leaping(Leap { from: hoof, to: target, is_high })) }
 }
 
-fn flock_with(you: Egret) -> Flock { Flock { egrets: [you] } }
+fn flock_with(you: Egret) -> Flock {
+  var flock = Flock.arriving(meadow.pond)
+  flock.egrets[0] = you
+  flock
+}
 
 test "they leap into a fan that's three cells wide and three deep" {
   var fan = Set<(Int, Int)>()

@@ -32,9 +32,10 @@ table move_for(key: Key) -> Move? {
 }
 
 table excuse(refusal: Refusal) -> Text {
-  :fenced         => "The fence is in the way."
-  :cow_in_the_way => "A cow is in the way."
-  :too_far(id)    => "{names[id]} is too far off. Get nearer, or ride a cow that is."
+  :fenced                => "The fence is in the way."
+  :cow_in_the_way        => "A cow is in the way."
+  :bird_in_the_way(bird) => "{bird.title} is bigger than you, and won't budge."
+  :too_far(id)           => "{names[id]} is too far off. Get nearer, or ride a cow that is."
 }
 
 // This runs again after every key or timer, so change the state only inside a handler.
@@ -94,6 +95,7 @@ fn describe(event: morning.Event) -> Text? {
   match event {
     :caught(_) | :stepped(_, _) => none
     :nearly_trodden(:you, id) => "{names[id]} nearly treads on you!"
+    :nearly_trodden(_, _) => none
   }
 }
 
