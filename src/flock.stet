@@ -25,6 +25,8 @@ pub type Refusal = fenced | cow_in_the_way | bird_in_the_way(Bird) | too_far(her
 
 pub data Flock { egrets: [Egret; size] }
 
+pub fn Bird.is_smaller_than(self, other: Bird) -> Bool { Int(self) < Int(other) }
+
 // How far the player sees.
 pub table sight_from(perch: Perch) -> grid.Offset {
   :ground(_) => 4
@@ -90,10 +92,21 @@ pub fn Flock.ride(edit self, id: herd.Id, cattle: Herd) {
   @egrets[Int(Bird.you)].perch = :riding(id)
 }
 
-// Sends a bird flapping to the free cell that's nearest to `goal`.
-pub fn Flock.flush(edit self, bird: Bird, goal: Cell, herd: Herd) {
-  free = grid.cells.filter(cell => @is_free(cell, herd))
-  cell = free.min_by(cell => cell.squared_distance(goal)) else panic("the field is never full")
+pub fn Flock.smaller_neighbor(self, bird: Bird, herd: Herd) -> Bird? {
+  here = @cell_of(bird, herd)
+  Bird.all.first_where(
+    other => other.is_smaller_than(bird)
+      and @egret(other).perch is :ground(cell)
+      and cell.is_within(1, here)
+  )
+}
+
+// Sends a bird flapping away from `threat`, to a free cell that's more than `radius` from its own.
+pub fn Flock.flush(edit self, bird: Bird, threat: Cell, radius: grid.Offset, herd: Herd) {
+  here = @cell_of(bird, herd)
+  free = grid.cells.filter(cell => @is_free(cell, herd) and not cell.is_within(radius, here))
+  best = free.min_by(cell => 2 * cell.squared_distance(here) - cell.squared_distance(threat))
+  cell = best else panic("the field is never full")
   @egrets[Int(bird)] = Egret { perch: :ground(cell), is_flustered: true }
 }
 

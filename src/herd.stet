@@ -97,6 +97,10 @@ pub fn Herd.scatter(pasture: Pasture, edit rng: Rng) -> Herd {
 
 pub fn Herd.covers(self, cell: Cell) -> Bool { @cows.any(cow => cow.covers(cell)) }
 
+pub fn Herd.nearest_to(self, cell: Cell) -> Id {
+  @cows.find_min_by(cow => cow.head.squared_distance(cell)) else panic("a herd has several cows")
+}
+
 // Where the head of the nearest other cow is.
 fn Herd.companion(self, id: Id) -> Cell {
   others = List.filled_by(size - 1, i => @cows[(id + 1 + i) % size].head)

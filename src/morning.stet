@@ -9,7 +9,11 @@ import ./swarm { Catch, Swarm }
 
 pub type Move = wait | walk(Direction) | ride(herd.Id)
 
-pub type Event = caught(Catch) | stepped(herd.Id, Cell) | nearly_trodden(Bird, herd.Id)
+pub type Event =
+  | caught(Catch)
+  | stepped(herd.Id, Cell)
+  | nearly_trodden(Bird, herd.Id)
+  | driven_off(victim: Bird, rival: Bird)
 
 pub type Morning {
   pub readonly pasture: Pasture,
@@ -67,13 +71,20 @@ pub fn Morning.play(edit self, move: Move) {
 
 fn Morning.move_rivals(edit self) {
   leaps = @swarm.leaps()
-  for rival in @rivals { rival.act(edit @flock, @herd, leaps) }
+  for edit rival in @rivals {
+    if rival.act(edit @flock, @herd, leaps) is some(victim) {
+      @events.push(:driven_off(victim, rival.bird))
+    }
+  }
 }
 
 fn Morning.land_leaps(edit self) {
   catches = @swarm.land(@flock)
   for caught in catches { @events.push(:caught(caught)) }
-  for edit rival in @rivals { rival.watch(catches) }
+  for edit rival in @rivals {
+    rival.watch(catches, @flock.cell_of(rival.bird, @herd), @minute)
+  }
+
   @flock.calm_down()
 }
 
@@ -82,7 +93,7 @@ fn Morning.move_cow(edit self, id: herd.Id) {
   @swarm.stir(step, @pasture, edit @rng)
   @events.push(:stepped(id, step.cell))
   if @flock.standing_at(step.cell) is some(bird) {
-    @flock.flush(bird, step.cell, @herd)
+    @flock.flush(bird, @herd.cows[id].back, 0, @herd)
     @events.push(:nearly_trodden(bird, id))
   }
 }

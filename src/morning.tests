@@ -107,3 +107,15 @@ test "no two animals ever stand in one place" (seed: u32, moves: List<Move>) {
     expect Set.of(cells).size == cells.size
   }
 }
+
+test "rivals are moved by what's eaten, and not by what's hidden" (seed: u32) {
+  // The pond's grasshoppers can't be stirred, so all that they could change is a rival's opinion.
+  var plain = Morning.new(seed), baited = Morning.new(seed)
+  plain.swarm = Swarm.hiding_at(grid.cells)
+  baited.swarm = Swarm.hiding_at(grid.cells + List.filled(100, baited.pasture.pond))
+  for _ in 0..40 {
+    plain.play(:wait)
+    baited.play(:wait)
+    expect plain.flock == baited.flock and plain.herd == baited.herd
+  }
+}

@@ -1,29 +1,118 @@
-// The bigger egrets. They're never shown the grass or what's hiding in it.
+// The bigger egrets. They're never shown the grass or what's hiding in it, so all that they know of
+// a spot is the catches that they saw there.
 import ./flock { Bird, Flock }
 import ./grid { Cell }
 import ./herd { Cow, Herd }
 import ./swarm { Catch, Leap }
 
+const sight = 7
+const memory_minutes = 15
+const spot_radius = 4  // Catches that are this near to each other count as one spot.
+const envy = 3         // how many more catches than its own make a spot worth taking
+const guarding_minutes = 15
+const driving_distance = 3
 const patience = 15  // how many minutes without a catch make a rival try another cow
 const lead = 3       // how far ahead of its cow a rival tries to stand
 
+pub data Sighting { caught: Catch, minute: Size }
+
 pub type Rival {
   pub readonly bird: Bird,
-  pub readonly cow: herd.Id,  // the one that it follows
+  pub readonly cow: herd.Id,                 // the one that it follows
+  pub readonly memory: List<Sighting> = [],  // oldest first
   hungry_minutes: Size = 0,
+  guards_for: Size = 0,  // how much longer it keeps smaller birds off a place that it took
 }
 
 pub fn Rival.new(bird: Bird, cow: herd.Id) -> Rival { Rival { bird, cow } }
 
-// Takes in a minute's catches.
-pub fn Rival.watch(edit self, catches: [Catch]) {
-  @hungry_minutes = if catches.any(caught => caught.bird == @bird) {
-    0
-  } else {
-    @hungry_minutes + 1
+// Takes in a minute's catches, as seen from `eye`.
+pub fn Rival.watch(edit self, catches: [Catch], eye: Cell, minute: Size) {
+  // All that it learns is catches that really happened, within its sight.
+  claim every seen in @memory {
+    (old @memory).has(seen) or (catches.has(seen.caught) and seen.caught.cell.is_within(7, eye))
   }
 
-  if @hungry_minutes >= patience { (@cow, @hungry_minutes) = ((@cow + 1) % herd.size, 0) }
+  @memory.retain(seen => minute - seen.minute < memory_minutes)
+  for caught in catches {
+    if caught.cell.is_within(sight, eye) { @memory.push(Sighting { caught, minute }) }
+  }
+
+  if @guards_for > 0 { @guards_for -= 1 }
+  has_eaten = catches.any(caught => caught.bird == @bird)
+  @hungry_minutes = if has_eaten { 0 } else { @hungry_minutes + 1 }
+  if @hungry_minutes >= patience { @follow((@cow + 1) % herd.size) }
+}
+
+fn Rival.follow(edit self, cow: herd.Id) { (@cow, @hungry_minutes, @guards_for) = (cow, 0, 0) }
+
+// How many catches it saw the same bird make around there.
+fn Rival.worth(self, spot: Catch) -> Size {
+  @memory.count(
+    seen => seen.caught.bird == spot.bird and seen.caught.cell.is_within(spot_radius, spot.cell)
+  )
+}
+
+// The latest catch of the smaller bird whose place it wants, if there is one.
+pub fn Rival.coveted(self) -> Catch? {
+  // It only wants a spot where it saw a smaller bird eat, and saw that bird eat more than it has.
+  claim if result is some(spot) {
+    spot.bird.is_smaller_than(@bird)
+      and @memory.any(seen => seen.caught == spot)
+      and @memory.count(seen => seen.caught.bird == spot.bird)
+        >= @memory.count(seen => seen.caught.bird == @bird) + 3
+  }
+
+  smaller = Bird.all.filter(bird => bird.is_smaller_than(@bird))
+  spots = smaller.filter_map(bird => @memory.last_where(seen => seen.caught.bird == bird)?.caught)
+  best = try spots.max_by(spot => @worth(spot))
+  own = @memory.count(seen => seen.caught.bird == @bird)
+  if @worth(best) >= own + envy { best } else { none }
+}
+
+// Makes the rival's move, and returns the bird that it drove off, if any.
+pub fn Rival.act(edit self, edit birds: Flock, cattle: Herd, leaps: [Leap]) -> Bird? {
+  // Only a smaller bird is driven off.
+  claim if result is some(victim) { victim.is_smaller_than(@bird) }
+
+  if @coveted() is some(spot) { return @raid(spot, edit birds, cattle) }
+  if @guards_for > 0 and birds.smaller_neighbor(@bird, cattle) is some(intruder) {
+    birds.flush(intruder, birds.cell_of(@bird, cattle), driving_distance, cattle)
+    return intruder
+  }
+
+  @forage(edit birds, cattle, leaps)
+  none
+}
+
+// Goes for the spot's owner, or for the spot itself if the owner has left it or is riding.
+fn Rival.raid(edit self, spot: Catch, edit birds: Flock, cattle: Herd) -> Bird? {
+  here = birds.cell_of(@bird, cattle)
+  var goal = spot.cell
+  if birds.egret(spot.bird).perch is :ground(place) and place.is_within(spot_radius, spot.cell) {
+    if place.is_within(1, here) {
+      birds.flush(spot.bird, here, driving_distance, cattle)
+      birds.place(@bird, place)
+      @take_over(spot, cattle)
+      return spot.bird
+    }
+
+    goal = place
+  } else if spot.cell.is_within(1, here) {
+    @take_over(spot, cattle)
+    return none
+  }
+
+  nearest = birds.reach(@bird, cattle).min_by(cell => cell.squared_distance(goal))
+  birds.place(@bird, nearest else panic("it can always stay where it is"))
+  none
+}
+
+// The old owner's catches have been answered, so they're no reason to come after it again.
+fn Rival.take_over(edit self, spot: Catch, cattle: Herd) {
+  @follow(cattle.nearest_to(spot.cell))
+  @guards_for = guarding_minutes
+  @memory.retain(seen => seen.caught.bird != spot.bird)
 }
 
 // A rival can't read the grass, so it expects its cow to keep straight on.
@@ -34,7 +123,7 @@ fn station(cow: Cow) -> Cell {
 }
 
 // Steps under a leap if one is in reach, and otherwise toward its station.
-pub fn Rival.act(self, edit birds: Flock, cattle: Herd, leaps: [Leap]) {
+fn Rival.forage(self, edit birds: Flock, cattle: Herd, leaps: [Leap]) {
   goal = station(cattle.cows[@cow])
   choices = birds.reach(@bird, cattle)
   best = choices.min_by(

@@ -20,7 +20,7 @@ fn flock_with(you: Cell, sedge: Cell, pike: Cell = at(25, 17)) -> Flock {
 test "a rival walks around its cow to stand ahead of her" {
   var birds = flock_with(you: at(0, 17), sedge: at(6, 8)), rival = Rival.new(:sedge, 0)
   for _ in 0..8 {
-    rival.act(edit birds, cattle, [])
+    _ = rival.act(edit birds, cattle, [])
     expect not cattle.covers(birds.cell_of(:sedge, cattle))
   }
 
@@ -31,16 +31,71 @@ test "it steps under the most that are landing, unless another bird is there fir
   (you, expected) = each((at(0, 17), at(12, 7)), (at(12, 7), at(12, 9)))
   var birds = flock_with(you, sedge: at(13, 8)), rival = Rival.new(:sedge, 0)
   leaps = [at(12, 9), at(12, 7), at(12, 7)].map(to => Leap { from: at(11, 8), to, is_high: false })
-  rival.act(edit birds, cattle, leaps)
+  _ = rival.act(edit birds, cattle, leaps)
   expect birds.cell_of(:sedge, cattle) == expected
 }
 
 test "it tries another cow after a quarter of an hour without a catch" {
   var rival = Rival.new(:sedge, 4)
-  for _ in 0..10 { rival.watch([]) }
-  rival.watch([Catch { bird: :sedge, cell: at(1, 1) }])
-  for _ in 0..14 { rival.watch([]) }
+  for _ in 0..10 { rival.watch([], at(0, 0), 0) }
+  rival.watch([Catch { bird: :sedge, cell: at(1, 1) }], at(1, 1), 0)
+  for _ in 0..14 { rival.watch([], at(0, 0), 0) }
   expect rival.cow == 4
-  rival.watch([])
+  rival.watch([], at(0, 0), 0)
   expect rival.cow == 0
+}
+
+fn meal(bird: Bird, cell: Cell, count: Size) -> List<Catch> {
+  List.filled(count, Catch { bird, cell })
+}
+
+// Pike is following another cow, and has seen these catches from (18, 8).
+fn pike_who_saw(catches: [Catch]) -> Rival {
+  var pike = Rival.new(:pike, 3)
+  pike.watch(catches, at(18, 8), 0)
+  pike
+}
+
+test "it wants the place of a smaller bird that it saw eat three more than itself" {
+  spot = Catch { bird: :you, cell: at(13, 8) }
+  expect pike_who_saw(meal(:you, spot.cell, 2)).coveted() is none
+  expect pike_who_saw(meal(:you, spot.cell, 3)).coveted() == spot
+  expect pike_who_saw(meal(:you, spot.cell, 3) + meal(:pike, at(18, 8), 1)).coveted() is none
+  expect pike_who_saw(meal(:you, spot.cell, 3) + meal(:sedge, at(20, 8), 4)).coveted()?.bird
+    == :sedge
+  expect pike_who_saw(meal(:duke, spot.cell, 9)).coveted() is none
+}
+
+test "catches count for nothing if they're out of sight, scattered or long ago" {
+  expect pike_who_saw(meal(:you, at(10, 8), 9)).coveted() is none
+  expect pike_who_saw(meal(:you, at(13, 8), 2) + meal(:you, at(23, 8), 2)).coveted() is none
+
+  var pike = pike_who_saw(meal(:you, at(11, 8), 9))
+  pike.watch([], at(18, 8), 14)
+  expect pike.coveted() is not none
+  pike.watch([], at(18, 8), 15)
+  expect pike.coveted() is none
+}
+
+test "it walks over, takes the place and the cow, and guards them for a while" {
+  var birds = flock_with(you: at(13, 8), sedge: at(0, 17), pike: at(18, 8))
+  var pike = pike_who_saw(meal(:you, at(13, 8), 3))
+  for _ in 0..4 { expect pike.act(edit birds, cattle, []) is none }
+  expect pike.act(edit birds, cattle, []) == :you
+  expect birds.cell_of(:pike, cattle) == at(13, 8) and pike.cow == 0
+  expect birds.egret(:you).is_flustered and not birds.cell_of(:you, cattle).is_within(3, at(13, 8))
+
+  for minute in 1..=20 {
+    birds.place(:you, at(14, 9))
+    expect (pike.act(edit birds, cattle, []) == :you) == (minute <= 15)
+    pike.watch(meal(:pike, at(13, 8), 1), at(13, 8), minute)
+  }
+}
+
+test "it goes to where it saw the catches, and not after a bird that has left or is riding" {
+  var birds = flock_with(you: at(13, 8), sedge: at(0, 17), pike: at(18, 8))
+  var pike = pike_who_saw(meal(:you, at(13, 8), 3))
+  birds.egrets[0].perch = each(flock.Perch.riding(0), flock.Perch.ground(at(16, 13)))
+  for _ in 0..8 { expect pike.act(edit birds, cattle, []) is none }
+  expect birds.cell_of(:pike, cattle) == at(13, 8) and pike.cow == 0 and pike.coveted() is none
 }

@@ -88,14 +88,28 @@ fn news(app: App) -> Text {
     sentences.insert(0, "Snap! {catches.with_noun("grasshopper", "grasshoppers")}.")
   }
 
+  if warning(app) is some(sentence) { sentences.push(sentence) }
   sentences.join(" ")
+}
+
+// A rival that's coming for the player is heard before it's seen.
+fn warning(app: App) -> Text? {
+  raiders = app.morning.rivals.filter(rival => rival.coveted()?.bird == :you)
+  if raiders.is_empty() { return none }
+  seen = raiders.first_where(rival => app.outlook.sees(app.morning.cell_of(rival.bird)))
+  if seen is some(rival) {
+    "{rival.bird.title} is coming for your place."
+  } else {
+    "Something croaks. You've been seen eating."
+  }
 }
 
 fn describe(event: morning.Event) -> Text? {
   match event {
     :caught(_) | :stepped(_, _) => none
     :nearly_trodden(:you, id) => "{names[id]} nearly treads on you!"
-    :nearly_trodden(_, _) => none
+    :driven_off(:you, rival) => "{rival.title} drives you off!"
+    :nearly_trodden(_, _) | :driven_off(_, _) => none
   }
 }
 
