@@ -55,9 +55,9 @@ table company_at(paces: Int) -> Company {
 }
 
 table grazing_minutes(height: Height) -> Size {
-  0 or 1 => 2
-  2 or 3 => 3
-  4      => 4
+  0      => 2
+  1 or 2 => 3
+  3 or 4 => 4
 }
 
 pub fn Cow.thirst(self) -> Thirst { thirst_at(@dry_minutes) }

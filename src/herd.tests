@@ -50,7 +50,7 @@ test "a cow that has strayed turns toward her nearest companion" {
 }
 
 test "she grazes a cell bare, and stays longer where it was tall" {
-  (height, minutes) = each((1, 2), (2, 3), (3, 3), (4, 4))
+  (height, minutes) = each((0, 2), (1, 3), (2, 3), (3, 4), (4, 4))
   var herd = herd_with(), pasture = grass(0, height, 0)
   expect herd.pass_minute(0, edit pasture) == Step { cell: ahead, heading: :east }
   expect pasture.height_at(ahead) == 0

@@ -5,10 +5,10 @@ import ./grid { Cell }
 import ./herd { Cow, Herd }
 import ./swarm { Catch, Leap }
 
-const sight = 7
+const sight = 6
 const memory_minutes = 15
 const spot_radius = 4  // Catches that are this near to each other count as one spot.
-const envy = 3         // how many more catches than its own make a spot worth taking
+const envy = 4         // how many more catches than its own make a spot worth taking
 const guarding_minutes = 15
 const driving_distance = 3
 const patience = 15  // how many minutes without a catch make a rival try another cow
@@ -30,7 +30,7 @@ pub fn Rival.new(bird: Bird, cow: herd.Id) -> Rival { Rival { bird, cow } }
 pub fn Rival.watch(edit self, catches: [Catch], eye: Cell, minute: Size) {
   // All that it learns is catches that really happened, within its sight.
   claim every seen in @memory {
-    (old @memory).has(seen) or (catches.has(seen.caught) and seen.caught.cell.is_within(7, eye))
+    (old @memory).has(seen) or (catches.has(seen.caught) and seen.caught.cell.is_within(6, eye))
   }
 
   @memory.retain(seen => minute - seen.minute < memory_minutes)
@@ -60,7 +60,7 @@ pub fn Rival.coveted(self) -> Catch? {
     spot.bird.is_smaller_than(@bird)
       and @memory.any(seen => seen.caught == spot)
       and @memory.count(seen => seen.caught.bird == spot.bird)
-        >= @memory.count(seen => seen.caught.bird == @bird) + 3
+        >= @memory.count(seen => seen.caught.bird == @bird) + 4
   }
 
   smaller = Bird.all.filter(bird => bird.is_smaller_than(@bird))

@@ -56,21 +56,21 @@ fn pike_who_saw(catches: [Catch]) -> Rival {
   pike
 }
 
-test "it wants the place of a smaller bird that it saw eat three more than itself" {
+test "it wants the place of a smaller bird that it saw eat four more than itself" {
   spot = Catch { bird: :you, cell: at(13, 8) }
-  expect pike_who_saw(meal(:you, spot.cell, 2)).coveted() is none
-  expect pike_who_saw(meal(:you, spot.cell, 3)).coveted() == spot
-  expect pike_who_saw(meal(:you, spot.cell, 3) + meal(:pike, at(18, 8), 1)).coveted() is none
-  expect pike_who_saw(meal(:you, spot.cell, 3) + meal(:sedge, at(20, 8), 4)).coveted()?.bird
+  expect pike_who_saw(meal(:you, spot.cell, 3)).coveted() is none
+  expect pike_who_saw(meal(:you, spot.cell, 4)).coveted() == spot
+  expect pike_who_saw(meal(:you, spot.cell, 4) + meal(:pike, at(18, 8), 1)).coveted() is none
+  expect pike_who_saw(meal(:you, spot.cell, 4) + meal(:sedge, at(20, 8), 5)).coveted()?.bird
     == :sedge
   expect pike_who_saw(meal(:duke, spot.cell, 9)).coveted() is none
 }
 
 test "catches count for nothing if they're out of sight, scattered or long ago" {
-  expect pike_who_saw(meal(:you, at(10, 8), 9)).coveted() is none
+  expect pike_who_saw(meal(:you, at(11, 8), 9)).coveted() is none
   expect pike_who_saw(meal(:you, at(13, 8), 2) + meal(:you, at(23, 8), 2)).coveted() is none
 
-  var pike = pike_who_saw(meal(:you, at(11, 8), 9))
+  var pike = pike_who_saw(meal(:you, at(12, 8), 9))
   pike.watch([], at(18, 8), 14)
   expect pike.coveted() is not none
   pike.watch([], at(18, 8), 15)
@@ -79,7 +79,7 @@ test "catches count for nothing if they're out of sight, scattered or long ago" 
 
 test "it walks over, takes the place and the cow, and guards them for a while" {
   var birds = flock_with(you: at(13, 8), sedge: at(0, 17), pike: at(18, 8))
-  var pike = pike_who_saw(meal(:you, at(13, 8), 3))
+  var pike = pike_who_saw(meal(:you, at(13, 8), 4))
   for _ in 0..4 { expect pike.act(edit birds, cattle, []) is none }
   expect pike.act(edit birds, cattle, []) == :you
   expect birds.cell_of(:pike, cattle) == at(13, 8) and pike.cow == 0
@@ -94,7 +94,7 @@ test "it walks over, takes the place and the cow, and guards them for a while" {
 
 test "it goes to where it saw the catches, and not after a bird that has left or is riding" {
   var birds = flock_with(you: at(13, 8), sedge: at(0, 17), pike: at(18, 8))
-  var pike = pike_who_saw(meal(:you, at(13, 8), 3))
+  var pike = pike_who_saw(meal(:you, at(13, 8), 4))
   birds.egrets[0].perch = each(flock.Perch.riding(0), flock.Perch.ground(at(16, 13)))
   for _ in 0..8 { expect pike.act(edit birds, cattle, []) is none }
   expect birds.cell_of(:pike, cattle) == at(13, 8) and pike.cow == 0 and pike.coveted() is none

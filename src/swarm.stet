@@ -18,7 +18,7 @@ pub data Catch { bird: Bird, cell: Cell }
 
 pub type Swarm { pub readonly hoppers: List<Hopper> }
 
-const rich_patches = 5
+const rich_patches = 9
 const longest_leap = 3
 
 pub fn Swarm.hiding_at(cells: [Cell]) -> Swarm {
@@ -31,8 +31,8 @@ pub fn Swarm.hatch(pasture: Pasture, edit rng: Rng) -> Swarm {
   var homes = List<Cell>()
   for cell in grid.cells {
     if pasture.is_water(cell) { continue }
-    is_rich = patches.any(patch => cell.is_within(3, patch))
-    homes.grow_by(if is_rich { rng.between(2, 4) } else { rng.below(2) }, cell)
+    is_rich = patches.any(patch => cell.is_within(2, patch))
+    homes.grow_by(if is_rich { rng.between(2, 4) } else if rng.below(4) == 0 { 1 } else { 0 }, cell)
   }
 
   Swarm.hiding_at(homes)
