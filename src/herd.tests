@@ -67,11 +67,12 @@ test "a cow that's boxed in turns around" {
   expect herd.cows[0].head == Cell { x: 24, y: 0 } and herd.cows[0].heading == :west
 }
 
-test "all morning the cows keep apart and out of the pond, and each gets a drink" (seed: u32) {
+// This runs past the end of a morning, since other cows can keep one from the pond for an hour.
+fn check_five_hours(seed: u32) {
   var rng = random.new(seed)
   var pasture = Pasture.grow(edit rng)
   var herd = Herd.scatter(pasture, edit rng), have_drunk = Set<Int>()
-  for _ in 0..180 {
+  for _ in 0..300 {
     covered = herd.cows.flat_map(cow => [cow.head, cow.back])
     expect Set.of(covered).size == 2 * size and not covered.any(cell => pasture.is_water(cell))
     for id in 0..size {
@@ -83,4 +84,12 @@ test "all morning the cows keep apart and out of the pond, and each gets a drink
   }
 
   expect have_drunk.size == size
+}
+
+test "the cows keep apart and out of the pond, and each gets a drink" (seed: u32) {
+  check_five_hours(seed)
+}
+
+test "a cow gets to the pond in the end, even if another walks beside her" {
+  check_five_hours(each(2881, 5863, 5990, 6402, 11507, 12287, 13204, 19813))
 }
