@@ -4,6 +4,7 @@ import ./morning { Morning, Move }
 import ./outlook { Outlook }
 
 pub type App {
+  pub readonly seed: u32,
   pub readonly morning: Morning,
   pub readonly outlook: Outlook,
   pub readonly refusal: Refusal? = none,  // why the last key did nothing
@@ -11,7 +12,7 @@ pub type App {
 
 pub fn App.new(seed: u32) -> App {
   morning = Morning.new(seed)
-  App { morning, outlook: Outlook.new(morning) }
+  App { seed, morning, outlook: Outlook.new(morning) }
 }
 
 pub fn App.play(edit self, move: Move) {
@@ -23,3 +24,7 @@ pub fn App.play(edit self, move: Move) {
 
   @outlook.look(@morning)
 }
+
+pub fn App.replay(edit self) { self = App.new(@seed) }
+
+pub fn App.start_next_morning(edit self) { self = App.new(@seed +% 1) }

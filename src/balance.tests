@@ -57,7 +57,7 @@ fn choose(app: App, strategy: Strategy) -> Move {
 
 fn played(seed: u32, strategy: Strategy) -> App {
   var app = App.new(seed)
-  for _ in 0..180 { app.play(choose(app, strategy)) }
+  while not app.morning.is_over() { app.play(choose(app, strategy)) }
   app
 }
 
@@ -79,7 +79,7 @@ test "ground that's been worked runs out" {
   var fresh = List<Size>(), worked = List<Size>()
   for seed in 0..10 {
     var app = App.new(u32(seed)), trodden = Set<Cell>()
-    for _ in 0..180 {
+    while not app.morning.is_over() {
       app.play(choose(app, :choose_cows))
       for event in app.morning.events {
         :stepped(_, hoof) = event else continue

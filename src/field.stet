@@ -15,11 +15,13 @@ pub const columns = grid.width * cell_columns
 const remembered = Style { color: :numbered(65), background: :numbered(235), dim: true }
 
 // What one cell shows.
-data Tile { text: Str, style: Style }
+data Tile { text: Text, style: Style }
 
 fn tile(text: Str, color: u8, background: u8, bold: Bool = false) -> Tile {
   Tile { text, style: Style { color: :numbered(color), background: :numbered(background), bold } }
 }
+
+const water = tile("~ ~", 117, 25)
 
 table grass_tile(height: Height) -> Tile {
   0 => tile("   ", 137, 58)
@@ -30,7 +32,7 @@ table grass_tile(height: Height) -> Tile {
 }
 
 fn ground_tile(morning: Morning, outlook: Outlook, cell: Cell) -> Tile {
-  if morning.pasture.is_water(cell) { return tile("~ ~", 117, 25) }
+  if morning.pasture.is_water(cell) { return water }
   height = outlook.height_at(cell) else return tile("   ", 238, 233)
   grass = grass_tile(height)
   if outlook.sees(cell) { return grass }
@@ -104,4 +106,28 @@ pub fn draw(edit frame: Frame, morning: Morning, outlook: Outlook) {
   }
 
   draw_landings(edit frame, morning, outlook)
+}
+
+// Shows all of the grass, and how many grasshoppers are left in each cell.
+pub fn reveal_all(edit frame: Frame, morning: Morning) {
+  for cell in grid.cells {
+    ground = if morning.pasture.is_water(cell) {
+      water
+    } else {
+      grass_tile(morning.pasture.height_at(cell))
+    }
+
+    left = morning.swarm.left_at(cell)
+    style = Style {
+      ..ground.style,
+      color: :numbered(if left > 1 { 226 } else { 143 }),
+      bold: left > 1,
+    }
+
+    put(
+      edit frame,
+      cell,
+      if left == 0 { ground } else { Tile { text: "{left} ".pad_start(3), style } },
+    )
+  }
 }

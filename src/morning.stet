@@ -7,6 +7,12 @@ import ./pasture { Pasture }
 import ./rival { Rival }
 import ./swarm { Catch, Swarm }
 
+pub const minutes = 180
+
+// How many grasshoppers win the morning, and how many do so in style.
+pub const full_belly = 35
+pub const feast = 50
+
 pub type Move = wait | walk(Direction) | ride(herd.Id)
 
 pub type Event =
@@ -39,6 +45,8 @@ pub fn Morning.new(seed: u32) -> Morning {
 
 pub fn Morning.cell_of(self, bird: Bird) -> Cell { @flock.cell_of(bird, @herd) }
 
+pub fn Morning.is_over(self) -> Bool { @minute >= minutes }
+
 // Fails with a `flock.Refusal` if the move can't be made.
 pub fn Morning.play(edit self, move: Move) {
   claim if fails { identical(self, old self) }
@@ -56,6 +64,7 @@ pub fn Morning.play(edit self, move: Move) {
     }
   }
 
+  if @is_over() { fail flock.Refusal.too_late }
   match move {
     :wait => {}
     :walk(direction) => @flock.walk(:you, direction, @herd)

@@ -119,3 +119,10 @@ test "rivals are moved by what's eaten, and not by what's hidden" (seed: u32) {
     expect plain.flock == baited.flock and plain.herd == baited.herd
   }
 }
+
+test "the morning ends after three hours" {
+  var morning = Morning.new(1)
+  for _ in 0..180 { morning.play(:wait) }
+  expect morning.is_over()
+  expect morning.play(:wait) fails :too_late
+}

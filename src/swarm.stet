@@ -42,6 +42,13 @@ pub fn Swarm.leaps(self) -> List<Leap> {
   @hoppers.filter_map(hopper => if hopper is :leaping(leap) { leap } else { none })
 }
 
+// For the end of the morning, when the player is shown what was missed.
+pub fn Swarm.left_at(self, cell: Cell) -> Size {
+  @hoppers.count(
+    hopper => hopper == :hidden(cell) or (hopper is :leaping(leap) and leap.to == cell)
+  )
+}
+
 pub fn Swarm.eaten_by(self, bird: Bird) -> Size { @hoppers.count(hopper => hopper == :eaten(bird)) }
 
 // Whether `to` is farther than the hoof is from the cell that the cow stepped out of.

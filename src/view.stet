@@ -1,13 +1,15 @@
 // What the screen shows, and what each key does.
 import extra/term_ui as ui
-import extra/tui { Key, Style }
+import extra/tui { Frame, Key, Style }
 import ./app { App }
 import ./field
 import ./flock { Refusal }
 import ./grid
 import ./herd
 import ./morning { Move }
+import ./pages
 
+const faint = Style { dim: true }
 const dawn_hour = 6
 const card_columns = 16
 const names: [Str; herd.size] = ["Bess", "Clover", "Dot", "Fern", "Hazel"]
@@ -35,11 +37,18 @@ table excuse(refusal: Refusal) -> Text {
   :fenced                => "The fence is in the way."
   :cow_in_the_way        => "A cow is in the way."
   :bird_in_the_way(bird) => "{bird.title} is bigger than you, and won't budge."
+  :too_late              => "The morning is over."
   :too_far(id)           => "{names[id]} is too far off. Get nearer, or ride a cow that is."
 }
 
 // This runs again after every key or timer, so change the state only inside a handler.
 pub fn show(edit app: App) {
+  if ui.is_pressed(:escape) { ui.quit() }
+  heading(app)
+  if app.morning.is_over() { show_results(edit app) } else { show_play(edit app) }
+}
+
+fn show_play(edit app: App) {
   ui.intercept_keys(event => {
     :key(key, :plain) = event else return false
     move = move_for(key) else return false
@@ -47,22 +56,37 @@ pub fn show(edit app: App) {
     true
   })
 
-  if ui.is_pressed(:escape) { ui.quit() }
-
-  ui.label("{clock(app.morning.minute)}   Eaten {app.morning.swarm.eaten_by(:you)}", style: Style {
-    bold: true,
-  })
-
-  ui.canvas(width: :fixed(field.columns), height: :fixed(grid.height), (edit frame) => {
-    field.draw(edit frame, app.morning, app.outlook)
-  })
-
+  field_canvas((edit frame) => field.draw(edit frame, app.morning, app.outlook))
   ui.row(() => {
     for id in 0..herd.size { cow_card(app, id) }
   })
 
   ui.label(news(app))
-  ui.label("qwe/a d/zxc or arrows walk   s wait   1-5 ride   Esc quit", style: Style { dim: true })
+  ui.label("qwe/a d/zxc or arrows walk   s wait   1-5 ride   Esc quit", style: faint)
+}
+
+// Neither of its keys is a move, so one that's still held down can't skip the results.
+fn show_results(edit app: App) {
+  if ui.is_pressed(:char('n')) { app.start_next_morning() }
+  if ui.is_pressed(:char('r')) { app.replay() }
+  field_canvas((edit frame) => field.reveal_all(edit frame, app.morning))
+  pages.results(app.morning, app.seed)
+  ui.label("n next morning   r this one again   Esc quit", style: faint)
+}
+
+fn field_canvas(draw: fn(edit Frame)) {
+  ui.canvas(width: :fixed(field.columns), height: :fixed(grid.height), draw: draw)
+}
+
+fn heading(app: App) {
+  eaten = app.morning.swarm.eaten_by(:you)
+  belly = min(eaten, morning.full_belly)
+  ui.row(gap: 2, () => {
+    ui.label("{clock(app.morning.minute)} of {clock(morning.minutes)}", style: Style { bold: true })
+    ui.label("Eaten {eaten} of {morning.full_belly}", style: Style { bold: true })
+    color: tui.Color = if belly == morning.full_belly { :green } else { :yellow }
+    ui.label("■".repeat(belly) + "·".repeat(morning.full_belly - belly), style: Style { color })
+  })
 }
 
 // Says when a cow will step, what besides the grass will sway her, and what she stirred lately.
@@ -74,8 +98,8 @@ fn cow_card(app: App, id: herd.Id) {
   style = Style { color: :numbered(field.coats[id]), bold: cow.steps_in == 1 }
   ui.column(width: :fixed(card_columns), () => {
     ui.label("{id + 1} {names[id]} {"•".repeat(cow.steps_in)}", style: style)
-    ui.label(if moods.is_empty() { "grazing" } else { moods.join(" ") }, style: Style { dim: true })
-    ui.label("stirs {counts.join(" ")}", style: Style { dim: true })
+    ui.label(if moods.is_empty() { "grazing" } else { moods.join(" ") }, style: faint)
+    ui.label("stirs {counts.join(" ")}", style: faint)
   })
 }
 

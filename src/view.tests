@@ -56,3 +56,32 @@ test "a cow's number flies the egret to her back" {
   _ = type_keys(edit app, "2{id + 1}")
   expect app.morning.flock.egret(:you).perch == :riding(id)
 }
+
+test "the results show every score, and each grasshopper that's left" {
+  var app = App.new(7)
+  screen = type_keys(edit app, "s".repeat(200))
+  expect screen.contains("9:00 of 9:00")
+    and screen.contains("hungry")
+    and screen.contains("morning 7.")
+  swarm = app.morning.swarm
+  var total = 0
+  for bird in flock.Bird.all {
+    expect screen.contains("{bird.title} {swarm.eaten_by(bird)}")
+    total += swarm.eaten_by(bird)
+  }
+
+  for line in screen.lines()[1..1 + grid.height] {
+    for digits in line.split_in(ascii_set_where(c => not c.is_digit())) {
+      if digits.to_int() is some(count) { total += count }
+    }
+  }
+
+  expect total == App.new(7).morning.swarm.hoppers.size
+}
+
+test "n and r start a morning, but only once this one is over" {
+  (key, seed) = each(("n", 8), ("r", 7))
+  var app = App.new(7)
+  expect type_keys(edit app, "s{key}").contains("6:01")
+  expect type_keys(edit app, "s".repeat(179) + key).contains("6:00") and app.seed == seed
+}
