@@ -1,5 +1,5 @@
 // Draws the pasture and what's in it. Everything can be told apart without color.
-import extra/tui { Frame, Style }
+import extra/tui { Color, Frame, Run, Style }
 import ./flock { Bird }
 import ./grid { Cell, Heading }
 import ./herd { Cow }
@@ -10,37 +10,34 @@ import ./swarm { Leap }
 
 const cell_columns = 3
 
-pub const columns = grid.width * cell_columns
-
-const remembered = Style { color: :numbered(65), background: :numbered(235), dim: true }
-
-// What one cell shows.
-data Tile { text: Text, style: Style }
-
-fn tile(text: Str, color: u8, background: u8, bold: Bool = false) -> Tile {
-  Tile { text, style: Style { color: :numbered(color), background: :numbered(background), bold } }
-}
-
-const water = tile("~ ~", 117, 25)
-
-table grass_tile(height: Height) -> Tile {
-  0 => tile("   ", 137, 58)
-  1 => tile(" . ", 143, 22)
-  2 => tile(" v ", 107, 22)
-  3 => tile(`\ /`, 77, 22)
-  4 => tile(`\|/`, 155, 28)
-}
-
-fn ground_tile(morning: Morning, outlook: Outlook, cell: Cell) -> Tile {
-  if morning.pasture.is_water(cell) { return water }
-  height = outlook.height_at(cell) else return tile("   ", 238, 233)
-  grass = grass_tile(height)
-  if outlook.sees(cell) { return grass }
-  Tile { text: grass.text, style: remembered }
-}
+// There's a column of fence on each side.
+pub const columns = grid.width * cell_columns + 2
 
 // The color of each cow's coat.
 pub const coats: [u8; herd.size] = [180, 173, 223, 138, 179]
+
+const ink = Color.numbered(16)
+const yellow = Color.numbered(226)
+const fence = Style { color: :numbered(137), background: :numbered(234) }
+const remembered = Style { color: :numbered(65), background: :numbered(235), dim: true }
+
+// A tile is what one cell shows.
+fn tile(text: Str, color: Color, background: Color, bold: Bool = false) -> Run {
+  Run { text, style: Style { color, background, bold } }
+}
+
+const water = tile(" ~ ", :numbered(117), :numbered(25))
+const unseen = tile("   ", ink, :numbered(234))
+
+// These shades stay green and brown when they are rounded to 256 colors, where duller ones turn
+// gray.
+pub table grass_tile(height: Height) -> Run {
+  0 => tile("   ", :numbered(137), :rgb(104, 76, 24))
+  1 => tile(" . ", :numbered(107), :rgb(70, 84, 14))
+  2 => tile(" v ", :numbered(107), :rgb(30, 88, 12))
+  3 => tile(" Y ", :numbered(113), :rgb(24, 112, 18))
+  4 => tile(`\|/`, :numbered(156), :rgb(28, 138, 34))
+}
 
 // A cow's face is on the side that she's heading for.
 table face(heading: Heading) -> Str {
@@ -51,83 +48,126 @@ table face(heading: Heading) -> Str {
 }
 
 // Her back has her number on it, and her tail.
-fn back(cow: Cow, number: Int) -> Text {
-  match cow.heading {
-    :east => "~{number} "
-    :west => " {number}~"
-    :north | :south => "({number})"
+pub fn back_tile(id: herd.Id, heading: Heading) -> Run {
+  text = match heading {
+    :east => "~{id + 1} "
+    :west => " {id + 1}~"
+    :north | :south => "({id + 1})"
+  }
+
+  tile(text, ink, :numbered(coats[id]))
+}
+
+pub fn head_tile(id: herd.Id, heading: Heading, is_about_to_step: Bool) -> Run {
+  if is_about_to_step {
+    return tile(face(heading), :numbered(231), :numbered(124), bold: true)
+  }
+
+  tile(face(heading), ink, :numbered(coats[id]), bold: true)
+}
+
+table plumage(bird: Bird) -> Color {
+  :you   => :numbered(231)
+  :sedge => :numbered(152)
+  :pike  => :numbered(147)
+  :duke  => :numbered(183)
+}
+
+pub type Pose = standing | swallowing | flapping
+
+pub fn bird_tile(bird: Bird, pose: Pose) -> Run {
+  mark = if bird is :you { "@" } else { bird.title[..1] }
+  match pose {
+    :standing => tile("({mark}>", ink, plumage(bird), bold: true)
+    :swallowing => tile("({mark}<", :numbered(28), plumage(bird), bold: true)
+    :flapping => tile("\\{mark}/", :numbered(160), plumage(bird), bold: true)
   }
 }
 
-fn draw_cow(edit frame: Frame, id: herd.Id, cow: Cow) {
-  put(edit frame, cow.back, tile(back(cow, id + 1), 16, coats[id]))
-  put(edit frame, cow.head, tile(face(cow.heading), 16, coats[id], bold: true))
+fn pose_of(morning: Morning, bird: Bird) -> Pose {
+  was_driven = morning.events.any(event => event is :driven_off(victim, _) and victim == bird)
+  if was_driven or morning.flock.egret(bird).is_flustered { return :flapping }
+  has_eaten = morning.events.any(event => event is :caught(caught) and caught.bird == bird)
+  if has_eaten { :swallowing } else { :standing }
 }
 
-// Marks the cell that these leaps end on, with a star for each that's about to land.
-fn landing_tile(leaps: [Leap]) -> Tile {
-  match leaps.count(leap => not leap.is_high) {
-    0 => tile(" + ", 16, 142, bold: true)
-    1 => tile(" * ", 16, 226, bold: true)
-    2 => tile("* *", 16, 226, bold: true)
-    else => tile("***", 16, 226, bold: true)
+// Marks a cell that leaps end on, with a star for each that's about to land.
+pub table landing_tile(about_to_land: Size) -> Run {
+  0    => tile(" + ", ink, :numbered(143), bold: true)
+  1    => tile(" * ", ink, yellow, bold: true)
+  2    => tile("* *", ink, yellow, bold: true)
+  else => tile("***", ink, yellow, bold: true)
+}
+
+fn put(edit frame: Frame, cell: Cell, tile: Run) {
+  frame.put(1 + cell.x * cell_columns, cell.y, tile.text, tile.style)
+}
+
+fn draw_fence(edit frame: Frame) {
+  for row in 0..grid.height {
+    for column in [0, columns - 1] {
+      frame.put(column, row, if row % 3 == 1 { "╫" } else { "║" }, fence)
+    }
+  }
+}
+
+fn ground_tile(morning: Morning, outlook: Outlook, cell: Cell) -> Run {
+  if morning.pasture.is_water(cell) { return water }
+  grass = grass_tile(outlook.height_at(cell) else return unseen)
+  if outlook.sees(cell) { grass } else { Run { ..grass, style: remembered } }
+}
+
+// Underlines the grass that a cow is choosing from, to show the player where to look.
+fn draw_choices(edit frame: Frame, morning: Morning, outlook: Outlook, cow: Cow) {
+  for step in cow.steps() {
+    if not outlook.sees(step.cell) or morning.pasture.is_water(step.cell) { continue }
+    var grass = ground_tile(morning, outlook, step.cell)
+    grass.style = Style { ..grass.style, color: :numbered(231), bold: true, underline: true }
+    put(edit frame, step.cell, grass)
   }
 }
 
 // A mark that an animal is standing on shows at the cell's edge.
-fn draw_landings(edit frame: Frame, morning: Morning, outlook: Outlook) {
-  for cell, leaps in outlook.leaps.group_by(leap => leap.to) {
-    mark = landing_tile(leaps)
+fn draw_landings(edit frame: Frame, morning: Morning, leaps: [Leap]) {
+  for cell, group in leaps.group_by(leap => leap.to) {
+    mark = landing_tile(group.count(leap => not leap.is_high))
     if morning.flock.is_free(cell, morning.herd) {
       put(edit frame, cell, mark)
     } else {
-      put(edit frame, cell, Tile { ..mark, text: mark.text.trim()[..1] })
+      put(edit frame, cell, Run { ..mark, text: mark.text.trim()[..1] })
     }
   }
 }
 
-table bird_tile(bird: Bird) -> Tile {
-  :you   => tile("(@>", 16, 231, bold: true)
-  :sedge => tile("(S>", 16, 152, bold: true)
-  :pike  => tile("(P>", 16, 146, bold: true)
-  :duke  => tile("(D>", 231, 61, bold: true)
-}
-
-fn put(edit frame: Frame, cell: Cell, tile: Tile) {
-  frame.put(cell.x * cell_columns, cell.y, tile.text, tile.style)
-}
-
 pub fn draw(edit frame: Frame, morning: Morning, outlook: Outlook) {
+  draw_fence(edit frame)
   for cell in grid.cells { put(edit frame, cell, ground_tile(morning, outlook, cell)) }
-  for id, cow in morning.herd.cows { draw_cow(edit frame, id, cow) }
-  for bird in Bird.all {
-    cell = morning.cell_of(bird)
-    if outlook.sees(cell) { put(edit frame, cell, bird_tile(bird)) }
+
+  nearest = morning.herd.nearest_to(morning.cell_of(:you))
+  draw_choices(edit frame, morning, outlook, morning.herd.cows[nearest])
+  for id, cow in morning.herd.cows {
+    put(edit frame, cow.back, back_tile(id, cow.heading))
+    put(edit frame, cow.head, head_tile(id, cow.heading, cow.steps_in == 1))
   }
 
-  draw_landings(edit frame, morning, outlook)
+  for bird in Bird.all {
+    cell = morning.cell_of(bird)
+    if outlook.sees(cell) {
+      put(edit frame, cell, bird_tile(bird, pose_of(morning, bird)))
+    }
+  }
+
+  draw_landings(edit frame, morning, outlook.leaps)
 }
 
 // Shows all of the grass, and how many grasshoppers are left in each cell.
 pub fn reveal_all(edit frame: Frame, morning: Morning) {
+  draw_fence(edit frame)
   for cell in grid.cells {
-    ground = if morning.pasture.is_water(cell) {
-      water
-    } else {
-      grass_tile(morning.pasture.height_at(cell))
-    }
-
+    grass = grass_tile(morning.pasture.height_at(cell))
     left = morning.swarm.left_at(cell)
-    style = Style {
-      ..ground.style,
-      color: :numbered(if left > 1 { 226 } else { 143 }),
-      bold: left > 1,
-    }
-
-    put(
-      edit frame,
-      cell,
-      if left == 0 { ground } else { Tile { text: "{left} ".pad_start(3), style } },
-    )
+    count = tile("{left} ".pad_start(cell_columns), yellow, grass.style.background, bold: left > 1)
+    shown = if morning.pasture.is_water(cell) { water } else if left > 0 { count } else { grass }
+    put(edit frame, cell, shown)
   }
 }

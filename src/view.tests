@@ -44,7 +44,7 @@ test "each cow is on the field, and has a card below it" {
   var app = App.new(1)
   lines = type_keys(edit app, "").lines().map(line => "{line}")
   for id, cow in app.morning.herd.cows {
-    expect lines[1 + cow.back.y].char_list()[cow.back.x * 3 + 1] == "{id + 1}".char_list()[0]
+    expect lines[1 + cow.back.y].char_list()[cow.back.x * 3 + 2] == "{id + 1}".char_list()[0]
     expect lines[1 + grid.height].contains("{id + 1} {names[id]} {"•".repeat(cow.steps_in)} ")
       or lines[1 + grid.height].ends_with("{id + 1} {names[id]} {"•".repeat(cow.steps_in)}")
   }

@@ -1,0 +1,45 @@
+import ./app { App }
+
+fn drawn(app: App) -> Frame {
+  var frame = Frame.new((columns, grid.height))
+  draw(edit frame, app.morning, app.outlook)
+  frame
+}
+
+// Returns the three characters that are drawn for each cell, in reading order.
+fn tiles(frame: Frame) -> List<Text> {
+  frame.text().lines().flat_map(line => {
+    line.char_list()[1..columns - 1]
+      .chunks(cell_columns)
+      .map(chars => chars.map(c => "{c}").join(""))
+  })
+}
+
+test "marks show only where a leap is ending, and rivals only where they're in sight" (
+  seed: u32,
+  moves: List<morning.Move>,
+) {
+  var app = App.new(seed)
+  for move in moves.first_items(40) {
+    app.play(move)
+    leaps = app.morning.swarm.leaps()
+    for i, text in tiles(drawn(app)) {
+      cell = grid.cells[i]
+      is_landing = leaps.any(
+        leap => leap.to == cell and (app.outlook.sees(leap.from) or app.outlook.sees(cell))
+      )
+      expect (text.has('*') or text.has('+')) == is_landing
+
+      has_rival = app.morning.flock.standing_at(cell) is some(bird) and bird != :you
+      expect (text.has('S') or text.has('P') or text.has('D'))
+        == (has_rival and app.outlook.sees(cell))
+    }
+  }
+}
+
+test "the three cells that the nearest cow may step on are underlined" {
+  var app = App.new(1)
+  app.play(:ride(1))
+  underlined = drawn(app).runs().flat_map(row => row.filter(run => run.style.underline))
+  expect underlined.sum(run => run.text.size) == 3 * cell_columns
+}
