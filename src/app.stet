@@ -8,6 +8,7 @@ pub type App {
   pub readonly morning: Morning,
   pub readonly outlook: Outlook,
   pub readonly refusal: Refusal? = none,  // why the last key did nothing
+  pub shows_guide: Bool = false,
 }
 
 pub fn App.new(seed: u32) -> App {

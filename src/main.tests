@@ -13,10 +13,10 @@ with Env = FakeEnv.new(),
 test "Esc quits, and the terminal is put back" {
   // If the Esc were lost, the program would rightly keep running.
   run_as_written()
-  Stdin.after(1s, "s")
+  Stdin.after(1s, "\r")
   Stdin.after(2s, "\x1b")
   expect main() == 0 and Terminal.mode is :normal
-  expect Stdout.out.contains("6:00")
+  expect Stdout.out.contains("BREAKFAST") and Stdout.out.contains("Bess")
 }
 
 test "Ctrl-C isn't a success" {

@@ -1,8 +1,53 @@
-// The words that are shown at the end of a morning.
+// The words that are shown before and after a morning.
 import extra/term_ui as ui
-import extra/tui { Style }
+import extra/tui { Run, Style }
+import ./field
 import ./flock { Bird }
 import ./morning { Morning }
+
+const bold = Style { bold: true }
+
+// A line of the guide, with some tiles from the field in its margin.
+fn entry(tiles: [Run], words: Str) {
+  margin = " ".repeat(14 - tiles.sum(tile => tile.text.size))
+  ui.styled_text([Run { text: margin }] + tiles + [Run { text: "  {words}" }])
+}
+
+pub fn guide() {
+  ui.label("BREAKFAST AMONG THE HOOVES", style: bold)
+  ui.label(
+    "Grasshoppers hide until a hoof comes down on them. Eat {morning.full_belly} by nine o'clock."
+  )
+  ui.label("")
+  entry([field.bird_tile(:you, :standing)], "You, a cattle egret. Each move takes a minute.")
+  entry(
+    [field.back_tile(0, :east), field.head_tile(0, :east, false)],
+    "A cow steps ahead, left or right, to the tallest grass.",
+  )
+  entry(
+    [1, 2, 3, 4].map(height => field.grass_tile(height)),
+    "In a tie she goes ahead, or else to her left. Thirst pulls her",
+  )
+  entry([], "toward the pond, and loneliness toward the nearest cow.")
+  entry(
+    [field.back_tile(0, :east), field.head_tile(0, :east, true)],
+    "Her dots count down. At the last one, she steps as you move.",
+  )
+  entry([], "Wait two cells beyond where you think her hoof will fall.")
+  entry([field.landing_tile(1)], "A grasshopper is landing here. Be on it after your next move.")
+  entry([field.landing_tile(0)], "This one leapt high, so you have two moves.")
+  entry([field.grass_tile(0)], "Worked ground runs out. Follow a cow who's stirring plenty.")
+  entry(
+    [field.bird_tile(:duke, :standing)],
+    "Bigger egrets come for your place if they see you eat well.",
+  )
+  ui.label("")
+  ui.label("   q w e    Walk with these or the arrows. S or Space waits.")
+  ui.label("   a s d    1 to 5 fly to the back of a cow in sight. You see much farther")
+  ui.label("   z x c    from there, but catch nothing. Walk to get down.")
+  ui.label("")
+  ui.label("Press any key to go to the pasture.", style: bold)
+}
 
 fn verdict(eaten: Size) -> Str {
   if eaten >= morning.feast {
@@ -21,9 +66,7 @@ pub fn results(morning: Morning, seed: u32) {
   swarm = morning.swarm
   ranked = Bird.all.sorted_by(bird => -swarm.eaten_by(bird))
   left = swarm.hoppers.count(hopper => hopper is not :eaten(_))
-  ui.label("The herd lies down in the heat. {verdict(swarm.eaten_by(:you))}", style: Style {
-    bold: true,
-  })
+  ui.label("The herd lies down in the heat. {verdict(swarm.eaten_by(:you))}", style: bold)
 
   ui.label(ranked.map(bird => "{bird.title} {swarm.eaten_by(bird)}").join("   "))
   ui.label("The field shows where the other {left} of {swarm.hoppers.size} grasshoppers are.")

@@ -11,6 +11,7 @@ import ./pages
 
 const faint = Style { dim: true }
 const dawn_hour = 6
+const screen_rows = 24
 const card_columns = 16
 const names: [Str; herd.size] = ["Bess", "Clover", "Dot", "Fern", "Hazel"]
 
@@ -44,8 +45,29 @@ table excuse(refusal: Refusal) -> Text {
 // This runs again after every key or timer, so change the state only inside a handler.
 pub fn show(edit app: App) {
   if ui.is_pressed(:escape) { ui.quit() }
-  heading(app)
-  if app.morning.is_over() { show_results(edit app) } else { show_play(edit app) }
+  ui.with_size((columns, rows) => {
+    if columns < field.columns or rows < screen_rows {
+      ui.text(
+        "The pasture needs {field.columns} columns and {screen_rows} rows. Enlarge the window, or press Esc to quit."
+      )
+    } else if app.shows_guide {
+      show_guide(edit app)
+    } else {
+      heading(app)
+      if app.morning.is_over() { show_results(edit app) } else { show_play(edit app) }
+    }
+  })
+}
+
+// Esc only closes the guide, so that backing out of it can't throw a morning away.
+fn show_guide(edit app: App) {
+  ui.intercept_keys(event => {
+    if event is not :key(_, :plain) { return false }
+    app.shows_guide = false
+    true
+  })
+
+  pages.guide()
 }
 
 fn show_play(edit app: App) {
@@ -56,13 +78,14 @@ fn show_play(edit app: App) {
     true
   })
 
+  if ui.is_pressed(:char('?')) { app.shows_guide = true }
   field_canvas((edit frame) => field.draw(edit frame, app.morning, app.outlook))
   ui.row(() => {
     for id in 0..herd.size { cow_card(app, id) }
   })
 
   ui.label(news(app))
-  ui.label("qwe/a d/zxc or arrows walk   s wait   1-5 ride   Esc quit", style: faint)
+  ui.label("qwe/a d/zxc or arrows walk   s wait   1-5 ride   ? guide   Esc quit", style: faint)
 }
 
 // Neither of its keys is a move, so one that's still held down can't skip the results.

@@ -85,3 +85,17 @@ test "n and r start a morning, but only once this one is over" {
   expect type_keys(edit app, "s{key}").contains("6:01")
   expect type_keys(edit app, "s".repeat(179) + key).contains("6:00") and app.seed == seed
 }
+
+test "the guide fits the screen, and the key that closes it isn't a move" {
+  var app = App.new(1)
+  guide = type_keys(edit app, "?")
+  expect guide.contains("BREAKFAST") and guide.contains("any key") and not guide.contains("…")
+  expect type_keys(edit app, each("s", "\r", "\x1b")).contains("6:00")
+}
+
+test "no time passes in a window that's too small to show the pasture" (columns: u8, rows: u8) {
+  var app = App.new(1), session = ui.Session.new((Int(columns), Int(rows)))
+  session.send_keys("s")
+  _ = session.render((edit provider) => with ui.View = edit provider { show(edit app) })
+  expect app.morning.minute == if columns >= 80 and rows >= 24 { 1 } else { 0 }
+}
