@@ -160,6 +160,21 @@ pub fn draw(edit frame: Frame, morning: Morning, outlook: Outlook) {
   draw_landings(edit frame, morning, outlook.leaps)
 }
 
+// Draws each grasshopper `done` parts in `whole` of the way along its leap.
+pub fn draw_flights(edit frame: Frame, leaps: [Leap], done: Size, whole: Size) {
+  require whole > 0
+
+  for leap in leaps {
+    column = between(leap.from.x * cell_columns, leap.to.x * cell_columns, done, whole)
+    row = between(leap.from.y, leap.to.y, done, whole)
+    frame.put(2 + column, row, "^", Style { color: ink, background: :numbered(154), bold: true })
+  }
+}
+
+fn between(from: Int, to: Int, done: Size, whole: Size) -> Int {
+  (from * (whole - done) + to * done + whole / 2) / whole
+}
+
 // Shows all of the grass, and how many grasshoppers are left in each cell.
 pub fn reveal_all(edit frame: Frame, morning: Morning) {
   draw_fence(edit frame)

@@ -1,7 +1,7 @@
 // What the screen shows, and what each key does.
 import extra/term_ui as ui
 import extra/tui { Frame, Key, Style }
-import ./app { App }
+import ./app { App, flight_frames }
 import ./field
 import ./flock { Refusal }
 import ./grid
@@ -11,6 +11,7 @@ import ./pages
 
 const faint = Style { dim: true }
 const dawn_hour = 6
+const flight_frame_time = 50ms
 const screen_rows = 24
 const card_columns = 16
 const names: [Str; herd.size] = ["Bess", "Clover", "Dot", "Fern", "Hazel"]
@@ -79,7 +80,15 @@ fn show_play(edit app: App) {
   })
 
   if ui.is_pressed(:char('?')) { app.shows_guide = true }
-  field_canvas((edit frame) => field.draw(edit frame, app.morning, app.outlook))
+  if app.flight_frame is not none and ui.every("flight", flight_frame_time) { app.advance_flight() }
+
+  field_canvas((edit frame) => {
+    field.draw(edit frame, app.morning, app.outlook)
+    if app.flight_frame is some(done) {
+      field.draw_flights(edit frame, app.fresh_leaps(), done, flight_frames)
+    }
+  })
+
   ui.row(() => {
     for id in 0..herd.size { cow_card(app, id) }
   })

@@ -99,3 +99,21 @@ test "no time passes in a window that's too small to show the pasture" (columns:
   _ = session.render((edit provider) => with ui.View = edit provider { show(edit app) })
   expect app.morning.minute == if columns >= 80 and rows >= 24 { 1 } else { 0 }
 }
+
+test "grasshoppers are seen to fly to their marks, and then the screen is still" {
+  var app = App.new(1), session = ui.Session.new((80, 24))
+  while app.flight_frame is none { app.play(:wait) }
+  minute = app.morning.minute
+  var screens = List<Text>()
+  for _ in 0..=flight_frames {
+    screens.push(
+      session.render((edit provider) => with ui.View = edit provider { show(edit app) }).text()
+    )
+    session.advance(flight_frame_time)
+  }
+
+  expect screens.map(screen => screen.has('^')) == [true, true, true, true, true, false]
+  expect screens[0] != screens[4]
+    and app.morning.minute == minute
+    and session.next_timeout() is none
+}
