@@ -1,11 +1,12 @@
 // Plays whole mornings with simple strategies, to check that the game rewards what it's about.
 import ./app { App }
+import ./flock
 import ./grid { Cell, Direction }
 import ./herd { Step }
 import ./morning { Move }
 
 // Each strategy adds a skill to the one before it.
-type Strategy = stand_still | keep_ahead | read_grass | choose_cows
+pub type Strategy = stand_still | keep_ahead | read_grass | choose_cows
 
 // Stands in the middle of where the cow's next step should send them.
 fn station(app: App, id: herd.Id, strategy: Strategy) -> Cell {
@@ -32,7 +33,7 @@ fn promise(app: App, id: herd.Id) -> Int {
     - if is_taken { 6 } else { 0 }
 }
 
-fn choose(app: App, strategy: Strategy) -> Move {
+pub fn choose(app: App, strategy: Strategy) -> Move {
   if strategy is :stand_still { return :wait }
   here = app.morning.cell_of(:you)
   ids: [herd.Id; herd.size] = [0, 1, 2, 3, 4]
@@ -92,4 +93,26 @@ test "ground that's been worked runs out" {
 
   // A second step on a cell stirs less than half as many as the first.
   expect worked.size > 100 and 2 * worked.sum() * fresh.size < fresh.sum() * worked.size
+}
+
+test "eating well brings rivals, and no two animals share a cell as they fight" {
+  set_time_limit(120s)
+  var raids = 0
+  for seed in 0..10 {
+    var app = App.new(u32(seed)), eaten = 0
+    while not app.morning.is_over() {
+      app.play(choose(app, :choose_cows))
+      morning = app.morning
+      birds = flock.Bird.all.map(bird => morning.cell_of(bird))
+      cells = birds + morning.herd.cows.flat_map(cow => [cow.head, cow.back])
+      expect Set.of(cells).size == cells.size
+
+      // The catches that rivals are told of are the ones that are scored.
+      eaten += morning.events.count(event => event is :caught(_))
+      expect eaten == flock.Bird.all.sum(bird => morning.swarm.eaten_by(bird))
+      raids += morning.events.count(event => event is :driven_off(:you, _))
+    }
+  }
+
+  expect 20 <= raids <= 120
 }

@@ -36,3 +36,11 @@ test "it says so if there's no terminal" {
   Terminal.attached = false
   expect main() == 1 and Log.lines.any(line => line.contains("can't use the terminal"))
 }
+
+test "--seed chooses the morning" {
+  run_as_written()
+  Env.arguments = ["--seed", "4321"]
+  Stdin.after(1s, "s".repeat(181))
+  Stdin.after(2s, "\x1b")
+  expect main() == 0 and Stdout.out.contains("4321")
+}

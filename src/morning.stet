@@ -57,6 +57,13 @@ pub fn Morning.play(edit self, move: Move) {
     if old @swarm.hoppers[i] is :eaten(bird) { @swarm.hoppers[i] == :eaten(bird) }
   }
 
+  // One is newly eaten only if it was about to land when the move was made.
+  claim every i in 0..@swarm.hoppers.size {
+    if @swarm.hoppers[i] is :eaten(_) and old @swarm.hoppers[i] is not :eaten(_) {
+      old @swarm.hoppers[i] is :leaping(leap) and not leap.is_high
+    }
+  }
+
   // A rider gets no food.
   claim if @flock.egret(:you).perch is :riding(_) {
     every i in 0..@swarm.hoppers.size {

@@ -1,5 +1,8 @@
+import extra/tui { Frame }
+import ./field
 import ./flock { Egret }
 import ./herd { Cow }
+import ./outlook { Outlook }
 
 // A morning in which cow 0 is about to step east from (10, 8), and the other animals are dozing.
 fn staged(you: Cell) -> Morning {
@@ -125,4 +128,26 @@ test "the morning ends after three hours" {
   for _ in 0..180 { morning.play(:wait) }
   expect morning.is_over()
   expect morning.play(:wait) fails :too_late
+}
+
+test "the cattle take no notice of birds or grasshoppers" (seed: u32, moves: List<Move>) {
+  var busy = Morning.new(seed), quiet = Morning.new(seed)
+  (quiet.swarm, quiet.rivals) = (Swarm.hiding_at([]), [])
+  for move in moves {
+    busy.play(move) catch _ { continue }
+    quiet.play(:wait)
+    expect busy.herd == quiet.herd
+  }
+}
+
+test "a field that's full of hidden grasshoppers looks just like an empty one" (seed: u32) {
+  pictures = [grid.cells, List<Cell>()].map(homes => {
+    var morning = Morning.new(seed), frame = Frame.new((field.columns, grid.height))
+    morning.play(:ride(1))
+    morning.swarm = Swarm.hiding_at(homes)
+    field.draw(edit frame, morning, Outlook.new(morning))
+    frame.runs()
+  })
+
+  expect pictures[0] == pictures[1]
 }

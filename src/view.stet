@@ -148,15 +148,15 @@ fn news(app: App) -> Text {
   sentences.join(" ")
 }
 
-// A rival that's coming for the player is heard before it's seen.
+// A rival that's coming for the player is named only if it's in sight.
 fn warning(app: App) -> Text? {
   raiders = app.morning.rivals.filter(rival => rival.coveted()?.bird == :you)
   if raiders.is_empty() { return none }
   seen = raiders.first_where(rival => app.outlook.sees(app.morning.cell_of(rival.bird)))
   if seen is some(rival) {
-    "{rival.bird.title} is coming for your place."
+    "{rival.bird.title} wants your place."
   } else {
-    "Something croaks. You've been seen eating."
+    "A rival has seen you eating."
   }
 }
 

@@ -1,4 +1,5 @@
 // A Session runs the view with no terminal.
+import ./balance
 
 // Returns the text on the screen after these keys are typed.
 fn type_keys(edit app: App, keys: Str) -> Text {
@@ -116,4 +117,26 @@ test "grasshoppers are seen to fly to their marks, and then the screen is still"
   expect screens[0] != screens[4]
     and app.morning.minute == minute
     and session.next_timeout() is none
+}
+
+test "catches, warnings and being driven off are all reported" {
+  var said = Set<Str>()
+  for seed in 0..10 {
+    var app = App.new(u32(seed))
+    while not app.morning.is_over() {
+      app.play(balance.choose(app, :choose_cows))
+      line = news(app)
+      expect line.char_count() <= field.columns
+      for words in [
+        "Snap! 1 grasshopper.",
+        "wants your place",
+        "seen you eating",
+        "drives you off",
+      ] {
+        if line.contains(words) { said.add(words) }
+      }
+    }
+  }
+
+  expect said.size == 4
 }
