@@ -13,3 +13,20 @@ SPEC.md is a brief, so these were decided here.
 4. I can work out a cow's next step from the grass, her thirst and her companions. No dice are rolled, and she takes no notice of birds or insects.
 5. A rival comes for my place only because of catches that it saw.
 6. No two animals stand in one place, and only a bigger bird can drive another away.
+
+## Other rules
+- In each minute you move, then the rivals from smallest to biggest, then grasshoppers land, and then the cows step in the order of their numbers. So one cow's step can block another's, or change who's lonely.
+- A step's appeal is its grass height (0 to 4), plus a pull if it leads toward what the cow wants, or minus that pull if it doesn't. Ties go ahead, then to her left.
+- A cow is thirsty 70 minutes after drinking (pull 1 toward the pond), and parched after 100 (pull 8). Either way, she stops for 6 minutes to drink once she reaches the shore. Other cows can be in her way for a long time.
+- She's lonely at 6 paces from the nearest cow (pull 1 toward it), and lost at 10 (pull 3).
+- She grazes a cell bare, and stays 2 minutes on bare ground, 3 on short grass and 4 on tall. A parched cow stays only 2. One that's boxed in turns around, and stirs nothing.
+- Grass doesn't grow back, and grasshoppers don't breed. Most start in a few patches that have nothing to do with the grass.
+- A leap ends 1 to 3 cells beyond the hoof and up to 1 to the side, at random. The longest take two minutes. If that's all fence or water, it ends 1 or 2 cells to the side.
+- A bird catches all that land on its cell. Birds can wade in the pond.
+- A bird misses the next landing if it has just got down from a cow, been driven off, or been nudged aside by a hoof.
+- You see 4 cells from the ground and 11 from a back. Cattle and the pond show from anywhere, and grass that's out of sight shows as you last saw it.
+- A rival sees catches within 6 cells, and remembers them for 15 minutes. It comes for a smaller bird, even another rival, that it saw catch 4 more in one spot than it caught itself.
+- It drives that bird more than 3 cells off, if the bird is still on the ground near there. Then it follows the nearest cow, and for 15 minutes drives off any smaller bird that's beside it.
+- A rival stands straight ahead of its cow, and tries the next cow after 15 minutes without a catch.
+- Eating 50 is a feast. The results show where every uneaten grasshopper is, and then `n` plays the next seed and `r` the same one.
+- A blocked move takes no time, and nothing moves while the window is too small. Nothing is saved.
