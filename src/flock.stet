@@ -1,5 +1,4 @@
 // Where the egrets stand. They can wade, so only the fence and other animals are in their way.
-import arrays
 import ./grid { Cell, Direction }
 import ./herd { Herd }
 
@@ -36,8 +35,18 @@ pub table sight_from(perch: Perch) -> grid.Offset {
 // The player starts in the pond, with a head start on the rivals, who come in from the corners.
 pub fn Flock.arriving(pond: Cell) -> Flock {
   (right, bottom) = (grid.width - 1, grid.height - 1)
-  cells = [pond, Cell { x: right, y: 0 }, Cell { x: right, y: bottom }, Cell { x: 0, y: bottom }]
-  Flock { egrets: arrays.map(cells, cell => Egret { perch: :ground(cell) }) }
+  Flock.standing([
+    pond,
+    Cell { x: right, y: 0 },
+    Cell { x: right, y: bottom },
+    Cell { x: 0, y: bottom },
+  ])
+}
+
+pub fn Flock.standing(cells: [Cell; size]) -> Flock {
+  var flock = Flock { egrets: [Egret { perch: :ground(cells[0]) }; size] }
+  for bird in Bird.all { flock.place(bird, cells[Int(bird)]) }
+  flock
 }
 
 pub fn Flock.egret(self, bird: Bird) -> Egret { @egrets[Int(bird)] }

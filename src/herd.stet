@@ -1,6 +1,5 @@
 // The cattle. They're told nothing of birds or insects, and once they're placed nothing about them
 // is random, so the player can work out where they'll go.
-import arrays
 import random { Rng }
 import ./grid { Cell, Heading }
 import ./pasture { Height, Pasture }
@@ -72,27 +71,21 @@ pub fn Cow.steps(self) -> List<Step> {
 
 // Starts the herd loosely around the pond, each cow facing away from it.
 pub fn Herd.scatter(pasture: Pasture, edit rng: Rng) -> Herd {
-  places: [(grid.Offset, grid.Offset, Heading); size] = [
-    (-3, -2, :west),
-    (0, -3, :north),
-    (3, -1, :east),
-    (2, 3, :south),
-    (-3, 2, :west),
-  ]
-
   Herd {
-    cows: arrays.map(places, ((dx, dy, heading)) => {
-      back = pasture.pond.shifted(dx, dy) else panic("the pond is well inside the fence")
-      head = back.next(heading.direction) else panic("the pond is well inside the fence")
-      Cow {
-        head,
-        back,
-        heading,
-        steps_in: 2 + rng.below(3),
-        dry_minutes: rng.below(driest_at_dawn),
-      }
-    }),
+    cows: [
+      cow_at_dawn(pasture.pond.shifted(-3, -2), :west, edit rng),
+      cow_at_dawn(pasture.pond.shifted(0, -3), :north, edit rng),
+      cow_at_dawn(pasture.pond.shifted(3, -1), :east, edit rng),
+      cow_at_dawn(pasture.pond.shifted(2, 3), :south, edit rng),
+      cow_at_dawn(pasture.pond.shifted(-3, 2), :west, edit rng),
+    ],
   }
+}
+
+fn cow_at_dawn(place: Cell?, heading: Heading, edit rng: Rng) -> Cow {
+  back = place else panic("the pond is well inside the fence")
+  head = back.next(heading.direction) else panic("the pond is well inside the fence")
+  Cow { head, back, heading, steps_in: 2 + rng.below(3), dry_minutes: rng.below(driest_at_dawn) }
 }
 
 pub fn Herd.covers(self, cell: Cell) -> Bool { @cows.any(cow => cow.covers(cell)) }

@@ -1,6 +1,3 @@
-import arrays
-import ./flock { Egret }
-
 // Cow 0 faces east from (10, 8), and the others are in a corner.
 const cattle = Herd {
   cows: [grazing(10, 8), grazing(1, 0), grazing(1, 1), grazing(1, 2), grazing(1, 3)],
@@ -13,8 +10,7 @@ fn grazing(x: grid.Column, y: grid.Row) -> Cow {
 fn at(x: grid.Column, y: grid.Row) -> Cell { Cell { x, y } }
 
 fn flock_with(you: Cell, sedge: Cell, pike: Cell = at(25, 17)) -> Flock {
-  cells = [you, sedge, pike, at(24, 17)]
-  Flock { egrets: arrays.map(cells, cell => Egret { perch: :ground(cell) }) }
+  Flock.standing([you, sedge, pike, at(24, 17)])
 }
 
 test "a rival walks around its cow to stand ahead of her" {
