@@ -139,6 +139,7 @@ pub fn Herd.pass_minute(edit self, id: Id, edit pasture: Pasture) -> Step? {
   // She moves only when her countdown runs out, and then as she chose before the minute began.
   claim result
     == if old @cows[id].steps_in > 1 { none } else { (old self).choose_step(id, old pasture) }
+  claim if result is some(step) { @cows[id].head == step.cell }
 
   if @cows[id].steps_in > 1 {
     @cows[id].steps_in -= 1

@@ -131,6 +131,13 @@ pub fn Swarm.land(edit self, flock: Flock) -> List<Catch> {
     }
   }
 
+  // A high leap keeps its course.
+  claim every i in 0..@hoppers.size {
+    if old @hoppers[i] is :leaping(leap) and leap.is_high {
+      @hoppers[i] is :leaping(lower) and lower.to == leap.to and not lower.is_high
+    }
+  }
+
   // One that lands is eaten if a bird is ready for it, and is otherwise hidden where it fell.
   claim every i in 0..@hoppers.size {
     if old @hoppers[i] is :leaping(leap) and not leap.is_high {
