@@ -1,6 +1,6 @@
 // One morning in the pasture, which goes on by a minute for each move that the player makes.
 import random { Rng }
-import ./flock { Bird, Flock }
+import ./flock { Bird, Egret, Flock }
 import ./grid { Cell, Direction }
 import ./herd { Herd }
 import ./pasture { Pasture }
@@ -47,6 +47,10 @@ pub fn Morning.cell_of(self, bird: Bird) -> Cell { @flock.cell_of(bird, @herd) }
 
 pub fn Morning.is_over(self) -> Bool { @minute >= minutes }
 
+spec fn could_see(egret: Egret, caught: Catch) -> Bool {
+  if egret.perch is :ground(eye) and not egret.is_flustered { caught.cell.is_within(6, eye) }
+}
+
 // Fails with a `flock.Refusal` if the move can't be made.
 pub fn Morning.play(edit self, move: Move) {
   claim if fails { identical(self, old self) }
@@ -71,6 +75,23 @@ pub fn Morning.play(edit self, move: Move) {
     }
   }
 
+  // A catch that's reported really happened.
+  claim if succeeds {
+    every event in @events {
+      if event is :caught(caught) { swarm.was_caught(old @swarm, @swarm, caught) }
+    }
+  }
+
+  // A rival learns only of those, and only within 6 cells of where it stands. If a hoof has nudged
+  // it since, `land_leaps` says where it watched from.
+  claim @rivals.size == old @rivals.size
+  claim every r, rival in @rivals {
+    every seen in rival.memory {
+      (old @rivals[r].memory).has(seen)
+        or (@events.has(:caught(seen.caught)) and could_see(@flock.egret(rival.bird), seen.caught))
+    }
+  }
+
   if @is_over() { fail flock.Refusal.too_late }
   match move {
     :wait => {}
@@ -81,11 +102,19 @@ pub fn Morning.play(edit self, move: Move) {
   @events.clear()
   @move_rivals()
   @land_leaps()
-  for id in 0..herd.size { @move_cow(id) }
+  @move_cows()
   @minute += 1
 }
 
 fn Morning.move_rivals(edit self) {
+  claim @rivals.size == old @rivals.size
+  claim every r, rival in @rivals {
+    rival.bird == old @rivals[r].bird
+      and every seen in rival.memory { (old @rivals[r].memory).has(seen) }
+  }
+
+  claim every event in @events { (old @events).has(event) or event is :driven_off(_, _) }
+
   leaps = @swarm.leaps()
   for edit rival in @rivals {
     if rival.act(edit @flock, @herd, leaps) is some(victim) {
@@ -95,6 +124,16 @@ fn Morning.move_rivals(edit self) {
 }
 
 fn Morning.land_leaps(edit self) {
+  // Each rival learns of the catches within 6 cells of its own place, and of no others.
+  claim @rivals.size == old @rivals.size
+  claim every r, rival in @rivals {
+    rival.bird == old @rivals[r].bird and every seen in rival.memory {
+      (old @rivals[r].memory).has(seen)
+        or (@events.has(:caught(seen.caught))
+          and seen.caught.cell.is_within(6, @cell_of(rival.bird)))
+    }
+  }
+
   catches = @swarm.land(@flock)
   for caught in catches { @events.push(:caught(caught)) }
   for edit rival in @rivals {
@@ -102,6 +141,19 @@ fn Morning.land_leaps(edit self) {
   }
 
   @flock.calm_down()
+}
+
+fn Morning.move_cows(edit self) {
+  // A bird stays as it was, unless a hoof nudges it.
+  claim every bird: Bird {
+    @flock.egret(bird) == (old @flock).egret(bird) or @flock.egret(bird).is_flustered
+  }
+
+  claim every caught: Catch {
+    @events.has(:caught(caught)) == (old @events).has(:caught(caught))
+  }
+
+  for id in 0..herd.size { @move_cow(id) }
 }
 
 fn Morning.move_cow(edit self, id: herd.Id) {

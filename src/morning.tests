@@ -1,6 +1,5 @@
 import extra/tui { Frame }
 import ./field
-import ./flock { Egret }
 import ./herd { Cow }
 import ./outlook { Outlook }
 
@@ -24,6 +23,11 @@ fn staged(you: Cell) -> Morning {
   morning.flock = Flock.arriving(morning.pasture.pond)
   morning.flock.egrets[0] = Egret { perch: :ground(you) }
   morning
+}
+
+// One grasshopper, which will land on `cell` in the next minute.
+fn landing_on(cell: Cell) -> Swarm {
+  swarm.in_the_air([swarm.Leap { from: Cell { x: 0, y: 0 }, to: cell, is_high: false }])
 }
 
 test "a move takes a minute, and one that's refused takes none" {
@@ -150,4 +154,22 @@ test "a field that's full of hidden grasshoppers looks just like an empty one" (
   })
 
   expect pictures[0] == pictures[1]
+}
+
+test "a rival sees my catch from its own place, and not from another bird's" {
+  // One rival is two cells from me, and the others are across the field.
+  you = Cell { x: 18, y: 2 }
+  near = each(Bird.sedge, Bird.pike, Bird.duke)
+  var morning = staged(you)
+  morning.rivals = Morning.new(1).rivals
+  for bird, x in Map.of_pairs([(Bird.sedge, 0), (Bird.pike, 2), (Bird.duke, 4)]) {
+    morning.flock.place(bird, Cell { x: if bird == near { 16 } else { x }, y: 2 })
+  }
+
+  morning.swarm = landing_on(you)
+  morning.play(:wait)
+  for rival in morning.rivals {
+    seen = rival.memory.map(sighting => sighting.caught)
+    expect seen == if rival.bird == near { [Catch { bird: :you, cell: you }] } else { [] }
+  }
 }

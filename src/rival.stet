@@ -33,6 +33,13 @@ pub fn Rival.watch(edit self, catches: [Catch], eye: Cell, minute: Size) {
     (old @memory).has(seen) or (catches.has(seen.caught) and seen.caught.cell.is_within(6, eye))
   }
 
+  // It misses none of those, and keeps each for 15 minutes.
+  claim every caught in catches {
+    if caught.cell.is_within(6, eye) { @memory.has(Sighting { caught, minute }) }
+  }
+
+  claim every seen in old @memory { @memory.has(seen) == (minute - seen.minute < 15) }
+
   @memory.retain(seen => minute - seen.minute < memory_minutes)
   for caught in catches {
     if caught.cell.is_within(sight, eye) { @memory.push(Sighting { caught, minute }) }
@@ -74,6 +81,13 @@ pub fn Rival.coveted(self) -> Catch? {
 pub fn Rival.act(edit self, edit birds: Flock, cattle: Herd, leaps: [Leap]) -> Bird? {
   // Only a smaller bird is driven off.
   claim if result is some(victim) { victim.is_smaller_than(@bird) }
+
+  // It goes for a bird only if it wants that bird's place, or is guarding one that it wanted.
+  claim if result is some(victim) { (old self).coveted()?.bird == victim or old @guards_for > 0 }
+  claim if (old self).coveted() is none { @guards_for == old @guards_for }
+
+  // It learns nothing by moving.
+  claim @bird == old @bird and every seen in @memory { (old @memory).has(seen) }
 
   if @coveted() is some(spot) { return @raid(spot, edit birds, cattle) }
   if @guards_for > 0 and birds.smaller_neighbor(@bird, cattle) is some(intruder) {

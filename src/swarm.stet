@@ -116,6 +116,21 @@ fn descend(hopper: Hopper, flock: Flock) -> Hopper {
   }
 }
 
+// Whether some grasshopper that was leaping to the catch's cell has been eaten by its bird.
+pub spec fn was_caught(before: Swarm, after: Swarm, caught: Catch) -> Bool {
+  any i, hopper in before.hoppers {
+    hopper is :leaping(leap)
+      and leap.to == caught.cell
+      and after.hoppers.get(i) == :eaten(caught.bird)
+  }
+}
+
+spec fn catch_of(hopper: Hopper, flock: Flock) -> Catch? {
+  :leaping(leap) = hopper else return none
+  bird = try flock.standing_at(leap.to)
+  if leap.is_high or flock.egret(bird).is_flustered { none } else { Catch { bird, cell: leap.to } }
+}
+
 // Brings each leap a minute nearer to the ground, and returns the catches.
 pub fn Swarm.land(edit self, flock: Flock) -> List<Catch> {
   // Those that are hidden or eaten stay so.
@@ -148,6 +163,10 @@ pub fn Swarm.land(edit self, flock: Flock) -> List<Catch> {
       }
     }
   }
+
+  // There's one catch for each that's eaten, and it says where.
+  claim result == (old @hoppers).filter_map(hopper => catch_of(hopper, flock))
+  claim every caught in result { was_caught(old self, self, caught) }
 
   var catches = List<Catch>()
   for edit hopper in @hoppers {

@@ -13,8 +13,10 @@ fn landings(cell: Cell, heading: Heading) -> Set<(Int, Int)> {
   Set.of(swarm.leaps().map(leap => (Int(leap.to.x), Int(leap.to.y))))
 }
 
+pub fn in_the_air(leaps: [Leap]) -> Swarm { Swarm { hoppers: leaps.map(leap => :leaping(leap)) } }
+
 fn leaping_to_target(is_high: Bool) -> Swarm {
-  Swarm { hoppers: List.filled(2, Hopper.leaping(Leap { from: hoof, to: target, is_high })) }
+  in_the_air(List.filled(2, Leap { from: hoof, to: target, is_high }))
 }
 
 fn flock_with(you: Egret) -> Flock {
