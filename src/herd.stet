@@ -141,6 +141,42 @@ pub fn Herd.pass_minute(edit self, id: Id, edit pasture: Pasture) -> Step? {
     == if old @cows[id].steps_in > 1 { none } else { (old self).choose_step(id, old pasture) }
   claim if result is some(step) { @cows[id].head == step.cell }
 
+  // She drinks if she's thirsty and steps onto the shore, and that takes 6 minutes. Otherwise she
+  // stays for 2 if she's parched, and for 2 to 4 by the grass if she isn't.
+  spec before = old @cows[id]
+  claim if result is some(step) {
+    @cows[id].is_drinking == (before.dry_minutes >= 70 and (old pasture).is_shore(step.cell))
+      and @cows[id].steps_in
+        == if @cows[id].is_drinking {
+          6
+        } else if before.dry_minutes >= 100 {
+          2
+        } else {
+          [2, 3, 3, 4, 4][(old pasture).height_at(step.cell)]
+        }
+  }
+
+  // Only a drink slakes her thirst.
+  claim @cows[id].dry_minutes
+    == if result is not none and @cows[id].is_drinking { 1 } else { before.dry_minutes + 1 }
+
+  // Between steps she counts down where she stands, and if she's boxed in she turns around.
+  claim if before.steps_in > 1 {
+    @cows[id] == Cow { ..before, steps_in: before.steps_in - 1, dry_minutes: @cows[id].dry_minutes }
+  } else if result is some(step) {
+    @cows[id].back == before.head and @cows[id].heading == step.heading
+  } else {
+    @cows[id].head == before.back and @cows[id].back == before.head
+  }
+
+  // She grazes the cell that she steps on bare, and changes nothing else.
+  claim every cell: Cell {
+    pasture.height_at(cell) == if result?.cell == cell { 0 } else { (old pasture).height_at(cell) }
+  }
+
+  claim pasture.pond == old pasture.pond
+  claim every other: Id { other == id or @cows[other] == old @cows[other] }
+
   if @cows[id].steps_in > 1 {
     @cows[id].steps_in -= 1
     @cows[id].dry_minutes += 1

@@ -58,6 +58,35 @@ test "she grazes a cell bare, and stays longer where it was tall" {
   expect herd.pass_minute(0, edit pasture) is not none
 }
 
+// Cow 0 steps east, to this far from the middle of the pond. Returns her as she is then.
+fn after_step_to(dx: grid.Offset, dy: grid.Offset, dry_minutes: Size) -> Cow {
+  var cow = Cow { ..facing_east(pond.x + dx - 1, pond.y + dy), dry_minutes }
+  var pasture = Pasture.level(4, pond)
+  cow.take_step(Step { cell: Cell { ..cow.head, x: pond.x + dx }, heading: :east }, edit pasture)
+  cow
+}
+
+test "a thirsty cow drinks only at the water's edge" {
+  (dx, dy, is_shore) = each(
+    (-2, 0, true),
+    (-2, 1, true),
+    (1, -2, true),
+    (0, 2, true),
+    (-2, 2, false),
+    (-3, 0, false),
+    (0, -3, false),
+    (-4, 0, false),
+  )
+  dry_minutes = each(69, 70, 100)
+  expect after_step_to(dx, dy, dry_minutes).is_drinking == (is_shore and dry_minutes >= 70)
+}
+
+test "a drink takes six minutes and slakes her, and a parched cow hurries over tall grass" {
+  drinker = after_step_to(-2, 0, each(70, 100))
+  expect drinker.steps_in == 6 and drinker.dry_minutes == 0
+  expect after_step_to(-5, 0, 99).steps_in == 4 and after_step_to(-5, 0, 100).steps_in == 2
+}
+
 test "a cow that's boxed in turns around" {
   var herd = herd_with(), pasture = Pasture.level(1, pond)
   herd.cows[0] = facing_east(25, 0)

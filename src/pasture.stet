@@ -44,9 +44,18 @@ pub fn Pasture.graze(edit self, cell: Cell) { @plant(cell, 0) }
 
 pub fn Pasture.height_at(self, cell: Cell) -> Height { @grass[cell.y][cell.x] }
 
-pub fn Pasture.is_water(self, cell: Cell) -> Bool { cell.is_within(1, @pond) }
+pub fn Pasture.is_water(self, cell: Cell) -> Bool {
+  claim result == ((cell.x - @pond.x).abs() <= 1 and (cell.y - @pond.y).abs() <= 1)
+
+  cell.is_within(1, @pond)
+}
 
 pub fn Pasture.is_shore(self, cell: Cell) -> Bool {
+  // The shore is the dry cells that share an edge with the water.
+  spec across = (cell.x - @pond.x).abs()
+  spec down = (cell.y - @pond.y).abs()
+  claim result == ((across == 2 and down <= 1) or (down == 2 and across <= 1))
+
   cell.is_within(2, @pond) and not @is_water(cell)
 }
 
