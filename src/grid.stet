@@ -22,7 +22,7 @@ pub table Direction | dx: Offset | dy: Offset {
   north_west        | -1         | -1
 }
 
-// The ways that a cow can face.
+// The ways that a cow can face, in clockwise order.
 pub table Heading | direction: Direction {
   north           | :north
   east            | :east

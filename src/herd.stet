@@ -59,12 +59,40 @@ table grazing_minutes(height: Height) -> Size {
   3 or 4 => 4
 }
 
-pub fn Cow.thirst(self) -> Thirst { thirst_at(@dry_minutes) }
+pub fn Cow.thirst(self) -> Thirst {
+  claim (result is :slaked) == (@dry_minutes < 70) and (result is :parched) == (@dry_minutes >= 100)
+
+  thirst_at(@dry_minutes)
+}
 
 pub fn Cow.covers(self, cell: Cell) -> Bool { cell == @head or cell == @back }
 
+// The rules of a cow's choice, in their own words and numbers, for the claims to hold the code to.
+spec fn paces(a: Cell, b: Cell) -> Int { max(a.x - b.x, b.x - a.x) + max(a.y - b.y, b.y - a.y) }
+
+// Counts quarter turns to the left, from 0 to 3.
+spec fn turns(from: Heading, to: Heading) -> Int { (Int(from) - Int(to)).floor_mod(4) }
+
+spec fn can_take(cow: Cow, step: Step) -> Bool {
+  way = step.heading.direction
+  turns(cow.heading, step.heading) != 2
+    and step.cell.x == cow.head.x + way.dx
+    and step.cell.y == cow.head.y + way.dy
+}
+
+spec fn rating(cow: Cow, companion: Cell, pasture: Pasture, cell: Cell) -> Int {
+  thirst = if cow.dry_minutes >= 100 { 8 } else if cow.dry_minutes >= 70 { 1 } else { 0 }
+  apart = paces(cow.head, companion)
+  loneliness = if apart >= 10 { 3 } else if apart >= 6 { 1 } else { 0 }
+  pasture.height_at(cell)
+    + (if paces(cell, pasture.pond) < paces(cow.head, pasture.pond) { thirst } else { -thirst })
+    + (if paces(cell, companion) < apart { loneliness } else { -loneliness })
+}
+
 // The steps that she could take inside the fence, in the order that settles a tie.
 pub fn Cow.steps(self) -> List<Step> {
+  claim every step: Step { result.has(step) == can_take(self, step) }
+
   headings = [@heading, grid.left_of(@heading), grid.right_of(@heading)]
   headings.filter_map(heading => Step { cell: try @head.next(heading.direction), heading })
 }
@@ -96,13 +124,25 @@ pub fn Herd.nearest_to(self, cell: Cell) -> Id {
 
 // Where the head of the nearest other cow is.
 fn Herd.companion(self, id: Id) -> Cell {
+  claim any other: Id { other != id and result == @cows[other].head }
+  claim every other: Id {
+    other == id or paces(@cows[id].head, result) <= paces(@cows[id].head, @cows[other].head)
+  }
+
   others = List.filled_by(size - 1, i => @cows[(id + 1 + i) % size].head)
   others.min_by(other => other.paces_to(@cows[id].head)) else panic("a herd has several cows")
 }
 
-pub fn Herd.company(self, id: Id) -> Company { company_at(@companion(id).paces_to(@cows[id].head)) }
+pub fn Herd.company(self, id: Id) -> Company {
+  spec apart = paces(@cows[id].head, @companion(id))
+  claim (result is :close) == (apart < 6) and (result is :lost) == (apart >= 10)
+
+  company_at(@companion(id).paces_to(@cows[id].head))
+}
 
 fn Herd.appeal(self, id: Id, pasture: Pasture, step: Step) -> Int {
+  claim result == rating(@cows[id], @companion(id), pasture, step.cell)
+
   cow = @cows[id]
   pasture.height_at(step.cell)
     + sway(cow.thirst().pull, cow.head, step.cell, pasture.pond)
@@ -126,6 +166,16 @@ pub fn Herd.choose_step(self, id: Id, pasture: Pasture) -> Step? {
   claim every other in @cows[id].steps() {
     if not pasture.is_water(other.cell) and not @covers(other.cell) {
       result is some(step) and @appeal(id, pasture, other) <= @appeal(id, pasture, step)
+    }
+  }
+
+  // A tie goes ahead, or else to her left.
+  claim every other in @cows[id].steps() {
+    if result is some(step)
+        and not pasture.is_water(other.cell)
+        and not @covers(other.cell)
+        and @appeal(id, pasture, other) == @appeal(id, pasture, step) {
+      turns(@cows[id].heading, step.heading) <= turns(@cows[id].heading, other.heading)
     }
   }
 

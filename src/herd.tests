@@ -49,6 +49,15 @@ test "a cow that has strayed turns toward her nearest companion" {
   expect chosen(herd_with(companion_paces: 10), grass(0, 4, 1)) == left
 }
 
+test "of two companions that are equally near, she turns to the next in number after her own" {
+  (id, next, later) = each((0, 1, 4), (2, 4, 0), (4, 0, 3))
+  (y, expected) = each((2, left), (14, right))
+  var herd = Herd { cows: [facing_east(24, 0); size] }
+  herd.cows[id] = facing_east(10, 8)
+  (herd.cows[next], herd.cows[later]) = (facing_east(10, y), facing_east(10, 16 - y))
+  expect herd.choose_step(id, Pasture.level(1, Cell { x: 20, y: 13 }))?.cell == expected
+}
+
 test "she grazes a cell bare, and stays longer where it was tall" {
   (height, minutes) = each((0, 2), (1, 3), (2, 3), (3, 4), (4, 4))
   var herd = herd_with(), pasture = grass(0, height, 0)
