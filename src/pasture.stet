@@ -7,15 +7,18 @@ pub const tallest = 4
 // Grass of height 0 has been grazed bare.
 pub type Height = Int where 0 <= it <= tallest
 
+// There's dry ground all around the pond, so a grasshopper always has somewhere to leap.
+pub type Pond = Cell where 2 <= it.x < grid.width - 2 and 2 <= it.y < grid.height - 2
+
 pub type Pasture {
   grass: [[Height; grid.width]; grid.height],
-  pub readonly pond: Cell,  // The water is this cell and its eight neighbors.
+  pub readonly pond: Pond,  // The water is this cell and its eight neighbors.
 }
 
 const lush_patches = 9
 const pond_margin = 4  // This leaves the cattle room to walk between the pond and the fence.
 
-pub fn Pasture.level(height: Height, pond: Cell) -> Pasture {
+pub fn Pasture.level(height: Height, pond: Pond) -> Pasture {
   Pasture { grass: [[height; grid.width]; grid.height], pond }
 }
 

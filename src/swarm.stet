@@ -57,11 +57,22 @@ spec fn is_away(step: Step, to: Cell) -> Bool {
   to != step.cell and (to.x - step.cell.x) * way.dx + (to.y - step.cell.y) * way.dy >= 0
 }
 
+// A leap ends on dry ground, 1 to 3 cells beyond the hoof and up to 1 to the side, or else 1 or 2
+// cells straight to the side. Just the longest are high.
+pub spec fn is_leap_from(step: Step, pasture: Pasture, leap: Leap) -> Bool {
+  way = step.heading.direction
+  (dx, dy) = (leap.to.x - step.cell.x, leap.to.y - step.cell.y)
+  (ahead, aside) = (dx * way.dx + dy * way.dy, (dy * way.dx - dx * way.dy).abs())
+  leap.from == step.cell
+    and not pasture.is_water(leap.to)
+    and ((1 <= ahead <= 3 and aside <= 1) or (ahead == 0 and 1 <= aside <= 2))
+    and leap.is_high == (ahead == 3)
+}
+
 // A leap ends in a fan ahead of the hoof. If that's all fence or water, it goes to one side.
 fn escapes(step: Step, pasture: Pasture) -> List<Leap> {
-  claim every leap in result {
-    leap.from == step.cell and is_away(step, leap.to) and not pasture.is_water(leap.to)
-  }
+  claim not result.is_empty()
+  claim every leap in result { is_leap_from(step, pasture, leap) }
 
   var leaps = List<Leap>()
   for ahead in 1..=longest_leap {
@@ -87,19 +98,17 @@ fn leap_by(step: Step, ahead: Int, aside: Int, pasture: Pasture) -> Leap? {
 
 // Sends up the grasshoppers that a hoof comes down on.
 pub fn Swarm.stir(edit self, step: Step, pasture: Pasture, edit rng: Rng) {
-  // Only those under the hoof change, and they leap away from the cow onto dry ground.
+  // All that are under the hoof leap, away from the cow onto dry ground, and no others change.
   claim @hoppers.size == old @hoppers.size
   claim every i in 0..@hoppers.size {
-    @hoppers[i] == old @hoppers[i]
-      or (old @hoppers[i] == :hidden(step.cell)
-        and @hoppers[i] is :leaping(leap)
-        and leap.from == step.cell
-        and is_away(step, leap.to)
-        and not pasture.is_water(leap.to))
+    if old @hoppers[i] == :hidden(step.cell) {
+      @hoppers[i] is :leaping(leap) and is_leap_from(step, pasture, leap) and is_away(step, leap.to)
+    } else {
+      @hoppers[i] == old @hoppers[i]
+    }
   }
 
   leaps = escapes(step, pasture)
-  if leaps.is_empty() { return }
   for edit hopper in @hoppers {
     if hopper == :hidden(step.cell) { hopper = :leaping(leaps[rng.below(leaps.size)]) }
   }

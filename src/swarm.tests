@@ -34,6 +34,17 @@ test "they leap into a fan that's three cells wide and three deep" {
   expect landings(hoof, :north) == fan
 }
 
+test "only a leap that ends three cells beyond the hoof is a high one" {
+  var swarm = Swarm.hiding_at(List.filled(200, hoof)), rng = random.new(1)
+  swarm.stir(Step { cell: hoof, heading: :east }, meadow, edit rng)
+  heights = Set.of(swarm.leaps().map(leap => (leap.to.x - hoof.x, leap.is_high)))
+  expect heights == Set.of([(1, false), (2, false), (3, true)])
+}
+
+test "facing the pond they leap to the side" {
+  expect landings(Cell { x: 18, y: 13 }, :east) == Set.of([(18, 11), (18, 12), (18, 14), (18, 15)])
+}
+
 test "at the fence they leap to the side" {
   expect landings(Cell { x: 0, y: 1 }, :west) == Set.of([(0, 0), (0, 2), (0, 3)])
 }
