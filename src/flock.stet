@@ -49,6 +49,21 @@ pub fn Flock.standing(cells: [Cell; size]) -> Flock {
   flock
 }
 
+// No two birds are on one perch, and only the player rides.
+pub spec fn Flock.is_spaced(self) -> Bool {
+  every bird: Bird {
+    (bird is :you or @egret(bird).perch is :ground(_))
+      and every other: Bird { other == bird or @egret(other).perch != @egret(bird).perch }
+  }
+}
+
+// No bird is standing where a cow is.
+pub spec fn Flock.is_clear_of(self, cattle: Herd) -> Bool {
+  every bird: Bird {
+    if @egret(bird).perch is :ground(cell) { cattle.is_clear_of(cell) }
+  }
+}
+
 pub fn Flock.egret(self, bird: Bird) -> Egret { @egrets[Int(bird)] }
 
 pub fn Flock.cell_of(self, bird: Bird, herd: Herd) -> Cell {
@@ -68,6 +83,11 @@ pub fn Flock.is_free(self, cell: Cell, herd: Herd) -> Bool {
 
 // The cells that a bird on the ground can be on after one move, starting with its own.
 pub fn Flock.reach(self, bird: Bird, herd: Herd) -> List<Cell> {
+  claim every cell in result {
+    cell == @cell_of(bird, herd)
+      or (@is_free(cell, herd) and cell.is_within(1, @cell_of(bird, herd)))
+  }
+
   here = @cell_of(bird, herd)
   neighbors = Direction.all.filter_map(direction => here.next(direction))
   [here] + neighbors.filter(cell => @is_free(cell, herd))
@@ -112,6 +132,12 @@ pub fn Flock.smaller_neighbor(self, bird: Bird, herd: Herd) -> Bird? {
 
 // Sends a bird flapping away from `threat`, to a free cell that's more than `radius` from its own.
 pub fn Flock.flush(edit self, bird: Bird, threat: Cell, radius: grid.Offset, herd: Herd) {
+  claim @egret(bird).is_flustered
+    and @egret(bird).perch is :ground(cell)
+    and (old self).is_free(cell, herd)
+    and not cell.is_within(radius, (old self).cell_of(bird, herd))
+  claim every other: Bird { other == bird or @egret(other) == (old self).egret(other) }
+
   here = @cell_of(bird, herd)
   free = grid.cells.filter(cell => @is_free(cell, herd) and not cell.is_within(radius, here))
   best = free.min_by(cell => 2 * cell.squared_distance(here) - cell.squared_distance(threat))
@@ -120,5 +146,9 @@ pub fn Flock.flush(edit self, bird: Bird, threat: Cell, radius: grid.Offset, her
 }
 
 pub fn Flock.calm_down(edit self) {
+  claim every bird: Bird {
+    @egret(bird) == Egret { perch: (old self).egret(bird).perch }
+  }
+
   for edit egret in @egrets { egret.is_flustered = false }
 }

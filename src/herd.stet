@@ -97,8 +97,30 @@ pub fn Cow.steps(self) -> List<Step> {
   headings.filter_map(heading => Step { cell: try @head.next(heading.direction), heading })
 }
 
+pub spec fn Herd.is_clear_of(self, cell: Cell) -> Bool {
+  every id: Id { cell != @cows[id].head and cell != @cows[id].back }
+}
+
+// Each cow has two dry cells to herself.
+pub spec fn Herd.is_spaced(self, pasture: Pasture) -> Bool {
+  every id: Id {
+    cow = @cows[id]
+    cow.head != cow.back
+      and not pasture.is_water(cow.head)
+      and not pasture.is_water(cow.back)
+      and every other: Id {
+        other == id
+          or (cow.head != @cows[other].head
+            and cow.head != @cows[other].back
+            and cow.back != @cows[other].back)
+      }
+  }
+}
+
 // Starts the herd loosely around the pond, each cow facing away from it.
 pub fn Herd.scatter(pasture: Pasture, edit rng: Rng) -> Herd {
+  claim result.is_spaced(pasture)
+
   Herd {
     cows: [
       cow_at_dawn(pasture.pond.shifted(-3, -2), :west, edit rng),
@@ -190,6 +212,8 @@ pub fn Herd.pass_minute(edit self, id: Id, edit pasture: Pasture) -> Step? {
   claim result
     == if old @cows[id].steps_in > 1 { none } else { (old self).choose_step(id, old pasture) }
   claim if result is some(step) { @cows[id].head == step.cell }
+
+  claim if (old self).is_spaced(old pasture) { @is_spaced(pasture) }
 
   // She drinks if she's thirsty and steps onto the shore, and that takes 6 minutes. Otherwise she
   // stays for 2 if she's parched, and for 2 to 4 by the grass if she isn't.

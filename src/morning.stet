@@ -31,6 +31,9 @@ pub type Morning {
   pub readonly minute: Size = 0,
   pub readonly events: List<Event> = [],  // what happened in the last minute
 }
+  // No two animals stand in one place, and no cow stands in the pond.
+  claim @herd.is_spaced(@pasture) and @flock.is_spaced() and @flock.is_clear_of(@herd)
+  claim every rival in @rivals { rival.bird is not :you }
 
 // The same seed always gives the same morning.
 pub fn Morning.new(seed: u32) -> Morning {

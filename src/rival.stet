@@ -86,6 +86,11 @@ pub fn Rival.act(edit self, edit birds: Flock, cattle: Herd, leaps: [Leap]) -> B
   claim if result is some(victim) { (old self).coveted()?.bird == victim or old @guards_for > 0 }
   claim if (old self).coveted() is none { @guards_for == old @guards_for }
 
+  // It never steps onto another animal, or drives a bird onto one.
+  claim if @bird is not :you and (old birds).is_spaced() and (old birds).is_clear_of(cattle) {
+    birds.is_spaced() and birds.is_clear_of(cattle)
+  }
+
   // It learns nothing by moving.
   claim @bird == old @bird and every seen in @memory { (old @memory).has(seen) }
 
