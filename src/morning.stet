@@ -2,10 +2,10 @@
 import random { Rng }
 import ./flock { Bird, Egret, Flock }
 import ./grid { Cell, Direction }
-import ./herd { Herd }
+import ./herd { Cow, Herd, Step }
 import ./pasture { Pasture }
 import ./rival { Rival }
-import ./swarm { Catch, Swarm }
+import ./swarm { Catch, Hopper, Swarm }
 
 pub const minutes = 180
 
@@ -50,6 +50,29 @@ pub fn Morning.cell_of(self, bird: Bird) -> Cell { @flock.cell_of(bird, @herd) }
 
 pub fn Morning.is_over(self) -> Bool { @minute >= minutes }
 
+// Whether she has stepped on the cell. Turning around doesn't count.
+spec fn has_trodden(before: Cow, after: Cow, cell: Cell) -> Bool {
+  after.head == cell and before.head != cell and before.back != cell
+}
+
+// Whether a grasshopper that was hidden on `cell` has done just what the cows' steps made it do.
+spec fn obeys_hooves(
+  cell: Cell,
+  hopper: Hopper,
+  before: Herd,
+  after: Herd,
+  pasture: Pasture,
+) -> Bool {
+  (hopper == :hidden(cell)
+      or any id: herd.Id { has_trodden(before.cows[id], after.cows[id], cell) })
+    and every id: herd.Id {
+      if has_trodden(before.cows[id], after.cows[id], cell) {
+        hopper is :leaping(leap)
+          and swarm.is_leap_from(Step { cell, heading: after.cows[id].heading }, pasture, leap)
+      }
+    }
+}
+
 spec fn could_see(egret: Egret, caught: Catch) -> Bool {
   if egret.perch is :ground(eye) and not egret.is_flustered { caught.cell.is_within(6, eye) }
 }
@@ -68,6 +91,13 @@ pub fn Morning.play(edit self, move: Move) {
   claim every i in 0..@swarm.hoppers.size {
     if @swarm.hoppers[i] is :eaten(_) and old @swarm.hoppers[i] is not :eaten(_) {
       old @swarm.hoppers[i] is :leaping(leap) and not leap.is_high
+    }
+  }
+
+  // One that's hidden leaps away from a cow that steps on it, and otherwise stays where it is.
+  claim every i, hopper in old @swarm.hoppers {
+    if hopper is :hidden(cell) {
+      obeys_hooves(cell, @swarm.hoppers[i], old @herd, @herd, @pasture)
     }
   }
 
@@ -156,10 +186,45 @@ fn Morning.move_cows(edit self) {
     @events.has(:caught(caught)) == (old @events).has(:caught(caught))
   }
 
-  for id in 0..herd.size { @move_cow(id) }
+  // Only a hoof moves a grasshopper, even one that has just landed.
+  claim @swarm.hoppers.size == old @swarm.hoppers.size
+  claim every i, hopper in old @swarm.hoppers {
+    if hopper is :hidden(cell) {
+      obeys_hooves(cell, @swarm.hoppers[i], old @herd, @herd, @pasture)
+    } else {
+      @swarm.hoppers[i] == hopper
+    }
+  }
+
+  for id in 0..herd.size {
+    invariant @pasture.pond == old @pasture.pond
+    invariant every later in id..herd.size { @herd.cows[later] == old @herd.cows[later] }
+    invariant @swarm.hoppers.size == old @swarm.hoppers.size
+    invariant every i, hopper in old @swarm.hoppers {
+      if hopper is :hidden(cell) {
+        obeys_hooves(cell, @swarm.hoppers[i], old @herd, @herd, @pasture)
+      } else {
+        @swarm.hoppers[i] == hopper
+      }
+    }
+
+    @move_cow(id)
+  }
 }
 
 fn Morning.move_cow(edit self, id: herd.Id) {
+  claim @pasture.pond == old @pasture.pond
+  claim every other: herd.Id { other == id or @herd.cows[other] == old @herd.cows[other] }
+  claim @swarm.hoppers.size == old @swarm.hoppers.size
+  claim every i, hopper in old @swarm.hoppers {
+    if hopper is :hidden(cell) and has_trodden(old @herd.cows[id], @herd.cows[id], cell) {
+      @swarm.hoppers[i] is :leaping(leap)
+        and swarm.is_leap_from(Step { cell, heading: @herd.cows[id].heading }, @pasture, leap)
+    } else {
+      @swarm.hoppers[i] == hopper
+    }
+  }
+
   step = @herd.pass_minute(id, edit @pasture) else return
   @swarm.stir(step, @pasture, edit @rng)
   @events.push(:stepped(id, step.cell))
