@@ -264,6 +264,19 @@ pub fn Herd.pass_minute(edit self, id: Id, edit pasture: Pasture) -> Step? {
   choice
 }
 
+// The herd and the grass once the first `count` cows have had their minute, with nothing else
+// there.
+pub spec fn left_alone(herd: Herd, pasture: Pasture, count: Int) -> (Herd, Pasture) {
+  if not 1 <= count <= size { return (herd, pasture) }
+  (earlier, grass) = left_alone(herd, pasture, count - 1)
+  after_minute(earlier, count - 1, grass)
+}
+
+fn after_minute(take herd: Herd, id: Id, take pasture: Pasture) -> (Herd, Pasture) {
+  _ = herd.pass_minute(id, edit pasture)
+  (herd, pasture)
+}
+
 fn Cow.take_step(edit self, step: Step, edit pasture: Pasture) {
   (@back, @head, @heading) = (@head, step.cell, step.heading)
   @is_drinking = @thirst() is not :slaked and pasture.is_shore(@head)

@@ -101,6 +101,11 @@ pub fn Morning.play(edit self, move: Move) {
     }
   }
 
+  // The cows step in the order of their numbers, just as they would with no birds or insects there.
+  claim if succeeds {
+    (@herd, @pasture) == herd.left_alone(old @herd, old @pasture, herd.size)
+  }
+
   // A rider gets no food.
   claim if @flock.egret(:you).perch is :riding(_) {
     every i in 0..@swarm.hoppers.size {
@@ -196,7 +201,10 @@ fn Morning.move_cows(edit self) {
     }
   }
 
+  claim (@herd, @pasture) == herd.left_alone(old @herd, old @pasture, herd.size)
+
   for id in 0..herd.size {
+    invariant (@herd, @pasture) == herd.left_alone(old @herd, old @pasture, id)
     invariant @pasture.pond == old @pasture.pond
     invariant every later in id..herd.size { @herd.cows[later] == old @herd.cows[later] }
     invariant @swarm.hoppers.size == old @swarm.hoppers.size

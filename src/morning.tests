@@ -60,6 +60,28 @@ test "a cow steps where she likes, and an egret that's underfoot is flustered fo
   expect not morning.flock.egret(:you).is_flustered
 }
 
+test "of two cows that want one cell, the one with the lower number gets it" {
+  (first, second) = each((0, 1), (1, 2), (2, 3), (3, 4))
+  wanted = Cell { x: 11, y: 3 }
+  var morning = staged(Cell { x: 0, y: 0 })
+  morning.pasture.plant(wanted, 4)
+  morning.herd.cows[first] = Cow {
+    head: Cell { x: 10, y: 3 },
+    back: Cell { x: 9, y: 3 },
+    heading: :east,
+  }
+
+  morning.herd.cows[second] = Cow {
+    head: Cell { x: 12, y: 3 },
+    back: Cell { x: 13, y: 3 },
+    heading: :west,
+  }
+
+  morning.play(:wait)
+  expect morning.herd.cows[first].head == wanted
+  expect morning.herd.cows[second].head == Cell { x: 12, y: 4 }
+}
+
 test "a grasshopper that a step stirs can be caught by the next moves" {
   var morning = staged(Cell { x: 13, y: 8 })
   morning.swarm = Swarm.hiding_at([Cell { x: 11, y: 8 }])
