@@ -73,6 +73,11 @@ spec fn obeys_hooves(
     }
 }
 
+spec fn had_cause(rivals: [Rival], bully: Bird, victim: Bird) -> Bool {
+  Int(victim) < Int(bully)
+    and any rival in rivals { rival.bird == bully and rival.has_eye_on(victim) }
+}
+
 spec fn could_see(egret: Egret, caught: Catch) -> Bool {
   if egret.perch is :ground(eye) and not egret.is_flustered { caught.cell.is_within(6, eye) }
 }
@@ -94,6 +99,14 @@ pub fn Morning.play(edit self, move: Move) {
     }
   }
 
+  // The bird that eats it is standing there once all the birds have moved, so it ends the minute
+  // there unless a hoof has nudged it.
+  claim every i, hopper in old @swarm.hoppers {
+    if hopper is :leaping(leap) and @swarm.hoppers[i] is :eaten(bird) {
+      @flock.egret(bird).perch == :ground(leap.to) or @flock.egret(bird).is_flustered
+    }
+  }
+
   // One that's hidden leaps away from a cow that steps on it, and otherwise stays where it is.
   claim every i, hopper in old @swarm.hoppers {
     if hopper is :hidden(cell) {
@@ -110,6 +123,13 @@ pub fn Morning.play(edit self, move: Move) {
   claim if @flock.egret(:you).perch is :riding(_) {
     every i in 0..@swarm.hoppers.size {
       if @swarm.hoppers[i] == :eaten(:you) { old @swarm.hoppers[i] == :eaten(:you) }
+    }
+  }
+
+  // A bird is driven off only by a bigger one, which wanted its place or was guarding one.
+  claim if succeeds {
+    every event in @events {
+      if event is :driven_off(victim, bully) { had_cause(old @rivals, bully, victim) }
     }
   }
 
@@ -151,7 +171,10 @@ fn Morning.move_rivals(edit self) {
       and every seen in rival.memory { (old @rivals[r].memory).has(seen) }
   }
 
-  claim every event in @events { (old @events).has(event) or event is :driven_off(_, _) }
+  claim every event in @events {
+    (old @events).has(event)
+      or (event is :driven_off(victim, bully) and had_cause(old @rivals, bully, victim))
+  }
 
   leaps = @swarm.leaps()
   for edit rival in @rivals {

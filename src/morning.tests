@@ -195,3 +195,46 @@ test "a rival sees my catch from its own place, and not from another bird's" {
     expect seen == if rival.bird == near { [Catch { bird: :you, cell: you }] } else { [] }
   }
 }
+
+test "rivals move before grasshoppers land, and the smaller of two gets there first" {
+  (smaller, bigger) = each((Bird.sedge, Bird.pike), (Bird.sedge, Bird.duke), (Bird.pike, Bird.duke))
+  mark = Cell { x: 18, y: 4 }
+  var morning = staged(Cell { x: 0, y: 0 })
+  morning.rivals = Morning.new(1).rivals
+  morning.flock.place(smaller, Cell { x: 17, y: 4 })
+  morning.flock.place(bigger, Cell { x: 19, y: 4 })
+  morning.swarm = landing_on(mark)
+  morning.play(:wait)
+  expect morning.swarm.hoppers == [:eaten(smaller)] and morning.cell_of(smaller) == mark
+}
+
+test "I move before the rivals do" {
+  mark = Cell { x: 18, y: 4 }
+  var morning = staged(Cell { x: 17, y: 4 })
+  morning.rivals = Morning.new(1).rivals
+  morning.flock.place(:duke, Cell { x: 19, y: 4 })
+  morning.swarm = landing_on(mark)
+  morning.play(:walk(:east))
+  expect morning.swarm.hoppers == [:eaten(:you)]
+}
+
+test "a grasshopper lands before a hoof comes down on its cell" {
+  hoof = Cell { x: 11, y: 8 }
+  var waiting = staged(hoof), away = staged(Cell { x: 0, y: 0 })
+  (waiting.swarm, away.swarm) = (landing_on(hoof), landing_on(hoof))
+  waiting.play(:wait)
+  away.play(:wait)
+  expect waiting.swarm.hoppers == [:eaten(:you)]
+  expect away.swarm.leaps().map(leap => leap.from) == [hoof]
+}
+
+test "a rival that drives me off my mark eats what I was waiting for" {
+  you = Cell { x: 18, y: 4 }
+  var morning = staged(you), duke = Rival.new(:duke, 0)
+  duke.watch(List.filled(4, Catch { bird: :you, cell: you }), you, 0)
+  morning.rivals = [duke]
+  morning.flock.place(:duke, Cell { x: 19, y: 4 })
+  morning.swarm = landing_on(you)
+  morning.play(:wait)
+  expect morning.events.has(:driven_off(:you, :duke)) and morning.swarm.hoppers == [:eaten(:duke)]
+}

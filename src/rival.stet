@@ -40,6 +40,9 @@ pub fn Rival.watch(edit self, catches: [Catch], eye: Cell, minute: Size) {
 
   claim every seen in old @memory { @memory.has(seen) == (minute - seen.minute < 15) }
 
+  // Watching only runs its guard down.
+  claim @guards_for == 0 or @guards_for == old @guards_for - 1
+
   @memory.retain(seen => minute - seen.minute < memory_minutes)
   for caught in catches {
     if caught.cell.is_within(sight, eye) { @memory.push(Sighting { caught, minute }) }
@@ -77,14 +80,26 @@ pub fn Rival.coveted(self) -> Catch? {
   if @worth(best) >= own + envy { best } else { none }
 }
 
+// Whether it remembers that bird eating four more than itself, or is guarding a place that it took.
+pub spec fn Rival.has_eye_on(self, other: Bird) -> Bool {
+  @guards_for > 0
+    or @memory.count(seen => seen.caught.bird == other)
+      >= @memory.count(seen => seen.caught.bird == @bird) + 4
+}
+
 // Makes the rival's move, and returns the bird that it drove off, if any.
 pub fn Rival.act(edit self, edit birds: Flock, cattle: Herd, leaps: [Leap]) -> Bird? {
   // Only a smaller bird is driven off.
   claim if result is some(victim) { victim.is_smaller_than(@bird) }
 
   // It goes for a bird only if it wants that bird's place, or is guarding one that it wanted.
-  claim if result is some(victim) { (old self).coveted()?.bird == victim or old @guards_for > 0 }
+  claim if result is some(victim) { (old self).has_eye_on(victim) }
   claim if (old self).coveted() is none { @guards_for == old @guards_for }
+
+  // No other bird is disturbed.
+  claim every other: Bird {
+    other == @bird or result == other or birds.egret(other) == (old birds).egret(other)
+  }
 
   // It never steps onto another animal, or drives a bird onto one.
   claim if @bird is not :you and (old birds).is_spaced() and (old birds).is_clear_of(cattle) {
