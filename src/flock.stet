@@ -32,6 +32,14 @@ pub table sight_from(perch: Perch) -> grid.Offset {
   :riding(_) => 11
 }
 
+// The player sees 4 cells from the ground and 11 from a back, and half a cell more.
+pub spec fn Flock.is_in_sight(self, cell: Cell, cattle: Herd) -> Bool {
+  match @egrets[0].perch {
+    :ground(eye) => grid.is_in_circle(cell, eye, 4)
+    :riding(id) => grid.is_in_circle(cell, cattle.cows[id].back, 11)
+  }
+}
+
 // The player starts in the pond, with a head start on the rivals, who come in from the corners.
 pub fn Flock.arriving(pond: Cell) -> Flock {
   (right, bottom) = (grid.width - 1, grid.height - 1)
@@ -112,6 +120,11 @@ pub fn Flock.walk(edit self, bird: Bird, direction: Direction, herd: Herd) {
 
 // Flies the player to the back of a cow that's in sight.
 pub fn Flock.ride(edit self, id: herd.Id, cattle: Herd) {
+  claim succeeds
+    == ((old self).is_in_sight(cattle.cows[id].head, cattle)
+      or (old self).is_in_sight(cattle.cows[id].back, cattle))
+  claim if succeeds { @egret(:you).perch == :riding(id) }
+
   (from, sight) = (@cell_of(:you, cattle), sight_from(@egret(:you).perch))
   cow = cattle.cows[id]
   if not (cow.back.is_within(sight, from) or cow.head.is_within(sight, from)) {

@@ -60,9 +60,26 @@ pub fn Cell.squared_distance(self, other: Cell) -> Int {
   (@x - other.x) * (@x - other.x) + (@y - other.y) * (@y - other.y)
 }
 
+// Whether the cell is less than `radius` and a half from the middle. Lengths are in half cells
+// here.
+pub spec fn is_in_circle(cell: Cell, middle: Cell, radius: Int) -> Bool {
+  (across, down) = (2 * (cell.x - middle.x), 2 * (cell.y - middle.y))
+  across * across + down * down < (2 * radius + 1) * (2 * radius + 1)
+}
+
 // The circle reaches half a cell past `radius`, so a radius of 1 takes in all eight neighbors.
 pub fn Cell.is_within(self, radius: Offset, other: Cell) -> Bool {
   @squared_distance(other) <= radius * radius + radius
+}
+
+pub proof fn has_every_cell() {
+  claim every cell: Cell { cells.has(cell) }
+
+  prove every cell: Cell { cells[cell.y * width + cell.x] == cell }
+}
+
+pub proof fn within_is_a_circle(cell: Cell, middle: Cell, radius: Offset) {
+  claim cell.is_within(radius, middle) == is_in_circle(cell, middle, radius)
 }
 
 test "nothing lies beyond the fence" {

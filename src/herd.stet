@@ -81,6 +81,7 @@ spec fn can_take(cow: Cow, step: Step) -> Bool {
 }
 
 spec fn rating(cow: Cow, companion: Cell, pasture: Pasture, cell: Cell) -> Int {
+  opaque
   thirst = if cow.dry_minutes >= 100 { 8 } else if cow.dry_minutes >= 70 { 1 } else { 0 }
   apart = paces(cow.head, companion)
   loneliness = if apart >= 10 { 3 } else if apart >= 6 { 1 } else { 0 }
@@ -92,6 +93,11 @@ spec fn rating(cow: Cow, companion: Cell, pasture: Pasture, cell: Cell) -> Int {
 // The steps that she could take inside the fence, in the order that settles a tie.
 pub fn Cow.steps(self) -> List<Step> {
   claim every step: Step { result.has(step) == can_take(self, step) }
+  claim every i in 0..result.size {
+    every j in i..result.size {
+      turns(@heading, result[i].heading) <= turns(@heading, result[j].heading)
+    }
+  }
 
   headings = [@heading, grid.left_of(@heading), grid.right_of(@heading)]
   headings.filter_map(heading => Step { cell: try @head.next(heading.direction), heading })

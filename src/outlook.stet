@@ -33,8 +33,32 @@ pub fn Outlook.height_at(self, cell: Cell) -> Height? { @grass.get(cell) }
 
 // Call this once after each minute.
 pub fn Outlook.look(edit self, morning: Morning) {
+  claim every cell: Cell { @sees(cell) == morning.flock.is_in_sight(cell, morning.herd) }
+
+  // Grass in sight is known as it is, and the rest as it was.
+  claim every cell: Cell {
+    @height_at(cell)
+      == if @sees(cell) { morning.pasture.height_at(cell) } else { (old self).height_at(cell) }
+  }
+
+  // Of the grasshoppers, it has just those in the air whose leap starts or ends in sight.
+  claim every leap: Leap {
+    @leaps.has(leap)
+      == (morning.swarm.hoppers.has(:leaping(leap)) and (@sees(leap.from) or @sees(leap.to)))
+  }
+
   (@eye, @radius) = (morning.cell_of(:you), flock.sight_from(morning.flock.egret(:you).perch))
-  for cell in grid.cells {
+  proof grid.has_every_cell()
+  for at, cell in grid.cells {
+    invariant every other: Cell {
+      @grass.get(other)
+        == if grid.cells[..at].has(other) and @sees(other) {
+          morning.pasture.height_at(other)
+        } else {
+          (old @grass).get(other)
+        }
+    }
+
     if @sees(cell) { @grass[cell] = morning.pasture.height_at(cell) }
   }
 

@@ -46,3 +46,14 @@ test "the view is wider from a back, and narrows again on the ground" {
   outlook.look(morning)
   expect grid.cells.count(cell => outlook.sees(cell)) == on_ground
 }
+
+test "I see 4 cells from the ground, and 11 from a back" {
+  (move, radius) = each((morning.Move.wait, 4), (morning.Move.ride(1), 11))
+  var morning = Morning.new(1)
+  morning.play(move)
+  (outlook, you) = (Outlook.new(morning), morning.cell_of(:you))
+  seen = grid.cells.filter(cell => outlook.sees(cell))
+  expect seen.map(cell => (cell.x - you.x).abs()).max() == radius
+  expect seen
+    == grid.cells.filter(cell => F64(cell.squared_distance(you)).sqrt() < F64(radius) + 0.5)
+}
