@@ -24,7 +24,7 @@ SPEC.md is a brief, so these were decided here.
 - A leap ends 1 to 3 cells beyond the hoof and up to 1 to the side, at random. The longest take two minutes. If that's all fence or water, it ends 1 or 2 cells to the side.
 - A bird catches all that land on its cell. Birds can wade in the pond.
 - A bird misses the next landing if it has just got down from a cow, been driven off, or been nudged aside by a hoof.
-- You see 4 cells from the ground and 11 from a back. Cattle and the pond show from anywhere, and grass that's out of sight shows as you last saw it.
+- You see 4 cells from the ground and 11 from a back. Cattle and the pond show from anywhere, and grass that's out of sight shows as you last saw it. A rival shows only while it's in sight, and a leap if it starts or ends in sight.
 - A rival sees catches within 6 cells, and remembers them for 15 minutes. It comes for a smaller bird, even another rival, that it saw catch 4 more in one spot than it caught itself.
 - It drives that bird more than 3 cells off, if the bird is still on the ground near there. Then it follows the nearest cow, and for 15 minutes drives off any smaller bird that's beside it.
 - A rival stands straight ahead of its cow, and tries the next cow after 15 minutes without a catch.

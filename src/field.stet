@@ -127,14 +127,16 @@ fn draw_choices(edit frame: Frame, morning: Morning, outlook: Outlook, cow: Cow)
   }
 }
 
-// A mark that an animal is standing on shows at the cell's edge.
-fn draw_landings(edit frame: Frame, morning: Morning, leaps: [Leap]) {
-  for cell, group in leaps.group_by(leap => leap.to) {
+// A mark that an animal is standing on shows at the cell's edge. A bird that's out of sight doesn't
+// count, or the mark would give it away.
+fn draw_landings(edit frame: Frame, morning: Morning, outlook: Outlook) {
+  for cell, group in outlook.leaps.group_by(leap => leap.to) {
     mark = landing_tile(group.count(leap => not leap.is_high))
-    if morning.flock.is_free(cell, morning.herd) {
-      put(edit frame, cell, mark)
-    } else {
+    shows_bird = outlook.sees(cell) and morning.flock.standing_at(cell) is not none
+    if shows_bird or morning.herd.covers(cell) {
       put(edit frame, cell, Run { ..mark, text: mark.text.trim()[..1] })
+    } else {
+      put(edit frame, cell, mark)
     }
   }
 }
@@ -157,7 +159,7 @@ pub fn draw(edit frame: Frame, morning: Morning, outlook: Outlook) {
     }
   }
 
-  draw_landings(edit frame, morning, outlook.leaps)
+  draw_landings(edit frame, morning, outlook)
 }
 
 // Draws each grasshopper `done` parts in `whole` of the way along its leap.
