@@ -6,6 +6,7 @@ import ./app { App }
 import ./balance
 import ./flock { Bird }
 import ./grid { Cell, Heading }
+import ./herd
 import ./view
 
 const grass: [Str; 5] = ["   ", " . ", " v ", " Y ", `\|/`]
@@ -33,6 +34,11 @@ fn Screen.text_at(self, column: Size, row: Size, size: Size) -> Text {
 fn Screen.tile(self, cell: Cell) -> Text { @text_at(1 + 3 * cell.x, 1 + cell.y, 3) }
 
 fn Screen.style(self, cell: Cell) -> Style { @rows[1 + cell.y][2 + 3 * cell.x].style }
+
+fn Screen.is_red(self, cell: Cell) -> Bool { @style(cell).background == :numbered(124) }
+
+// One of the three lines of a cow's card.
+fn Screen.card(self, id: Size, line: Size) -> Text { @text_at(16 * id, 19 + line, 16).trim() }
 
 // Plays a morning well enough to be raided, with a ride every half hour. Shows `check` each
 // minute's screen, with the game before and after the next move.
@@ -102,8 +108,9 @@ fn landing_marks(app: App, next: App) -> Map<Cell, Str> {
   Map.of_pairs(landings.map((cell, count) => (cell, [" + ", " * ", "* *", "***"][min(count, 3)])))
 }
 
-fn check_field(seed: u32) {
-  var remembered = Map<Cell, Int>()
+// Returns the tiles that were drawn.
+fn check_field(seed: u32) -> Set<Text> {
+  var remembered = Map<Cell, Int>(), drawn = Set<Text>()
   each_minute(seed, (screen, app, next) => {
     marks = landing_marks(app, next)
     for cell in grid.cells {
@@ -122,11 +129,151 @@ fn check_field(seed: u32) {
       }
 
       expect (app.morning.minute, cell, screen.tile(cell)) == (app.morning.minute, cell, expected)
+      drawn.add(expected)
     }
   })
+
+  drawn
 }
 
 test "every cell shows its grass, its animal and what's about to land on it" {
   set_time_limit(120s)
-  check_field(each(0, 1, 2, 3, 4, 5))
+  var drawn = Set<Text>()
+  for seed in 0..6 { drawn.add_all(check_field(u32(seed))) }
+
+  // These mornings have to reach the rarer tiles too.
+  expect [" + ", " * ", "* *", "***", "*@>", "+@>", "(@<", `\@/`, "(D<"].all(
+    tile => drawn.has(tile)
+  )
+}
+
+test "the heading has the time and what I've eaten" {
+  var eaten = 0
+  each_minute(1, (screen, app, next) => {
+    minute = app.morning.minute
+    bar = "■".repeat(min(eaten, 35)) + "·".repeat(max(35 - eaten, 0))
+    expect screen.text_at(0, 0, 80).trim()
+      == "{6 + minute / 60}:{(minute % 60).zero_pad(2)} of 9:00  Eaten {eaten} of 35  {bar}"
+    eaten += next.morning.events.count(event => event is :caught(caught) and caught.bird == :you)
+  })
+
+  expect eaten > 35
+}
+
+test "a cow's dots count down to her step, and her head is red just for the last" {
+  set_time_limit(120s)
+  var due = Map<Int, Int>()  // the dots that each cow should have, until she next moves
+  each_minute(each(0, 1, 2), (screen, app, next) => {
+    for id, cow in app.morning.herd.cows {
+      dots = screen.card(id, 0).count("•")
+      moves = next.morning.herd.cows[id].head != cow.head
+      expect screen.card(id, 0).starts_with("{id + 1} ") and dots == (due.get(id) else dots)
+      expect (dots == 1) == moves and screen.is_red(cow.head) == moves
+      if moves { _ = due.swap_remove(id) } else { due[id] = dots - 1 }
+    }
+  })
+}
+
+// The head of the nearest other cow. In a tie, it's the next in number.
+fn companion(app: App, id: Size) -> Cell {
+  heads = app.morning.herd.cows.map(cow => cow.head)
+  (heads[id + 1..] + heads[..id]).min_by(head => head.paces_to(heads[id])) else panic("she's alone")
+}
+
+fn moods(app: App, id: Size) -> Text {
+  cow = app.morning.herd.cows[id]
+  paces = companion(app, id).paces_to(cow.head)
+  var words = List<Str>()
+  if cow.is_drinking { words.push("drinks") }
+  if cow.dry_minutes >= 70 {
+    words.push(if cow.dry_minutes >= 100 { "parched" } else { "thirsty" })
+  }
+
+  if paces >= 6 {
+    words.push(if paces >= 10 { "lost" } else { "lonely" })
+  }
+
+  if words.is_empty() { "grazing" } else { words.join(" ") }
+}
+
+test "a cow's card has her own thirst and company, and what her last four steps stirred" {
+  set_time_limit(120s)
+  var said = Set<Text>()
+  for seed in 0..6 {
+    var stirred = List.filled(5, List<Text>())
+    each_minute(u32(seed), (screen, app, next) => {
+      for id, cow in app.morning.herd.cows {
+        expect screen.card(id, 1) == moods(app, id)
+        expect screen.card(id, 2) == "stirs {stirred[id].last_items(4).join(" ")}".trim()
+        for word in screen.card(id, 1).words() { said.add(word) }
+
+        hoof = next.morning.herd.cows[id].head
+        if cow.covers(hoof) { continue }
+        count = next.morning.swarm.leaps().count(leap => leap.from == hoof)
+        stirred[id].push(if is_in_sight(next, hoof) { "{count}" } else { "?" })
+      }
+    })
+  }
+
+  expect said == Set.of(["grazing", "drinks", "thirsty", "parched", "lonely", "lost"])
+}
+
+// The cells ahead of her, to her left and to her right, as far as they're inside the fence.
+fn choices(cow: herd.Cow) -> List<Cell> {
+  (dx, dy) = (cow.head.x - cow.back.x, cow.head.y - cow.back.y)
+  [(dx, dy), (dy, -dx), (-dy, dx)].filter_map(((across, down)) => cow.head.shifted(across, down))
+}
+
+// Works out a cow's step from the grass that's drawn and the words on her card. Returns none if any
+// of that grass is out of sight or covered by a bird or a mark, or if she's boxed in.
+fn foretell(screen: Screen, app: App, id: Size) -> Cell? {
+  cow = app.morning.herd.cows[id]
+  card = screen.card(id, 1)
+  thirst = if card.contains("parched") { 8 } else if card.contains("thirsty") { 1 } else { 0 }
+  company = if card.contains("lost") { 3 } else if card.contains("lonely") { 1 } else { 0 }
+  var best: (Int, Cell)? = none
+  for cell in choices(cow) {
+    if screen.tile(cell) == " ~ " or app.morning.herd.covers(cell) { continue }
+    if not is_in_sight(app, cell) { return none }
+    var appeal: Int = try grass.find_where(tile => tile == screen.tile(cell))
+    for (pull, goal) in [(thirst, app.morning.pasture.pond), (company, companion(app, id))] {
+      appeal += if cell.paces_to(goal) < cow.head.paces_to(goal) { pull } else { -pull }
+    }
+
+    if best is not some((most, _)) or appeal > most { best = (appeal, cell) }
+  }
+
+  best.map(((_, cell)) => cell)
+}
+
+test "the screen is enough to work out where a cow will step" {
+  set_time_limit(120s)
+  var foretold = 0
+  for seed in 0..6 {
+    each_minute(u32(seed), (screen, app, next) => {
+      // Only the first to move is sure to choose by what's on the screen now.
+      id = app.morning.herd.cows.find_where(cow => screen.is_red(cow.head)) else return
+      cell = foretell(screen, app, id) else return
+      expect next.morning.herd.cows[id].head == cell
+      foretold += 1
+    })
+  }
+
+  expect foretold > 150
+}
+
+test "the grass that the nearest cow is choosing from is underlined, and old grass is dim" {
+  set_time_limit(120s)
+  var seen = Set<Cell>()
+  each_minute(each(0, 1), (screen, app, _) => {
+    you = app.morning.cell_of(:you)
+    nearest = app.morning.herd.cows.min_by(cow => cow.head.squared_distance(you)) else return
+    for cell in grid.cells {
+      is_near = is_in_sight(app, cell)
+      if is_near { seen.add(cell) }
+      if not grass.any(tile => tile == screen.tile(cell)) { continue }
+      expect screen.style(cell).underline == (is_near and choices(nearest).has(cell))
+      expect screen.style(cell).dim == (seen.has(cell) and not is_near)
+    }
+  })
 }
