@@ -4,7 +4,7 @@ import ./flock { Bird, Egret, Flock }
 import ./grid { Cell, Direction }
 import ./herd { Cow, Herd, Step }
 import ./pasture { Pasture }
-import ./rival { Rival }
+import ./rival { Rival, Sighting }
 import ./swarm { Catch, Hopper, Swarm }
 
 pub const minutes = 180
@@ -133,6 +133,11 @@ pub fn Morning.play(edit self, move: Move) {
     }
   }
 
+  // Nothing but that or a hoof moves a player who waits.
+  claim if move is :wait and @flock.egret(:you).perch != (old @flock).egret(:you).perch {
+    @events.any(event => event is :driven_off(:you, _) | :nearly_trodden(:you, _))
+  }
+
   // A catch that's reported really happened.
   claim if succeeds {
     every event in @events {
@@ -176,6 +181,9 @@ fn Morning.move_rivals(edit self) {
       or (event is :driven_off(victim, bully) and had_cause(old @rivals, bully, victim))
   }
 
+  claim @flock.egret(:you) == (old @flock).egret(:you)
+    or @events.any(event => event is :driven_off(:you, _))
+
   leaps = @swarm.leaps()
   for edit rival in @rivals {
     if rival.act(edit @flock, @herd, leaps) is some(victim) {
@@ -192,6 +200,14 @@ fn Morning.land_leaps(edit self) {
       (old @rivals[r].memory).has(seen)
         or (@events.has(:caught(seen.caught))
           and seen.caught.cell.is_within(6, @cell_of(rival.bird)))
+    }
+  }
+
+  claim every rival in @rivals {
+    every event in @events[old @events.size..] {
+      if event is :caught(caught) and caught.cell.is_within(6, @cell_of(rival.bird)) {
+        rival.memory.has(Sighting { caught, minute: @minute })
+      }
     }
   }
 
@@ -213,6 +229,10 @@ fn Morning.move_cows(edit self) {
   claim every caught: Catch {
     @events.has(:caught(caught)) == (old @events).has(:caught(caught))
   }
+
+  claim @flock.egret(:you) == (old @flock).egret(:you)
+    or @events.any(event => event is :nearly_trodden(:you, _))
+  claim every event in old @events { @events.has(event) }
 
   // Only a hoof moves a grasshopper, even one that has just landed.
   claim @swarm.hoppers.size == old @swarm.hoppers.size

@@ -96,6 +96,14 @@ pub fn Rival.act(edit self, edit birds: Flock, cattle: Herd, leaps: [Leap]) -> B
   claim if result is some(victim) { (old self).has_eye_on(victim) }
   claim if (old self).coveted() is none { @guards_for == old @guards_for }
 
+  // That bird was on the ground beside it, and ends up flustered and more than 3 cells away.
+  claim if result is some(victim) {
+    (old birds).egret(victim).perch is :ground(place)
+      and place.is_within(1, (old birds).cell_of(@bird, cattle))
+      and birds.egret(victim).is_flustered
+      and not birds.cell_of(victim, cattle).is_within(3, place)
+  }
+
   // No other bird is disturbed.
   claim every other: Bird {
     other == @bird or result == other or birds.egret(other) == (old birds).egret(other)

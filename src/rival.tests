@@ -95,3 +95,30 @@ test "it goes to where it saw the catches, and not after a bird that has left or
   for _ in 0..8 { expect pike.act(edit birds, cattle, []) is none }
   expect birds.cell_of(:pike, cattle) == at(13, 8) and pike.cow == 0 and pike.coveted() is none
 }
+
+test "catches are one spot if they're within four cells of the latest" {
+  (x, is_one_spot) = each((17, true), (18, false))
+  pike = pike_who_saw(meal(:you, at(x, 8), 3) + meal(:you, at(13, 8), 1))
+  expect (pike.coveted() is not none) == is_one_spot
+}
+
+test "it follows the cow that's nearest to the place that it took" {
+  var birds = flock_with(you: at(3, 3), sedge: at(0, 17), pike: at(4, 3))
+  var pike = Rival.new(:pike, 0)
+  pike.watch(meal(:you, at(3, 3), 4), at(4, 3), 0)
+  expect pike.act(edit birds, cattle, []) == :you and pike.cow == 4
+}
+
+test "a guard drives off only a smaller bird that's right beside it" {
+  (bird, x, is_driven) = each(
+    (Bird.you, 14, true),
+    (Bird.sedge, 14, true),
+    (Bird.you, 15, false),
+    (Bird.duke, 14, false),
+  )
+  var birds = flock_with(you: at(0, 16), sedge: at(0, 17), pike: at(13, 8))
+  var pike = Rival { bird: :pike, cow: 0, guards_for: 1 }
+  birds.place(bird, at(x, 8))
+  expect pike.act(edit birds, cattle, []) == if is_driven { bird } else { none }
+  expect birds.cell_of(bird, cattle).is_within(3, at(x, 8)) != is_driven
+}
