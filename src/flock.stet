@@ -82,6 +82,12 @@ pub fn Flock.cell_of(self, bird: Bird, herd: Herd) -> Cell {
 }
 
 pub fn Flock.standing_at(self, cell: Cell) -> Bird? {
+  claim if result is some(bird) {
+    @egret(bird).perch == :ground(cell)
+  } else {
+    every egret in @egrets { egret.perch != :ground(cell) }
+  }
+
   Bird.all.first_where(bird => @egret(bird).perch == :ground(cell))
 }
 
@@ -106,6 +112,17 @@ pub fn Flock.place(edit self, bird: Bird, cell: Cell) { @egrets[Int(bird)].perch
 // A rider flutters down to the first cell that way that's clear of the cattle. That flusters it, or
 // it could wait on a back and drop onto each leap without having to guess.
 pub fn Flock.walk(edit self, bird: Bird, direction: Direction, herd: Herd) {
+  // On the ground it goes one cell that way, and is refused only if that's fenced or taken.
+  claim if (old self).egret(bird).perch is :ground(here) {
+    if here.next(direction) is some(next) and (old self).is_free(next, herd) {
+      succeeds and @egret(bird) == Egret { ..(old self).egret(bird), perch: :ground(next) }
+    } else {
+      fails
+    }
+  } else if succeeds {
+    @egret(bird).is_flustered
+  }
+
   is_riding = @egret(bird).perch is :riding(_)
   var cell = @cell_of(bird, herd).next(direction) else fail Refusal.fenced
   while herd.covers(cell) {

@@ -144,7 +144,11 @@ fn cow_at_dawn(place: Cell?, heading: Heading, edit rng: Rng) -> Cow {
   Cow { head, back, heading, steps_in: 2 + rng.below(3), dry_minutes: rng.below(driest_at_dawn) }
 }
 
-pub fn Herd.covers(self, cell: Cell) -> Bool { @cows.any(cow => cow.covers(cell)) }
+pub fn Herd.covers(self, cell: Cell) -> Bool {
+  claim result != @is_clear_of(cell)
+
+  @cows.any(cow => cow.covers(cell))
+}
 
 pub fn Herd.nearest_to(self, cell: Cell) -> Id {
   @cows.find_min_by(cow => cow.head.squared_distance(cell)) else panic("a herd has several cows")
@@ -246,7 +250,10 @@ pub fn Herd.pass_minute(edit self, id: Id, edit pasture: Pasture) -> Step? {
   } else if result is some(step) {
     @cows[id].back == before.head and @cows[id].heading == step.heading
   } else {
-    @cows[id].head == before.back and @cows[id].back == before.head
+    @cows[id].head == before.back
+      and @cows[id].back == before.head
+      and turns(before.heading, @cows[id].heading) == 2
+      and @cows[id].steps_in == 2
   }
 
   // She grazes the cell that she steps on bare, and changes nothing else.

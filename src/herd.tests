@@ -103,6 +103,7 @@ test "a cow that's boxed in turns around" {
   herd.cows[3] = facing_east(5, 1)
   expect herd.pass_minute(0, edit pasture) is none
   expect herd.cows[0].head == Cell { x: 24, y: 0 } and herd.cows[0].heading == :west
+  expect herd.cows[0].steps_in == 2
 }
 
 // This runs past the end of a morning, since other cows can keep one from the pond for an hour.

@@ -86,6 +86,10 @@ spec fn could_see(egret: Egret, caught: Catch) -> Bool {
 pub fn Morning.play(edit self, move: Move) {
   claim if fails { identical(self, old self) }
 
+  // A move takes a minute. The player can always wait, until three hours are up.
+  claim if succeeds { @minute == old @minute + 1 and @minute <= 180 }
+  claim if move is :wait and old @minute < 180 { succeeds }
+
   // No grasshopper appears or vanishes, and one that's eaten stays eaten by the same bird.
   claim @swarm.hoppers.size == old @swarm.hoppers.size
   claim every i in 0..@swarm.hoppers.size {
