@@ -76,4 +76,5 @@ pub fn results(morning: Morning, seed: u32) {
 test "35 grasshoppers win the morning" {
   expect verdict(17).contains("hungry") and verdict(34).contains("peckish")
   expect verdict(35).contains("well fed") and verdict(50).contains("feast")
+  expect verdict(49).contains("well fed")
 }

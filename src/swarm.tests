@@ -76,3 +76,8 @@ test "those that are missed can't be picked up later, but a hoof stirs them agai
   swarm.stir(Step { cell: target, heading: :east }, meadow, edit rng)
   expect swarm.leaps().size == 2
 }
+
+test "one that's in the air at the end is counted where it would land" {
+  swarm = leaping_to_target(is_high: each(false, true))
+  expect swarm.left_at(target) == 2 and swarm.left_at(hoof) == 0
+}

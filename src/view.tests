@@ -28,6 +28,10 @@ test "the letters around S and the arrows walk the way that they lie" {
     ("\x1b[B", 0, 1),
     ("\x1b[C", 1, 0),
     ("\x1b[D", -1, 0),
+    ("\x1b[H", -1, -1),
+    ("\x1b[5~", 1, -1),
+    ("\x1b[F", -1, 1),
+    ("\x1b[6~", 1, 1),
   )
   var app = App.new(1)
   start = app.morning.cell_of(:you)
@@ -39,6 +43,17 @@ test "a move that's refused is explained until the next one" {
   var app = App.new(1)
   expect type_keys(edit app, "w".repeat(grid.height)).contains("in the way")
   expect not type_keys(edit app, "s").contains("in the way")
+}
+
+test "a move that's refused doesn't add to any cow's record" {
+  var app = App.new(1)
+  while not app.morning.is_over() {
+    before = copy app
+    app.play(:walk(:north))
+    if app.refusal is none { continue }
+    expect app.outlook == before.outlook
+    app.play(:wait)
+  }
 }
 
 test "each cow is on the field, and has a card below it" {
@@ -127,6 +142,11 @@ test "catches, warnings and being driven off are all reported" {
       app.play(balance.choose(app, :choose_cows))
       line = news(app)
       expect line.char_count() <= field.columns
+      is_wanted = app.morning.rivals.any(rival => rival.coveted()?.bird == :you)
+      if app.refusal is none {
+        expect (line.contains("wants your place") or line.contains("seen you eating")) == is_wanted
+      }
+
       for words in [
         "Snap! 1 grasshopper.",
         "wants your place",
