@@ -23,18 +23,42 @@ A cow steps ahead, left or right, to the tallest grass. From short to tall, that
 Wait two cells beyond where you think her hoof will fall. A `*` marks where a grasshopper will land after your next move, and a `+` the move after that. When a rival wants your place, move on to another cow, or ride until it loses interest.
 
 ## What's proved
-- No grasshopper appears or vanishes, and one that's eaten stays eaten by the same bird.
-- A step can only stir the grasshoppers under its hoof, and they leap ahead or aside onto dry ground, never back toward the cow.
-- A bird eats only what's landing on the cell where it stands. One that's missed is hidden where it fell. If you end a minute on a cow's back, you ate nothing in it.
-- A cow never chooses a step into the pond or another cow, and takes the open step that she rates highest.
-- A rival remembers only catches within its sight. It only wants a spot where it remembers a smaller bird eating, and only if it remembers that bird eating at least four more than itself.
-- A move that's refused changes nothing in the pasture.
+These hold for every seed and every run of moves. They're about the pasture, and stop short of the screen.
+
+**Grasshoppers**
+- None appears or vanishes, and one that's eaten stays eaten by the same bird.
+- A hidden one stays where it is all minute, unless a cow steps on its cell. Then all that are there leap, onto dry ground and never back toward the cow.
+- A leap ends 1 to 3 cells beyond the hoof and up to 1 to the side, or 1 or 2 straight to the side. Just those that end 3 beyond take two minutes.
+- A bird eats only what's landing on the cell where it stands, and eats all of that unless it's flustered. One that's missed is hidden where it fell. If you end a minute on a cow's back, you ate nothing in it.
+
+**Cattle**
+- The cows step in the order of their numbers, exactly as they would with no birds or insects there, and with no dice.
+- A cow takes the open step that rates highest by grass, thirst and company, with the numbers in NOTES.md. A tie goes ahead, or else left. If none is open, she turns around.
+- She drinks just when she steps onto the shore thirsty or parched, and that takes 6 minutes. Otherwise she stays 2 to 4 minutes by the grass, or 2 if she's parched. She grazes her cell bare.
+
+**Birds**
+- No two animals stand in one place, and no cow stands in the pond. Only you can ride.
+- A rival learns of each catch within 6 cells of its own place, and of nothing else. It forgets one after 15 minutes.
+- It only wants a spot where it remembers a smaller bird eating, and only if it remembers that bird eating at least four more than itself.
+- It drives off only a smaller bird that's on the ground beside it, and only if it has seen that bird eat those four more or is guarding a place that it wanted. That bird ends up flustered, more than 3 cells away.
+- While you wait on the ground, nothing moves you but such a rival or a hoof.
+
+**Your moves and your sight**
+- A move takes a minute, and one that's refused changes nothing in the pasture. You can wait at any time until nine o'clock.
+- Until then, a step on the ground is refused only by the fence or an animal, and a ride only if the cow is out of sight.
+- You see 4 cells from the ground and 11 from a back. Each look shows the grass in sight as it is, leaves the rest as you last saw it, and takes in just the leaps that start or end in sight.
+
+`stet prove` lists one assumption, that a cow's minute returns when a claim plays it with no birds or insects there. The game plays that same minute itself.
 
 ## What's only tested
-- That a hoof stirs all that are under it, and that hidden ones can't be seen.
-- How a cow rates a step by grass, thirst and company, and that birds and insects don't affect her.
-- How distances are measured, how rivals walk, raid and guard, which bird they drive off, and that no two animals stand in one cell.
+- The screen. At each minute of several whole mornings, tests compare every cell and every card with the pasture, so a hidden grasshopper or an unseen rival that showed would be noticed. They also foretell cows' steps from the grass and the cards as drawn.
+- The keys, the messages, the guide and the results.
+- That you move first, and then the rivals from smallest to biggest, before anything lands.
+- Where a rival walks, including that it heads for your place only when it wants it. Also which catches count as one spot, that a raid does come, how long it guards, and which cow it follows.
+- That leaps spread over the whole fan, and go to the side only when that's blocked.
+- Where a rider gets down, how far a hoof nudges a bird, and that a bird is flustered for just one landing.
+- Which of two equally near cows a lonely one turns to, and that every cow gets a drink in the end.
 - The balance. Bots play whole mornings, to check that reading the grass and choosing cows both pay, and that worked ground runs out.
-- The screen and the keys.
 
-Arithmetic and indexes that aren't proved safe are checked as the game runs.
+## What's checked as the game runs
+Arithmetic and indexes that aren't proved safe, that the pond and the cows start inside the fence, and that a bird that's driven off has somewhere to go. The proofs say nothing of a move that fails one of those checks.
