@@ -4,8 +4,8 @@ import ./flock { Bird, Egret, Flock }
 import ./grid { Cell, Direction }
 import ./herd { Cow, Herd, Step }
 import ./pasture { Pasture }
-import ./rival { Rival, Sighting }
-import ./swarm { Catch, Hopper, Swarm }
+import ./rival { Rival }
+import ./swarm { Catch, Hopper, Leap, Swarm }
 
 pub const minutes = 180
 
@@ -50,6 +50,18 @@ pub fn Morning.cell_of(self, bird: Bird) -> Cell { @flock.cell_of(bird, @herd) }
 
 pub fn Morning.is_over(self) -> Bool { @minute >= minutes }
 
+// Getting down from a cow is left out.
+spec fn is_fair(move: Move, birds: Flock, cattle: Herd) -> Bool {
+  match move {
+    :wait => true
+    :walk(way) => birds.egret(:you).perch is :ground(here)
+      and here.next(way) is some(next)
+      and birds.is_free(next, cattle)
+    :ride(id) => birds.is_in_sight(cattle.cows[id].head, cattle)
+      or birds.is_in_sight(cattle.cows[id].back, cattle)
+  }
+}
+
 // Whether she has stepped on the cell. Turning around doesn't count.
 spec fn has_trodden(before: Cow, after: Cow, cell: Cell) -> Bool {
   after.head == cell and before.head != cell and before.back != cell
@@ -86,9 +98,9 @@ spec fn could_see(egret: Egret, caught: Catch) -> Bool {
 pub fn Morning.play(edit self, move: Move) {
   claim if fails { identical(self, old self) }
 
-  // A move takes a minute. The player can always wait, until three hours are up.
+  // A move takes a minute. A fair one is accepted until three hours are up.
   claim if succeeds { @minute == old @minute + 1 and @minute <= 180 }
-  claim if move is :wait and old @minute < 180 { succeeds }
+  claim if old @minute < 180 and is_fair(move, old @flock, old @herd) { succeeds }
 
   // No grasshopper appears or vanishes, and one that's eaten stays eaten by the same bird.
   claim @swarm.hoppers.size == old @swarm.hoppers.size
@@ -115,6 +127,18 @@ pub fn Morning.play(edit self, move: Move) {
   claim every i, hopper in old @swarm.hoppers {
     if hopper is :hidden(cell) {
       obeys_hooves(cell, @swarm.hoppers[i], old @herd, @herd, @pasture)
+    }
+  }
+
+  // A high leap has a minute to go. A low one is eaten, or lands before the cows step.
+  claim every i, hopper in old @swarm.hoppers {
+    if succeeds and hopper is :leaping(leap) {
+      if leap.is_high {
+        @swarm.hoppers[i] == :leaping(Leap { ..leap, is_high: false })
+      } else {
+        @swarm.hoppers[i] is :eaten(_)
+          or obeys_hooves(leap.to, @swarm.hoppers[i], old @herd, @herd, @pasture)
+      }
     }
   }
 
@@ -197,22 +221,36 @@ fn Morning.move_rivals(edit self) {
 }
 
 fn Morning.land_leaps(edit self) {
-  // Each rival learns of the catches within 6 cells of its own place, and of no others.
+  claim @swarm.hoppers.size == old @swarm.hoppers.size
+  claim every i, hopper in old @swarm.hoppers {
+    @swarm.hoppers[i] == swarm.descend(hopper, old @flock)
+  }
+
+  // Each rival learns once of each catch within 6 cells of its own place, and of no others.
+  spec made = (old @swarm).catches(old @flock)
   claim @rivals.size == old @rivals.size
   claim every r, rival in @rivals {
-    rival.bird == old @rivals[r].bird and every seen in rival.memory {
+    rival.bird == old @rivals[r].bird
+      and rival.memory == (old @rivals[r]).memory_after(made, @cell_of(rival.bird), @minute)
+  }
+
+  claim every r, rival in @rivals {
+    every seen in rival.memory {
       (old @rivals[r].memory).has(seen)
         or (@events.has(:caught(seen.caught))
           and seen.caught.cell.is_within(6, @cell_of(rival.bird)))
     }
   }
 
-  claim every rival in @rivals {
-    every event in @events[old @events.size..] {
-      if event is :caught(caught) and caught.cell.is_within(6, @cell_of(rival.bird)) {
-        rival.memory.has(Sighting { caught, minute: @minute })
-      }
-    }
+  // Only real catches are reported, and no bird moves.
+  claim every event in @events {
+    (old @events).has(event)
+      or (event is :caught(caught) and swarm.was_caught(old @swarm, @swarm, caught))
+  }
+
+  claim every event in old @events { @events.has(event) }
+  claim every bird: Bird {
+    @flock.egret(bird) == Egret { perch: (old @flock).egret(bird).perch }
   }
 
   catches = @swarm.land(@flock)
@@ -225,13 +263,14 @@ fn Morning.land_leaps(edit self) {
 }
 
 fn Morning.move_cows(edit self) {
-  // A bird stays as it was, unless a hoof nudges it.
+  // A bird stays as it was, unless a hoof nudges it, and then it's still on the ground.
+  claim if @flock.egret(:you).perch is :riding(_) { @flock.egret(:you) == (old @flock).egret(:you) }
   claim every bird: Bird {
     @flock.egret(bird) == (old @flock).egret(bird) or @flock.egret(bird).is_flustered
   }
 
-  claim every caught: Catch {
-    @events.has(:caught(caught)) == (old @events).has(:caught(caught))
+  claim every event in @events {
+    (old @events).has(event) or event is :stepped(_, _) | :nearly_trodden(_, _)
   }
 
   claim @flock.egret(:you) == (old @flock).egret(:you)

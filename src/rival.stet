@@ -26,6 +26,13 @@ pub type Rival {
 
 pub fn Rival.new(bird: Bird, cow: herd.Id) -> Rival { Rival { bird, cow } }
 
+pub spec fn Rival.memory_after(self, catches: [Catch], eye: Cell, minute: Size) -> [Sighting] {
+  @memory.filter(seen => minute - seen.minute < 15)
+    + catches
+      .filter(caught => caught.cell.is_within(6, eye))
+      .map(caught => Sighting { caught, minute })
+}
+
 // Takes in a minute's catches, as seen from `eye`.
 pub fn Rival.watch(edit self, catches: [Catch], eye: Cell, minute: Size) {
   // All that it learns is catches that really happened, within its sight.
@@ -33,12 +40,8 @@ pub fn Rival.watch(edit self, catches: [Catch], eye: Cell, minute: Size) {
     (old @memory).has(seen) or (catches.has(seen.caught) and seen.caught.cell.is_within(6, eye))
   }
 
-  // It misses none of those, and keeps each for 15 minutes.
-  claim every caught in catches {
-    if caught.cell.is_within(6, eye) { @memory.has(Sighting { caught, minute }) }
-  }
-
-  claim every seen in old @memory { @memory.has(seen) == (minute - seen.minute < 15) }
+  // It learns each of those once, and keeps it for 15 minutes.
+  claim @memory == (old self).memory_after(catches, eye, minute)
 
   // Watching only runs its guard down.
   claim @guards_for == 0 or @guards_for == old @guards_for - 1

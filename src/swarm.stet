@@ -115,7 +115,7 @@ pub fn Swarm.stir(edit self, step: Step, pasture: Pasture, edit rng: Rng) {
 }
 
 // What becomes of a grasshopper in the next minute, unless a hoof finds it.
-fn descend(hopper: Hopper, flock: Flock) -> Hopper {
+pub fn descend(hopper: Hopper, flock: Flock) -> Hopper {
   :leaping(leap) = hopper else return hopper
   if leap.is_high { return :leaping(Leap { ..leap, is_high: false }) }
   if flock.standing_at(leap.to) is some(bird) and not flock.egret(bird).is_flustered {
@@ -138,6 +138,10 @@ spec fn catch_of(hopper: Hopper, flock: Flock) -> Catch? {
   :leaping(leap) = hopper else return none
   bird = try flock.standing_at(leap.to)
   if leap.is_high or flock.egret(bird).is_flustered { none } else { Catch { bird, cell: leap.to } }
+}
+
+pub spec fn Swarm.catches(self, flock: Flock) -> [Catch] {
+  @hoppers.filter_map(hopper => catch_of(hopper, flock))
 }
 
 // Brings each leap a minute nearer to the ground, and returns the catches.
@@ -174,7 +178,7 @@ pub fn Swarm.land(edit self, flock: Flock) -> List<Catch> {
   }
 
   // There's one catch for each that's eaten, and it says where.
-  claim result == (old @hoppers).filter_map(hopper => catch_of(hopper, flock))
+  claim result == (old self).catches(flock)
   claim every caught in result { was_caught(old self, self, caught) }
 
   var catches = List<Catch>()
