@@ -291,9 +291,7 @@ fn Morning.move_cows(edit self) {
 
   for id in 0..herd.size {
     invariant (@herd, @pasture) == herd.left_alone(old @herd, old @pasture, id)
-    invariant @pasture.pond == old @pasture.pond
     invariant every later in id..herd.size { @herd.cows[later] == old @herd.cows[later] }
-    invariant @swarm.hoppers.size == old @swarm.hoppers.size
     invariant every i, hopper in old @swarm.hoppers {
       if hopper is :hidden(cell) {
         obeys_hooves(cell, @swarm.hoppers[i], old @herd, @herd, @pasture)
