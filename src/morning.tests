@@ -252,3 +252,23 @@ test "a rival that drives me off my mark eats what I was waiting for" {
   morning.play(:wait)
   expect morning.events.has(:driven_off(:you, :duke)) and morning.swarm.hoppers == [:eaten(:duke)]
 }
+
+// How many different grasshoppers come down from a leap before nine o'clock, if no bird eats them.
+// The cows take no notice of birds, so however well I play, I can't eat more than that.
+fn stirred_in_time(seed: u32) -> Size {
+  var morning = Morning.new(seed), landed = Set<Int>()
+  morning.rivals = []
+  while not morning.is_over() {
+    for i, hopper in morning.swarm.hoppers {
+      if hopper is :leaping(leap) and not leap.is_high { landed.add(i) }
+    }
+
+    morning.play(:wait)
+  }
+
+  landed.size
+}
+
+test "the herd stirs enough to win, even where it wanders over poor ground" {
+  expect stirred_in_time(each(30269, 46855, 52171, 62221, 85210, 91391, 95832)) >= 35
+}
