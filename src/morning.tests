@@ -272,3 +272,13 @@ fn stirred_in_time(seed: u32) -> Size {
 test "the herd stirs enough to win, even where it wanders over poor ground" {
   expect stirred_in_time(each(30269, 46855, 52171, 62221, 85210, 91391, 95832)) >= 35
 }
+
+test "in any morning the herd stirs two feasts' worth" (seed: u32) {
+  expect stirred_in_time(seed) >= 100
+}
+
+// A poor morning is rare enough that a hundred drawn seeds could miss it.
+test "the herd stirs two feasts' worth in each of the first mornings" {
+  set_time_limit(120s)
+  expect List.filled_by(400, seed => u32(seed)).filter(seed => stirred_in_time(seed) < 100) == []
+}
