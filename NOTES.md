@@ -20,7 +20,7 @@ SPEC.md is a brief, so these were decided here.
 - A cow is thirsty 70 minutes after drinking (pull 1 toward the pond), and parched after 100 (pull 8). Either way, she stops for 6 minutes to drink once she reaches the shore. Other cows can be in her way for a long time.
 - She's lonely at 6 paces from the nearest cow (pull 1 toward it), and lost at 10 (pull 3). Paces are counted from head to head. If two cows are equally near, she turns to the next in number after her own, counting on from 5 to 1.
 - She grazes a cell bare, and stays 2 minutes on bare ground, 3 on short grass and 4 on tall. A parched cow stays only 2. One that's boxed in turns around, which takes 2 minutes, and stirs nothing.
-- Grass doesn't grow back, and grasshoppers don't breed. Most start in a few patches that have nothing to do with the grass.
+- Grass doesn't grow back, and grasshoppers don't breed. Most start in a few patches that have nothing to do with the grass. At least 100 start where a cow will step in time for them to land.
 - A leap ends 1 to 3 cells beyond the hoof and up to 1 to the side, at random. The longest take two minutes. If that's all fence or water, it ends 1 or 2 cells to the side.
 - A bird catches all that land on its cell. Birds can wade in the pond.
 - A bird misses the next landing if it has just got down from a cow, been driven off, or been nudged aside by a hoof.

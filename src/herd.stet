@@ -277,6 +277,18 @@ pub fn Herd.pass_minute(edit self, id: Id, edit pasture: Pasture) -> Step? {
   choice
 }
 
+// Every cell that a cow will step on in that many minutes.
+pub fn Herd.path(self, pasture: Pasture, minutes: Size) -> Set<Cell> {
+  var cattle = copy self, grass = copy pasture, path = Set<Cell>()
+  for _ in 0..minutes {
+    for id in 0..size {
+      if cattle.pass_minute(id, edit grass) is some(step) { path.add(step.cell) }
+    }
+  }
+
+  path
+}
+
 // The herd and the grass once the first `count` cows have had their minute, with nothing else
 // there.
 pub spec fn left_alone(herd: Herd, pasture: Pasture, count: Int) -> (Herd, Pasture) {

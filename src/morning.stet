@@ -13,6 +13,9 @@ pub const minutes = 180
 pub const full_belly = 35
 pub const feast = 50
 
+// How many the herd stirs in the poorest morning.
+const fewest_stirred = 2 * feast
+
 pub type Move = wait | walk(Direction) | ride(herd.Id)
 
 pub type Event =
@@ -42,7 +45,13 @@ pub fn Morning.new(seed: u32) -> Morning {
   flock = Flock.arriving(pasture.pond)
   rivals = [Rival.new(:sedge, 2), Rival.new(:pike, 3), Rival.new(:duke, 4)]
   herd = Herd.scatter(pasture, edit rng)
-  swarm = Swarm.hatch(pasture, edit rng)
+
+  // The herd may miss every rich patch, and then nobody could win. The last two minutes don't
+  // count, since a leap can take that long.
+  path = herd.path(pasture, minutes - 2)
+  var swarm = Swarm.hatch(pasture, edit rng)
+  while swarm.hidden_in(path) < fewest_stirred { swarm = Swarm.hatch(pasture, edit rng) }
+
   Morning { pasture, herd, flock, swarm, rivals, rng }
 }
 

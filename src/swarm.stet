@@ -38,6 +38,10 @@ pub fn Swarm.hatch(pasture: Pasture, edit rng: Rng) -> Swarm {
   Swarm.hiding_at(homes)
 }
 
+pub fn Swarm.hidden_in(self, cells: Set<Cell>) -> Size {
+  @hoppers.count(hopper => hopper is :hidden(cell) and cells.has(cell))
+}
+
 pub fn Swarm.leaps(self) -> List<Leap> {
   @hoppers.filter_map(hopper => if hopper is :leaping(leap) { leap } else { none })
 }
