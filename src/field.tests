@@ -1,3 +1,5 @@
+import colors { ColorSupport }
+import extra/tui
 import ./app { App }
 
 fn drawn(app: App) -> Frame {
@@ -42,4 +44,16 @@ test "the three cells that the nearest cow may step on are underlined" {
   app.play(:ride(1))
   underlined = drawn(app).runs().flat_map(row => row.filter(run => run.style.underline))
   expect underlined.sum(run => run.text.size) == 3 * cell_columns
+}
+
+// A tile as it reaches a terminal that has only these colors.
+fn as_sent(tile: Run, palette: ColorSupport) -> Run {
+  var terminal = tui.Pane.new(cell_columns, 1, 0)
+  _ = terminal.push(tui.format_runs([tile], palette).bytes)
+  Run { text: tile.text, style: terminal.row(0).first()?.style else Style {} }
+}
+
+test "middling grass isn't green on green in 16 colors" {
+  style = as_sent(grass_tile(2), :ansi16).style
+  expect style.color != style.background
 }
