@@ -1,6 +1,7 @@
 import colors { ColorSupport }
 import extra/tui
 import ./app { App }
+import ./balance
 
 fn drawn(app: App) -> Frame {
   var frame = Frame.new((columns, grid.height))
@@ -48,7 +49,7 @@ test "the three cells that the nearest cow may step on are underlined" {
 
 // A tile as it reaches a terminal that has only these colors.
 fn as_sent(tile: Run, palette: ColorSupport) -> Run {
-  var terminal = tui.Pane.new(cell_columns, 1, 0)
+  var terminal = tui.Pane.new(columns, 1, 0)
   _ = terminal.push(tui.format_runs([tile], palette).bytes)
   Run { text: tile.text, style: terminal.row(0).first()?.style else Style {} }
 }
@@ -56,4 +57,24 @@ fn as_sent(tile: Run, palette: ColorSupport) -> Run {
 test "middling grass isn't green on green in 16 colors" {
   style = as_sent(grass_tile(2), :ansi16).style
   expect style.color != style.background
+}
+
+test "all that's drawn in a morning stands out from its background, whatever the colors" {
+  var app = App.new(1), samples = List<Run>()
+  while not app.morning.is_over() {
+    app.play(balance.choose(app, :choose_cows))
+    var playing = drawn(app), results = Frame.new((columns, grid.height))
+    draw_flights(edit playing, app.fresh_leaps(), 1, 2)
+    reveal_all(edit results, app.morning)
+    for run in (playing.runs() + results.runs()).flat_map(row => row) {
+      if run.text.is_blank() or samples.any(sample => sample.style == run.style) { continue }
+      samples.push(run)
+    }
+  }
+
+  for palette in [ColorSupport.ansi16, ColorSupport.ansi256, ColorSupport.true_color] {
+    sent = samples.map(sample => as_sent(sample, palette))
+    invisible = sent.filter(run => run.style.color == run.style.background)
+    expect (palette, invisible.map(run => run.text)) == (palette, [])
+  }
 }
