@@ -34,7 +34,7 @@ const unseen = tile("   ", ink, :numbered(234))
 pub table grass_tile(height: Height) -> Run {
   0 => tile("   ", :numbered(137), :rgb(104, 76, 24))
   1 => tile(" . ", :numbered(107), :rgb(70, 84, 14))
-  2 => tile(" v ", :numbered(107), :rgb(30, 88, 12))
+  2 => tile(" v ", :numbered(113), :rgb(30, 88, 12))
   3 => tile(" Y ", :numbered(113), :rgb(24, 112, 18))
   4 => tile(`\|/`, :numbered(156), :rgb(28, 138, 34))
 }
