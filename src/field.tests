@@ -78,3 +78,15 @@ test "all that's drawn in a morning stands out from its background, whatever the
     expect (palette, invisible.map(run => run.text)) == (palette, [])
   }
 }
+
+test "without color, ground that's been grazed bare doesn't look like ground that I've never seen" {
+  var app = App.new(1)
+  for _ in 0..10 { app.play(:wait) }
+  picture = tiles(drawn(app))
+  bare = grid.cells.find_where(
+    cell => app.outlook.height_at(cell) == 0
+      and not app.morning.pasture.is_water(cell)
+      and app.morning.flock.is_free(cell, app.morning.herd)
+  ) else panic("no cow has left a bare cell")
+  expect app.outlook.height_at(grid.cells[0]) is none and picture[bare] != picture[0]
+}
