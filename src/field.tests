@@ -90,3 +90,17 @@ test "without color, ground that's been grazed bare doesn't look like ground tha
   ) else panic("no cow has left a bare cell")
   expect app.outlook.height_at(grid.cells[0]) is none and picture[bare] != picture[0]
 }
+
+test "no two things on the field look alike without color" {
+  var all: List<Run> = [unseen, water]
+  for height in 0..=4 { all.push(grass_tile(height)) }
+  for count in 0..=3 { all.push(landing_tile(count)) }
+  for heading in Heading.all { all.push(head_tile(0, heading, false)) }
+  for id in 0..herd.size {
+    for heading in [Heading.east, Heading.west, Heading.north] { all.push(back_tile(id, heading)) }
+  }
+
+  for bird in Bird.all { all.append(Pose.all.map(pose => bird_tile(bird, pose))) }
+  texts = all.map(tile => tile.text)
+  expect texts.filter(text => texts.count(other => other == text) > 1) == []
+}
