@@ -18,7 +18,7 @@ Each move takes a minute, and nothing happens until you make one.
 | `?` | Show the guide |
 | Esc | Quit |
 
-A cow steps ahead, left or right, to the tallest grass. From short to tall, that's `.`, `v`, `Y` and `\|/`. Her card below the field counts down to her next step, says if thirst or loneliness will sway her, and lists how many grasshoppers her last steps stirred.
+A cow steps ahead, left or right, to the tallest grass. From short to tall, that's `.`, `v`, `Y` and `\|/`, and she leaves it bare, as `_`. Her card below the field counts down to her next step, says if thirst or loneliness will sway her, and lists how many grasshoppers her last steps stirred.
 
 Wait two cells beyond where you think her hoof will fall. A `*` marks where a grasshopper will land after your next move, and a `+` the move after that. When a rival wants your place, move on to another cow, or ride until it loses interest.
 

@@ -32,7 +32,7 @@ const unseen = tile("   ", ink, :numbered(234))
 // These shades stay green and brown when they are rounded to 256 colors, where duller ones turn
 // gray.
 pub table grass_tile(height: Height) -> Run {
-  0 => tile("   ", :numbered(137), :rgb(104, 76, 24))
+  0 => tile(" _ ", :numbered(137), :rgb(104, 76, 24))
   1 => tile(" . ", :numbered(107), :rgb(70, 84, 14))
   2 => tile(" v ", :numbered(113), :rgb(30, 88, 12))
   3 => tile(" Y ", :numbered(113), :rgb(24, 112, 18))

@@ -9,7 +9,8 @@ import ./grid { Cell, Heading }
 import ./herd
 import ./view
 
-const grass: [Str; 5] = ["   ", " . ", " v ", " Y ", `\|/`]
+const grass: [Str; 5] = [" _ ", " . ", " v ", " Y ", `\|/`]
+const unseen = "   "
 
 data Spot { char: Char, style: Style }
 
@@ -117,8 +118,10 @@ fn check_field(seed: u32) -> Set<Text> {
       if is_in_sight(app, cell) { remembered[cell] = app.morning.pasture.height_at(cell) }
       ground = if app.morning.pasture.is_water(cell) {
         " ~ "
+      } else if remembered.get(cell) is some(height) {
+        grass[height]
       } else {
-        grass[remembered.get(cell) else 0]
+        unseen
       }
 
       expected: Text = match (animal_tile(app, cell), marks.get(cell)) {
@@ -271,7 +274,10 @@ test "the grass that the nearest cow is choosing from is underlined, and old gra
     for cell in grid.cells {
       is_near = is_in_sight(app, cell)
       if is_near { seen.add(cell) }
-      if not grass.any(tile => tile == screen.tile(cell)) { continue }
+      if screen.tile(cell) != unseen and not grass.any(tile => tile == screen.tile(cell)) {
+        continue
+      }
+
       expect screen.style(cell).underline == (is_near and choices(nearest).has(cell))
       expect screen.style(cell).dim == (seen.has(cell) and not is_near)
     }
