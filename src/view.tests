@@ -160,3 +160,10 @@ test "catches, warnings and being driven off are all reported" {
 
   expect said.size == 4
 }
+
+test "a warning isn't pushed off the screen when two cows nearly tread on me" {
+  var app = App.new(333)
+  while app.morning.minute < 178 { app.play(balance.choose(app, :choose_cows)) }
+  expect app.morning.events.count(event => event is :nearly_trodden(:you, _)) == 2
+  expect type_keys(edit app, "").lines()[22].ends_with("Sedge wants your place.")
+}
