@@ -137,14 +137,18 @@ fn cow_card(app: App, id: herd.Id) {
 
 fn news(app: App) -> Text {
   if app.refusal is some(refusal) { return excuse(refusal) }
-  events = app.morning.events
+  report(app.morning.events, warning(app))
+}
+
+// Says what happened to the player in a minute, in one line.
+fn report(events: [morning.Event], threat: Text?) -> Text {
   catches = events.count(event => event is :caught(caught) and caught.bird == :you)
   var sentences = events.filter_map(event => describe(event))
   if catches > 0 {
     sentences.insert(0, "Snap! {catches.with_noun("grasshopper", "grasshoppers")}.")
   }
 
-  if warning(app) is some(sentence) { sentences.push(sentence) }
+  if threat is some(sentence) { sentences.push(sentence) }
   sentences.join(" ")
 }
 

@@ -167,3 +167,17 @@ test "a warning isn't pushed off the screen when two cows nearly tread on me" {
   expect app.morning.events.count(event => event is :nearly_trodden(:you, _)) == 2
   expect type_keys(edit app, "").lines()[22].ends_with("Sedge wants your place.")
 }
+
+test "the news has each kind of thing that happened to me, and fits in one line" (
+  drawn: List<morning.Event>,
+) {
+  // A bird that's driven off misses that minute's landing.
+  was_driven = drawn.any(event => event is :driven_off(:you, _))
+  events = drawn.filter(event => not (was_driven and event is :caught(_))).first_items(99)
+  line = report(events, "A rival has seen you eating.")
+  expect line.char_count() <= 80 and line.ends_with("A rival has seen you eating.")
+  expect line.contains("Snap!")
+    == events.any(event => event is :caught(caught) and caught.bird == :you)
+  expect line.contains("drives you off") == events.any(event => event is :driven_off(:you, _))
+  expect line.contains("treads on you") == events.any(event => event is :nearly_trodden(:you, _))
+}
