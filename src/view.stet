@@ -140,12 +140,21 @@ fn news(app: App) -> Text {
   report(app.morning.events, warning(app))
 }
 
-// Says what happened to the player in a minute, in one line.
+// Says what happened to the player in a minute, in one line. There's room for only the last rival
+// and the last cow that moved the player.
 fn report(events: [morning.Event], threat: Text?) -> Text {
   catches = events.count(event => event is :caught(caught) and caught.bird == :you)
-  var sentences = events.filter_map(event => describe(event))
+  var sentences = List<Text>()
   if catches > 0 {
-    sentences.insert(0, "Snap! {catches.with_noun("grasshopper", "grasshoppers")}.")
+    sentences.push("Snap! {catches.with_noun("grasshopper", "grasshoppers")}.")
+  }
+
+  if events.last_where(event => event is :driven_off(:you, _)) is some(:driven_off(_, rival)) {
+    sentences.push("{rival.title} drives you off!")
+  }
+
+  if events.last_where(event => event is :nearly_trodden(:you, _)) is some(:nearly_trodden(_, id)) {
+    sentences.push("{names[id]} nearly treads on you!")
   }
 
   if threat is some(sentence) { sentences.push(sentence) }
@@ -161,15 +170,6 @@ fn warning(app: App) -> Text? {
     "{rival.bird.title} wants your place."
   } else {
     "A rival has seen you eating."
-  }
-}
-
-fn describe(event: morning.Event) -> Text? {
-  match event {
-    :caught(_) | :stepped(_, _) => none
-    :nearly_trodden(:you, id) => "{names[id]} nearly treads on you!"
-    :driven_off(:you, rival) => "{rival.title} drives you off!"
-    :nearly_trodden(_, _) | :driven_off(_, _) => none
   }
 }
 
