@@ -181,3 +181,8 @@ test "the news has each kind of thing that happened to me, and fits in one line"
   expect line.contains("drives you off") == events.any(event => event is :driven_off(:you, _))
   expect line.contains("treads on you") == events.any(event => event is :nearly_trodden(:you, _))
 }
+
+test "S waits, as the guide says" {
+  var app = App.new(1)
+  expect type_keys(edit app, "S").contains("6:01")
+}
