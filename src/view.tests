@@ -186,3 +186,14 @@ test "S waits, as the guide says" {
   var app = App.new(1)
   expect type_keys(edit app, "S").contains("6:01")
 }
+
+test "Caps Lock makes no difference, in a morning or after it" {
+  var start = App.new(1)
+  for _ in 0..each(0, 180) { start.play(:wait) }
+  differing = "abcdefghijklmnopqrstuvwxyz".char_list().filter(letter => {
+    var small = copy start, capital = copy start
+    type_keys(edit small, "{letter}") != type_keys(edit capital, "{letter}".upper_ascii())
+  })
+
+  expect differing == []
+}
