@@ -35,6 +35,12 @@ table move_for(key: Key) -> Move? {
   else                     => none
 }
 
+// The key that was pressed with no Ctrl or Alt. A capital counts as its small letter.
+fn key_of(event: tui.Event) -> Key? {
+  :key(key, :plain) = event else return none
+  if key is :char(letter) { :char(letter.lower_ascii()) } else { key }
+}
+
 table excuse(refusal: Refusal) -> Text {
   :fenced                => "The fence is in the way."
   :cow_in_the_way        => "A cow is in the way."
@@ -73,7 +79,7 @@ fn show_guide(edit app: App) {
 
 fn show_play(edit app: App) {
   ui.intercept_keys(event => {
-    :key(key, :plain) = event else return false
+    key = key_of(event) else return false
     move = move_for(key) else return false
     app.play(move)
     true
@@ -99,8 +105,16 @@ fn show_play(edit app: App) {
 
 // Neither of its keys is a move, so one that's still held down can't skip the results.
 fn show_results(edit app: App) {
-  if ui.is_pressed(:char('n')) { app.start_next_morning() }
-  if ui.is_pressed(:char('r')) { app.replay() }
+  ui.intercept_keys(event => {
+    match key_of(event) {
+      some(:char('n')) => app.start_next_morning()
+      some(:char('r')) => app.replay()
+      else => return false
+    }
+
+    true
+  })
+
   field_canvas((edit frame) => field.reveal_all(edit frame, app.morning))
   pages.results(app.morning, app.seed)
   ui.label("n next morning   r this one again   Esc quit", style: faint)
