@@ -282,3 +282,29 @@ test "the herd stirs two feasts' worth in each of the first mornings" {
   set_time_limit(120s)
   expect List.filled_by(400, seed => u32(seed)).filter(seed => stirred_in_time(seed) < 100) == []
 }
+
+// Duke is beside me, and has just seen me eat four. The cows are all dozing.
+fn about_to_be_raided() -> Morning {
+  you = Cell { x: 18, y: 4 }
+  var morning = staged(you), duke = Rival.new(:duke, 0)
+  morning.herd.cows[0].steps_in = 99
+  duke.watch(List.filled(4, Catch { bird: :you, cell: you }), you, 0)
+  morning.rivals = [duke]
+  morning.flock.place(:duke, Cell { x: 19, y: 4 })
+  morning
+}
+
+// Whether I'm driven off if I wait for a minute beside Duke.
+fn is_guarding(take morning: Morning) -> Bool {
+  morning.flock.place(:you, morning.flock.reach(:duke, morning.herd)[1])
+  morning.play(:wait)
+  morning.events.has(:driven_off(:you, :duke))
+}
+
+test "a rival is still guarding in the fifteenth minute after it drove me off" {
+  var morning = about_to_be_raided()
+  morning.play(:wait)
+  expect morning.events.has(:driven_off(:you, :duke))
+  for _ in 0..14 { morning.play(:wait) }
+  expect is_guarding(morning)
+}
