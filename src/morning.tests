@@ -308,3 +308,31 @@ test "a rival is still guarding in the fifteenth minute after it drove me off" {
   for _ in 0..14 { morning.play(:wait) }
   expect is_guarding(morning)
 }
+
+// In how many of the next 30 minutes that holds as the minute begins, if I wait.
+fn minutes_of(take morning: Morning, holds: fn(Morning) -> Bool) -> Size {
+  var count = 0
+  for _ in 0..30 {
+    if holds(morning) { count += 1 }
+    morning.play(:wait)
+  }
+
+  count
+}
+
+test "a rival guards for 15 played minutes, whether or not I was there, and whether or not it ate" {
+  var morning = about_to_be_raided()
+  if each(false, true) { morning.flock.place(:you, Cell { x: 0, y: 0 }) }
+  morning.play(:wait)
+  if each(false, true) { morning.swarm = landing_on(morning.cell_of(:duke)) }
+  expect minutes_of(morning, now => is_guarding(now)) == 15
+}
+
+test "a rival remembers a catch, and stays with its cow after one, for 15 played minutes" {
+  var morning = staged(Cell { x: 0, y: 0 })
+  morning.rivals = [Rival.new(:duke, 0)]
+  morning.swarm = landing_on(morning.cell_of(:duke))
+  morning.play(:wait)
+  expect minutes_of(morning, now => not now.rivals[0].memory.is_empty()) == 15
+  expect minutes_of(morning, now => now.rivals[0].cow == 0) == 15
+}
