@@ -21,7 +21,7 @@ pub type Rival {
   pub readonly cow: herd.Id,                 // the one that it follows
   pub readonly memory: List<Sighting> = [],  // oldest first
   hungry_minutes: Size = 0,
-  guards_for: Size = 0,  // how much longer it keeps smaller birds off a place that it took
+  guards_for: Size = 0,  // for how many more moves it keeps smaller birds off a place that it took
 }
 
 pub fn Rival.new(bird: Bird, cow: herd.Id) -> Rival { Rival { bird, cow } }
@@ -43,21 +43,20 @@ pub fn Rival.watch(edit self, catches: [Catch], eye: Cell, minute: Size) {
   // It learns each of those once, and keeps it for 15 minutes.
   claim @memory == (old self).memory_after(catches, eye, minute)
 
-  // Watching only runs its guard down.
-  claim @guards_for == 0 or @guards_for == old @guards_for - 1
+  // Watching neither starts nor ends a guard.
+  claim @guards_for == old @guards_for
 
   @memory.retain(seen => minute - seen.minute < memory_minutes)
   for caught in catches {
     if caught.cell.is_within(sight, eye) { @memory.push(Sighting { caught, minute }) }
   }
 
-  if @guards_for > 0 { @guards_for -= 1 }
   has_eaten = catches.any(caught => caught.bird == @bird)
   @hungry_minutes = if has_eaten { 0 } else { @hungry_minutes + 1 }
   if @hungry_minutes >= patience { @follow((@cow + 1) % herd.size) }
 }
 
-fn Rival.follow(edit self, cow: herd.Id) { (@cow, @hungry_minutes, @guards_for) = (cow, 0, 0) }
+fn Rival.follow(edit self, cow: herd.Id) { (@cow, @hungry_minutes) = (cow, 0) }
 
 // How many catches it saw the same bird make around there.
 fn Rival.worth(self, spot: Catch) -> Size {
@@ -97,7 +96,7 @@ pub fn Rival.act(edit self, edit birds: Flock, cattle: Herd, leaps: [Leap]) -> B
 
   // It goes for a bird only if it wants that bird's place, or is guarding one that it wanted.
   claim if result is some(victim) { (old self).has_eye_on(victim) }
-  claim if (old self).coveted() is none { @guards_for == old @guards_for }
+  claim if (old self).coveted() is none { @guards_for == max(old @guards_for - 1, 0) }
 
   // That bird was on the ground beside it, and ends up flustered and more than 3 cells away.
   claim if result is some(victim) {
@@ -120,8 +119,10 @@ pub fn Rival.act(edit self, edit birds: Flock, cattle: Herd, leaps: [Leap]) -> B
   // It learns nothing by moving.
   claim @bird == old @bird and every seen in @memory { (old @memory).has(seen) }
 
+  is_guarding = @guards_for > 0
+  if is_guarding { @guards_for -= 1 }
   if @coveted() is some(spot) { return @raid(spot, edit birds, cattle) }
-  if @guards_for > 0 and birds.smaller_neighbor(@bird, cattle) is some(intruder) {
+  if is_guarding and birds.smaller_neighbor(@bird, cattle) is some(intruder) {
     birds.flush(intruder, birds.cell_of(@bird, cattle), driving_distance, cattle)
     return intruder
   }
