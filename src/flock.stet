@@ -102,6 +102,11 @@ pub fn Flock.reach(self, bird: Bird, herd: Herd) -> List<Cell> {
       or (@is_free(cell, herd) and cell.is_within(1, @cell_of(bird, herd)))
   }
 
+  claim result.has(@cell_of(bird, herd))
+  claim every way: Direction {
+    if @cell_of(bird, herd).next(way) is some(cell) and @is_free(cell, herd) { result.has(cell) }
+  }
+
   here = @cell_of(bird, herd)
   neighbors = Direction.all.filter_map(direction => here.next(direction))
   [here] + neighbors.filter(cell => @is_free(cell, herd))

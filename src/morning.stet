@@ -40,6 +40,10 @@ pub type Morning {
 
 // The same seed always gives the same morning.
 pub fn Morning.new(seed: u32) -> Morning {
+  // At dawn no rival has seen anything, or has a place to guard.
+  claim result.minute == 0
+  claim every rival in result.rivals { rival.memory.is_empty() and not rival.has_eye_on(:you) }
+
   var rng = random.new(seed)
   pasture = Pasture.grow(edit rng)
   flock = Flock.arriving(pasture.pond)

@@ -116,8 +116,23 @@ pub fn Rival.act(edit self, edit birds: Flock, cattle: Herd, leaps: [Leap]) -> B
     birds.is_spaced() and birds.is_clear_of(cattle)
   }
 
-  // It learns nothing by moving.
+  // It goes one cell at most.
+  claim birds.cell_of(@bird, cattle).is_within(1, (old birds).cell_of(@bird, cattle))
+
+  // Unless catches have made it want a place, it never seeks out another bird. It gets under a
+  // leap, or else as near as it can to its station.
+  claim if (old self).coveted() is none and result is none {
+    (end, post) = (birds.cell_of(@bird, cattle), station(cattle.cows[@cow]))
+    leaps.any(leap => leap.to == end) or every cell in (old birds).reach(@bird, cattle) {
+      end.squared_distance(post) <= cell.squared_distance(post)
+    }
+  }
+
+  // It learns nothing by moving, and forgets only the catches of a bird whose place it wanted.
   claim @bird == old @bird and every seen in @memory { (old @memory).has(seen) }
+  claim every seen in old @memory {
+    @memory.has(seen) or (old self).coveted()?.bird == seen.caught.bird
+  }
 
   is_guarding = @guards_for > 0
   if is_guarding { @guards_for -= 1 }
@@ -163,6 +178,11 @@ fn Rival.take_over(edit self, spot: Catch, cattle: Herd) {
 
 // A rival can't read the grass, so it expects its cow to keep straight on.
 fn station(cow: Cow) -> Cell {
+  // That's 3 cells ahead of her, or at the fence if it's nearer.
+  spec way = cow.heading.direction
+  claim result.x == (cow.head.x + 3 * way.dx).clamp(0, grid.width - 1)
+    and result.y == (cow.head.y + 3 * way.dy).clamp(0, grid.height - 1)
+
   var cell = cow.head
   for _ in 0..lead { cell = cell.next(cow.heading.direction) else break }
   cell

@@ -122,3 +122,18 @@ test "a guard drives off only a smaller bird that's right beside it" {
   expect pike.act(edit birds, cattle, []) == if is_driven { bird } else { none }
   expect birds.cell_of(bird, cattle).is_within(3, at(x, 8)) != is_driven
 }
+
+test "it heads for a bird that has moved a little way, and not for where that bird ate" {
+  var birds = flock_with(you: at(16, 10), sedge: at(0, 17), pike: at(18, 8))
+  var pike = pike_who_saw(meal(:you, at(16, 7), 4))
+  expect pike.act(edit birds, cattle, []) is none and birds.cell_of(:pike, cattle) == at(17, 9)
+}
+
+test "it waits under a high leap, but a low one comes first" {
+  high = List.filled(2, Leap { from: at(11, 8), to: at(14, 9), is_high: true })
+  low = Leap { from: at(11, 8), to: at(12, 7), is_high: false }
+  (leaps, expected) = each((high, at(14, 9)), (high + [low], at(12, 7)))
+  var birds = flock_with(you: at(0, 17), sedge: at(13, 8)), rival = Rival.new(:sedge, 0)
+  _ = rival.act(edit birds, cattle, leaps)
+  expect birds.cell_of(:sedge, cattle) == expected
+}
