@@ -80,6 +80,12 @@ spec fn has_trodden(before: Cow, after: Cow, cell: Cell) -> Bool {
   after.head == cell and before.head != cell and before.back != cell
 }
 
+// Whether a cow has stepped on the cell where the egret was standing.
+spec fn was_underfoot(egret: Egret, before: Herd, after: Herd) -> Bool {
+  egret.perch is :ground(cell)
+    and any id: herd.Id { has_trodden(before.cows[id], after.cows[id], cell) }
+}
+
 // Whether a grasshopper that was hidden on `cell` has done just what the cows' steps made it do.
 spec fn obeys_hooves(
   cell: Cell,
@@ -177,6 +183,12 @@ pub fn Morning.play(edit self, move: Move) {
   // Nothing but that or a hoof moves a player who waits.
   claim if move is :wait and @flock.egret(:you).perch != (old @flock).egret(:you).perch {
     @events.any(event => event is :driven_off(:you, _) | :nearly_trodden(:you, _))
+  }
+
+  // That hoof came down on the player's own cell.
+  claim if move is :wait and @flock.egret(:you).perch != (old @flock).egret(:you).perch {
+    @events.any(event => event is :driven_off(:you, _))
+      or was_underfoot((old @flock).egret(:you), old @herd, @herd)
   }
 
   // A catch that's reported really happened.
@@ -279,7 +291,9 @@ fn Morning.move_cows(edit self) {
   // A bird stays as it was, unless a hoof nudges it, and then it's still on the ground.
   claim if @flock.egret(:you).perch is :riding(_) { @flock.egret(:you) == (old @flock).egret(:you) }
   claim every bird: Bird {
-    @flock.egret(bird) == (old @flock).egret(bird) or @flock.egret(bird).is_flustered
+    @flock.egret(bird) == (old @flock).egret(bird)
+      or (@flock.egret(bird).is_flustered
+        and was_underfoot((old @flock).egret(bird), old @herd, @herd))
   }
 
   claim every event in @events {
@@ -311,6 +325,12 @@ fn Morning.move_cows(edit self) {
       } else {
         @swarm.hoppers[i] == hopper
       }
+    }
+
+    invariant every bird: Bird {
+      @flock.egret(bird) == (old @flock).egret(bird)
+        or (@flock.egret(bird).is_flustered
+          and was_underfoot((old @flock).egret(bird), old @herd, @herd))
     }
 
     @move_cow(id)
