@@ -150,6 +150,8 @@ test "every cell shows its grass, its animal and what's about to land on it" {
   )
 }
 
+test "every cell is right in a morning that's drawn at random" (seed: u32) { _ = check_field(seed) }
+
 test "the heading has the time and what I've eaten" {
   var eaten = 0
   each_minute(1, (screen, app, next) => {

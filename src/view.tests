@@ -197,3 +197,12 @@ test "Caps Lock makes no difference, in a morning or after it" {
 
   expect differing == []
 }
+
+test "Esc quits a morning or its results, but only closes the guide" {
+  (keys, quits) = each(("", true), ("s".repeat(180), true), ("?", false))
+  var app = App.new(1), session = ui.Session.new((80, 24))
+  session.send_keys(keys)
+  session.send_event(:key(:escape, :plain))
+  _ = session.render((edit provider) => with ui.View = edit provider { show(edit app) })
+  expect session.has_quit() == quits and not app.shows_guide
+}
