@@ -20,7 +20,11 @@ Each move takes a minute, and nothing happens until you make one.
 
 A cow steps ahead, left or right, to the tallest grass. From short to tall, that's `.`, `v`, `Y` and `\|/`, and she leaves it bare, as `_`. Her card below the field counts down to her next step, says if thirst or loneliness will sway her, and lists how many grasshoppers her last steps stirred.
 
-Wait two cells beyond where you think her hoof will fall. A `*` marks where a grasshopper will land after your next move, and a `+` the move after that. When a rival wants your place, move on to another cow, or ride until it loses interest.
+Grass counts 1 to 4, and bare ground 0. If she's thirsty, add 1 to a step toward the pond and take 1 off any other, or 8 if she's parched. Do the same for the nearest cow, with 1 if she's lonely and 3 if she's lost. Of two that are equally near, she turns to the next in number after her own. If steps tie, she goes ahead, or else to her left.
+
+Wait two cells beyond where you think her hoof will fall. A `*` marks where a grasshopper will land after your next move, and a `+` the move after that. You miss one landing if you've just got down from a cow, been driven off or been nudged by a hoof.
+
+When a rival wants your place, move on to another cow, or ride until it loses interest. Once it has taken anyone's place, it drives you off for 15 minutes if you're beside it, with no warning.
 
 ## What's proved
 These hold for every seed and every run of moves. They're about the pasture, and stop short of the screen.

@@ -3,6 +3,7 @@ import extra/term_ui as ui
 import extra/tui { Run, Style }
 import ./field
 import ./flock { Bird }
+import ./herd { Company, Thirst }
 import ./morning { Morning }
 
 const bold = Style { bold: true }
@@ -26,9 +27,14 @@ pub fn guide() {
   )
   entry(
     [1, 2, 3, 4].map(height => field.grass_tile(height)),
-    "In a tie she goes ahead, or else to her left. Thirst pulls her",
+    "These count 1 to 4. In a tie she goes ahead, or else left.",
   )
-  entry([], "toward the pond, and loneliness toward the nearest cow.")
+  entry([], "Thirsty adds {Thirst.thirsty.pull} to a step toward the pond, and takes as much off")
+  entry(
+    [],
+    "any other. Parched adds {Thirst.parched.pull}. Lonely adds {Company.lonely.pull} and lost adds {Company.lost.pull},",
+  )
+  entry([], "toward the nearest cow, or in a tie the next in number.")
   entry(
     [field.back_tile(0, :east), field.head_tile(0, :east, true)],
     "Her dots count down. At the last one, she steps as you move.",
@@ -36,11 +42,16 @@ pub fn guide() {
   entry([], "Wait two cells beyond where you think her hoof will fall.")
   entry([field.landing_tile(1)], "A grasshopper is landing here. Be on it after your next move.")
   entry([field.landing_tile(0)], "This one leapt high, so you have two moves.")
+  entry(
+    [field.bird_tile(:you, :flapping)],
+    "You miss a landing if you've just been shoved, or got down.",
+  )
   entry([field.grass_tile(0)], "Worked ground runs out. Follow a cow who's stirring plenty.")
   entry(
     [field.bird_tile(:duke, :standing)],
     "Bigger egrets come for your place if they see you eat well.",
   )
+  entry([], "Then for 15 minutes they drive you off if you're beside them.")
   ui.label("")
   ui.label("   q w e    Walk with these or the arrows. S or Space waits.")
   ui.label("   a s d    1 to 5 fly to the back of a cow in sight. You see much farther")

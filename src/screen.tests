@@ -251,6 +251,21 @@ fn foretell(screen: Screen, app: App, id: Size) -> Cell? {
   best.map(((_, cell)) => cell)
 }
 
+test "the guide gives the pulls and the ties that those steps are worked out by" {
+  var app = App.new(1)
+  app.shows_guide = true
+  screen = Screen.of(app)
+  guide = List.filled_by(24, row => screen.text_at(16, row, 64)).join(" ").words().list().join(" ")
+  expect guide.contains(
+    each(
+      "These count 1 to 4. In a tie she goes ahead, or else left.",
+      "Thirsty adds 1 to a step toward the pond, and takes as much off any other.",
+      "Parched adds 8. Lonely adds 1 and lost adds 3,",
+      "toward the nearest cow, or in a tie the next in number.",
+    )
+  )
+}
+
 test "the screen is enough to work out where a cow will step" {
   set_time_limit(120s)
   var foretold = 0

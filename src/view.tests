@@ -106,6 +106,7 @@ test "the guide fits the screen, and the key that closes it isn't a move" {
   var app = App.new(1)
   guide = type_keys(edit app, "?")
   expect guide.contains("BREAKFAST") and guide.contains("any key") and not guide.contains("…")
+  expect guide.contains("You miss a landing") and guide.contains("for 15 minutes")
   expect type_keys(edit app, each("s", "\r", "\x1b")).contains("6:00")
 }
 
