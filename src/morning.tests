@@ -5,6 +5,9 @@ import ./outlook { Outlook }
 
 // A morning in which cow 0 is about to step east from (10, 8), and the other animals are dozing.
 fn staged(you: Cell) -> Morning {
+  // That isn't a rival's corner, or among the cows.
+  require you.y < 17 and you != Cell { x: 25, y: 0 } and not (9 <= you.x <= 10 and you.y >= 8)
+
   var morning = Morning.new(1)
   morning.pasture = Pasture.level(2, Cell { x: 20, y: 14 })
   for id, edit cow in morning.herd.cows {
@@ -122,6 +125,20 @@ test "a rider gets down past the cow's head, too late for what's landing" {
   expect morning.swarm.leaps().any(leap => leap.to == down and not leap.is_high)
   morning.play(:walk(:east))
   expect morning.flock.egret(:you).perch == :ground(down) and morning.swarm.eaten_by(:you) == 0
+}
+
+test "a rider can't get down past a head that's against the fence" {
+  var morning = staged(Cell { x: 23, y: 4 })
+  morning.herd.cows[0] = Cow {
+    head: Cell { x: 25, y: 4 },
+    back: Cell { x: 24, y: 4 },
+    heading: :east,
+    steps_in: 9,
+  }
+
+  morning.play(:ride(0))
+  expect morning.play(:walk(:east)) fails :fenced
+  expect morning.flock.egret(:you).perch == :riding(0)
 }
 
 test "no two animals ever stand in one place" (seed: u32, moves: List<Move>) {
