@@ -1,6 +1,11 @@
 # Notes
 
 ## Open questions
+These are for the owner.
+- **Should a guard drive off a bird that it never saw eat?** It does, with no warning, and that's over half of the times that a bot is driven off. It could go only for the bird whose place it took, or look different while it guards.
+- **Should mornings be about equally hard?** They aren't. The herd usually stirs about 210 grasshoppers, but may stir only 100, and the best bot wins about two mornings in three. The floor could be higher, or the goal could follow the morning.
+- **Should other cows make way for a parched one?** They don't, so one that walks beside her can keep her from the pond, at worst for about three hours.
+
 SPEC.md is a brief, so these were decided here.
 - **Turns or real time?** Turns. Reading the grass takes thought, so nothing moves until a key is pressed.
 - **How does it end?** Breakfast lasts one morning, and is won by eating enough before it's over.
@@ -16,17 +21,17 @@ SPEC.md is a brief, so these were decided here.
 
 ## Other rules
 - In each minute you move, then the rivals from smallest to biggest, then grasshoppers land, and then the cows step in the order of their numbers. So one cow's step can block another's, or change who's lonely.
-- A step's appeal is its grass height (0 to 4), plus a pull if it leads toward what the cow wants, or minus that pull if it doesn't. Ties go ahead, then to her left.
-- A cow is thirsty 70 minutes after drinking (pull 1 toward the pond), and parched after 100 (pull 8). Either way, she stops for 6 minutes to drink once she reaches the shore. Other cows can be in her way for a long time.
-- She's lonely at 6 paces from the nearest cow (pull 1 toward it), and lost at 10 (pull 3). Paces are counted from head to head. If two cows are equally near, she turns to the next in number after her own, counting on from 5 to 1.
+- A cow is thirsty 70 minutes after drinking, and parched after 100. Either way, she stops for 6 minutes to drink once she reaches the shore. Other cows can be in her way for a long time.
+- She's lonely at 6 paces from the nearest cow, and lost at 10. Paces are counted from head to head. In a tie between companions, the next in number after 5 is 1.
 - She grazes a cell bare, and stays 2 minutes on bare ground, 3 on short grass and 4 on tall. A parched cow stays only 2. One that's boxed in turns around, which takes 2 minutes, and stirs nothing.
 - Grass doesn't grow back, and grasshoppers don't breed. Most start in a few patches that have nothing to do with the grass. At least 100 start where a cow will step in time for them to land.
 - A leap ends 1 to 3 cells beyond the hoof and up to 1 to the side, at random. The longest take two minutes. If that's all fence or water, it ends 1 or 2 cells to the side.
 - A bird catches all that land on its cell. Birds can wade in the pond.
-- A bird misses the next landing if it has just got down from a cow, been driven off, or been nudged aside by a hoof.
+- Rivals miss a landing after being driven off or nudged, just as you do.
 - You see 4 cells from the ground and 11 from a back. Cattle and the pond show from anywhere, and grass that's out of sight shows as you last saw it. A rival shows only while it's in sight, and a leap if it starts or ends in sight.
-- A rival sees catches within 6 cells, and remembers them for 15 minutes. It comes for a smaller bird, even another rival, that it saw catch 4 more in one spot than it caught itself.
-- It drives that bird more than 3 cells off, if the bird is still on the ground near there. Then it follows the nearest cow, and for 15 minutes drives off any smaller bird that's beside it.
+- A rival sees catches within 6 cells, and remembers them for 15 minutes. It comes for a smaller bird, even another rival, that it saw catch 4 more in one spot than it caught itself. The spot is within 4 cells of that bird's latest catch that it saw.
+- It drives that bird more than 3 cells off, if the bird is still on the ground near there. Either way it takes the place, forgets that bird's catches and follows the nearest cow. For the next 15 minutes it drives off any smaller bird that's beside it, except while it's going for another place.
 - A rival stands straight ahead of its cow, and tries the next cow after 15 minutes without a catch.
 - Eating 50 is a feast. The results show where every uneaten grasshopper is, and then `n` plays the next seed and `r` the same one.
 - A blocked move takes no time, and nothing moves while the window is too small. Nothing is saved.
+- If several cows nudge you in one minute, or several rivals drive you off, only the last of each is named. Caps Lock makes no difference.

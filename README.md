@@ -37,15 +37,16 @@ These hold for every seed and every run of moves. They're about the pasture, and
 
 **Cattle**
 - The cows step in the order of their numbers, exactly as they would with no birds or insects there, and with no dice.
-- A cow takes the open step that rates highest by grass, thirst and company, with the numbers in NOTES.md. A tie goes ahead, or else left. If none is open, she turns around.
+- A cow takes the open step that rates highest by grass, thirst and company, with the numbers above and in NOTES.md. A tie goes ahead, or else left. If none is open, she turns around.
 - She drinks just when she steps onto the shore thirsty or parched, and that takes 6 minutes. Otherwise she stays 2 to 4 minutes by the grass, or 2 if she's parched. She grazes her cell bare.
 
 **Birds**
 - No two animals stand in one place, and no cow stands in the pond. Only you can ride.
-- A rival learns of each catch within 6 cells of its own place, and of nothing else. It forgets one after 15 minutes.
+- A rival learns of each catch within 6 cells of its own place, and of nothing else. It forgets one after 15 minutes, and sooner only if it wanted the place of the bird that made it. At dawn it has seen nothing, and guards nothing.
 - It only wants a spot where it remembers a smaller bird eating, and only if it remembers that bird eating at least four more than itself.
 - It drives off only a smaller bird that's on the ground beside it, and only if it has seen that bird eat those four more or is guarding a place that it wanted. That bird ends up flustered, more than 3 cells away.
-- While you wait on the ground, nothing moves you but such a rival or a hoof.
+- A rival's move is one cell at most. Unless it wants a place or is driving a bird off, it gets under a leap, or else as near as it can to the cell that's 3 ahead of its cow.
+- While you wait on the ground, nothing moves you but such a rival, or a hoof that comes down on your own cell.
 
 **Your moves and your sight**
 - A move takes a minute, and one that's refused changes nothing in the pasture. You can wait at any time until nine o'clock.
@@ -56,13 +57,16 @@ These hold for every seed and every run of moves. They're about the pasture, and
 
 ## What's only tested
 - The screen. At each minute of several whole mornings, tests compare every cell and every card with the pasture, so a hidden grasshopper or an unseen rival that showed would be noticed. They also foretell cows' steps from the grass and the cards as drawn.
+- That no two tiles look alike without color, and that none is lost in its background with only 16 colors.
 - The keys, the messages, the guide and the results.
 - That you move first, and then the rivals from smallest to biggest, before anything lands.
-- Where a rival walks, including that it heads for your place only when it wants it. Also which catches count as one spot, that a raid does come, how long it guards, and which cow it follows.
+- Where a rival walks when it wants a place, and which leap it chooses. Also which catches count as one spot, that a raid does come, how long it guards, and which cow it follows.
 - That leaps spread over the whole fan, and go to the side only when that's blocked.
 - Where a rider gets down, how far a hoof nudges a bird, and that a bird is flustered for just one landing.
 - Which of two equally near cows a lonely one turns to, and that every cow gets a drink in the end.
-- The balance. Bots play whole mornings, to check that reading the grass and choosing cows both pay, and that worked ground runs out.
+- The balance. Bots play whole mornings, to check that reading the grass and choosing cows both pay, and that worked ground runs out. Nothing shows that every morning can be won.
 
 ## What's checked as the game runs
 Arithmetic and indexes that aren't proved safe, that the pond and the cows start inside the fence, and that a bird that's driven off has somewhere to go. The proofs say nothing of a move that fails one of those checks.
+
+At dawn, the grasshoppers are placed again until at least 100 are where a cow will step in time. That the cows do then stir them is only tested.
