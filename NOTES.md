@@ -2,7 +2,7 @@
 
 ## Open questions
 These are for the owner.
-- **Should a guard drive off a bird that it never saw eat?** It does, with no warning, and that's over half of the times that a bot is driven off. It could go only for the bird whose place it took, or look different while it guards.
+- **Should a guard drive off a bird that it never saw eat?** It can. Guards give no warning, and cause over half of the times that a bot is driven off. It could go only for the bird whose place it took, or look different while it guards.
 - **Should mornings be about equally hard?** They aren't. The herd usually stirs about 210 grasshoppers, but may stir only 100, and the best bot wins about two mornings in three. The floor could be higher, or the goal could follow the morning.
 - **Should other cows make way for a parched one?** They don't, so one that walks beside her can keep her from the pond, at worst for about three hours.
 
