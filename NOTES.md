@@ -1,10 +1,13 @@
 # Notes
 
 ## Open questions
-These are for the owner.
-- **Should a guard drive off a bird that it never saw eat?** It can. Guards give no warning, and cause over half of the times that a bot is driven off. It could go only for the bird whose place it took, or look different while it guards.
-- **Should mornings be about equally hard?** They aren't. The herd usually stirs about 210 grasshoppers, but may stir only 100, and the best bot wins about two mornings in three. The floor could be higher, or the goal could follow the morning.
-- **Should other cows make way for a parched one?** They don't, so one that walks beside her can keep her from the pond, at worst for about three hours.
+This is for the owner.
+- **Should a warning stay on the screen after a refused move?** It doesn't, since a refused move shows only its reason. That takes no time, so rule 7 is read as being about the screen that the minute began with. A player who bumps the fence has seen the warning, but can be driven off next with none showing.
+
+The owner has answered these.
+- **May a guard drive off a bird that it never saw eat?** Yes, any smaller bird. It won that place by catches that it saw.
+- **Must mornings be about equally hard?** No. The floor of 100 stays, and so does the goal of 35.
+- **Do cows make way for a parched one?** No.
 
 SPEC.md is a brief, so these were decided here.
 - **Turns or real time?** Turns. Reading the grass takes thought, so nothing moves until a key is pressed.
@@ -18,6 +21,8 @@ SPEC.md is a brief, so these were decided here.
 4. I can work out a cow's next step from the grass, her thirst and her companions. No dice are rolled, and she takes no notice of birds or insects.
 5. A rival comes for my place only because of catches that it saw.
 6. No two animals stand in one place, and only a bigger bird can drive another away.
+7. If the screen gives no warning that a rival wants my place or has seen me eating, I'm driven off in the next minute only if I end my move beside a rival that's drawn as a guard.
+8. Nothing on the screen tells me that a rival out of my sight is guarding.
 
 ## Other rules
 - In each minute you move, then the rivals from smallest to biggest, then grasshoppers land, and then the cows step in the order of their numbers. So one cow's step can block another's, or change who's lonely.
@@ -31,6 +36,8 @@ SPEC.md is a brief, so these were decided here.
 - You see 4 cells from the ground and 11 from a back. Cattle and the pond show from anywhere, and grass that's out of sight shows as you last saw it. A rival shows only while it's in sight, and a leap if it starts or ends in sight.
 - A rival sees catches within 6 cells, and remembers them for 15 minutes. It comes for a smaller bird, even another rival, that it saw catch 4 more in one spot than it caught itself. The spot is within 4 cells of that bird's latest catch that it saw.
 - It drives that bird more than 3 cells off, if the bird is still on the ground near there. Either way it takes the place, forgets that bird's catches and follows the nearest cow. For the next 15 minutes it drives off any smaller bird that's beside it, except while it's going for another place.
+- A guard shows as one for 15 screens, from the one on which it takes any bird's place, even while it swallows, flaps or goes for another place. Taking another starts the 15 again. A landing mark takes its first column, as in `*S]`.
+- The news ends with the minutes left to the nearest guard in sight, in a straight line, or in a tie the smallest. A warning that a rival wants your place, or has seen you eating, takes that sentence's place. A refused move shows only its reason.
 - A rival stands straight ahead of its cow, and tries the next cow after 15 minutes without a catch.
 - Eating 50 is a feast. The results show where every uneaten grasshopper is, and then `n` plays the next seed and `r` the same one.
 - A blocked move takes no time, and nothing moves while the window is too small. Nothing is saved.
