@@ -73,7 +73,7 @@ table plumage(bird: Bird) -> Color {
   :duke  => :numbered(183)
 }
 
-pub type Pose = standing | swallowing | flapping
+pub type Pose = standing | swallowing | flapping | guarding
 
 pub fn bird_tile(bird: Bird, pose: Pose) -> Run {
   mark = if bird is :you { "@" } else { bird.title[..1] }
@@ -81,10 +81,13 @@ pub fn bird_tile(bird: Bird, pose: Pose) -> Run {
     :standing => tile("({mark}>", ink, plumage(bird), bold: true)
     :swallowing => tile("({mark}<", :numbered(28), plumage(bird), bold: true)
     :flapping => tile("\\{mark}/", :numbered(160), plumage(bird), bold: true)
+    :guarding => tile("[{mark}]", ink, :numbered(201), bold: true)
   }
 }
 
+// Guarding comes first, since it's the pose that the player has to keep clear of.
 fn pose_of(morning: Morning, bird: Bird) -> Pose {
+  if morning.rivals.any(rival => rival.bird == bird and rival.is_guarding()) { return :guarding }
   was_driven = morning.events.any(event => event is :driven_off(victim, _) and victim == bird)
   if was_driven or morning.flock.egret(bird).is_flustered { return :flapping }
   has_eaten = morning.events.any(event => event is :caught(caught) and caught.bird == bird)

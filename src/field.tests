@@ -104,3 +104,16 @@ test "no two things on the field look alike without color" {
   texts = all.map(tile => tile.text)
   expect texts.filter(text => texts.count(other => other == text) > 1) == []
 }
+
+test "a guard has a background that nothing else has, whatever the colors" {
+  palette = each(ColorSupport.ansi16, ColorSupport.ansi256, ColorSupport.true_color)
+  guard = as_sent(bird_tile(each(Bird.sedge, Bird.pike, Bird.duke), :guarding), palette).style
+  var others: List<Run> = [unseen, water, head_tile(0, :east, true)]
+  for height in 0..=4 { others.push(grass_tile(height)) }
+  for count in 0..=3 { others.push(landing_tile(count)) }
+  for id in 0..herd.size { others.push(back_tile(id, :east)) }
+  for bird in Bird.all { others.push(bird_tile(bird, :standing)) }
+
+  alike = others.filter(other => as_sent(other, palette).style.background == guard.background)
+  expect guard.color != guard.background and alike.map(other => other.text) == []
+}

@@ -21,10 +21,14 @@ pub type Rival {
   pub readonly cow: herd.Id,                 // the one that it follows
   pub readonly memory: List<Sighting> = [],  // oldest first
   hungry_minutes: Size = 0,
-  guards_for: Size = 0,  // for how many more moves it keeps smaller birds off a place that it took
+
+  // For how many more moves it keeps smaller birds off a place that it took.
+  pub readonly guards_for: Size = 0,
 }
 
 pub fn Rival.new(bird: Bird, cow: herd.Id) -> Rival { Rival { bird, cow } }
+
+pub fn Rival.is_guarding(self) -> Bool { @guards_for > 0 }
 
 pub spec fn Rival.memory_after(self, catches: [Catch], eye: Cell, minute: Size) -> [Sighting] {
   @memory.filter(seen => minute - seen.minute < 15)
@@ -134,7 +138,7 @@ pub fn Rival.act(edit self, edit birds: Flock, cattle: Herd, leaps: [Leap]) -> B
     @memory.has(seen) or (old self).coveted()?.bird == seen.caught.bird
   }
 
-  is_guarding = @guards_for > 0
+  is_guarding = @is_guarding()
   if is_guarding { @guards_for -= 1 }
   if @coveted() is some(spot) { return @raid(spot, edit birds, cattle) }
   if is_guarding and birds.smaller_neighbor(@bird, cattle) is some(intruder) {

@@ -72,6 +72,10 @@ table cow_tiles(heading: Heading, number: Int) -> (Str, Text) {
 
 fn bird_tile(app: App, bird: Bird) -> Text {
   letter = ["@", "S", "P", "D"][Int(bird)]
+  if app.morning.rivals.any(rival => rival.bird == bird and rival.guards_for > 0) {
+    return "[{letter}]"
+  }
+
   var tile = "({letter}>"
   for event in app.morning.events {
     if event is :caught(caught) and caught.bird == bird { tile = "({letter}<" }
@@ -145,9 +149,21 @@ test "every cell shows its grass, its animal and what's about to land on it" {
   for seed in 0..6 { drawn.add_all(check_field(u32(seed))) }
 
   // These mornings have to reach the rarer tiles too.
-  expect [" + ", " * ", "* *", "***", "*@>", "+@>", "(@<", `\@/`, "(D<"].all(
-    tile => drawn.has(tile)
-  )
+  expect [
+    " + ",
+    " * ",
+    "* *",
+    "***",
+    "*@>",
+    "+@>",
+    "(@<",
+    `\@/`,
+    "(D<",
+    "[S]",
+    "[P]",
+    "[D]",
+    "*D]",
+  ].all(tile => drawn.has(tile))
 }
 
 test "every cell is right in a morning that's drawn at random" (seed: u32) { _ = check_field(seed) }
@@ -299,4 +315,39 @@ test "the grass that the nearest cow is choosing from is underlined, and old gra
       expect screen.style(cell).dim == (seen.has(cell) and not is_near)
     }
   })
+}
+
+// The game once these keys have been typed, with the guide closed.
+fn after_keys(seed: u32, keys: Str) -> App {
+  var app = App.new(seed), session = ui.Session.new((80, 24))
+  session.send_keys(keys)
+  _ = session.render((edit provider) => with ui.View = edit provider { view.show(edit app) })
+  app
+}
+
+fn Screen.clock(self) -> Text { @text_at(0, 0, 4) }
+
+// The tile of each rival that's drawn, from the smallest to the biggest.
+fn Screen.rivals(self) -> List<Text> {
+  tiles = grid.cells.map(cell => @tile(cell))
+  ["S", "P", "D"].flat_map(letter => tiles.filter(tile => tile.contains(letter)))
+}
+
+test "a rival is drawn as a guard on the screen where it takes my place, and the next 14" {
+  keys = "qqzxazazaeeazqaawqeeeqeeeews"
+  (minute, clock, duke) =
+    each((12, "6:12", "*D>"), (13, "6:13", "[D]"), (27, "6:27", "[D]"), (28, "6:28", "(D>"))
+  screen = Screen.of(after_keys(14, keys[..minute]))
+  expect screen.clock() == clock and screen.rivals().last() == duke
+}
+
+test "a guard that's flustered is still drawn as a guard" {
+  app = after_keys(259, "qqzzzseecdddeedsxzzsscc")
+  screen = Screen.of(app)
+  expect app.morning.flock.egret(:sedge).is_flustered
+  expect screen.clock() == "6:23" and screen.rivals()[..2] == ["[S]", "[P]"]
+}
+
+test "a landing mark takes a guard's first column" {
+  expect Screen.of(after_keys(284, "qqqqcddsexwzzxxszzaa")).rivals().first() == "*S]"
 }
