@@ -28,6 +28,18 @@ fn staged(you: Cell) -> Morning {
   morning
 }
 
+// The same morning, but with that rival standing on `cell`, and guarding for that many minutes.
+pub fn with_guard(take morning: Morning, bird: Bird, cell: Cell, minutes: Size) -> Morning {
+  morning.flock.place(bird, cell)
+  morning.rivals = morning.rivals.map(other => if other.bird == bird {
+    rival.guarding_for(other, minutes)
+  } else {
+    other
+  })
+
+  morning
+}
+
 // One grasshopper, which will land on `cell` in the next minute.
 fn landing_on(cell: Cell) -> Swarm {
   swarm.in_the_air([swarm.Leap { from: Cell { x: 0, y: 0 }, to: cell, is_high: false }])

@@ -13,6 +13,8 @@ fn flock_with(you: Cell, sedge: Cell, pike: Cell = at(25, 17)) -> Flock {
   Flock.standing([you, sedge, pike, at(24, 17)])
 }
 
+pub fn guarding_for(rival: Rival, minutes: Size) -> Rival { Rival { ..rival, guards_for: minutes } }
+
 test "a rival walks around its cow to stand ahead of her" {
   var birds = flock_with(you: at(0, 17), sedge: at(6, 8)), rival = Rival.new(:sedge, 0)
   for _ in 0..8 {

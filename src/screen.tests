@@ -7,6 +7,7 @@ import ./balance
 import ./flock { Bird }
 import ./grid { Cell, Heading }
 import ./herd
+import ./morning
 import ./view
 
 const grass: [Str; 5] = [" _ ", " . ", " v ", " Y ", `\|/`]
@@ -327,6 +328,8 @@ fn after_keys(seed: u32, keys: Str) -> App {
 
 fn Screen.clock(self) -> Text { @text_at(0, 0, 4) }
 
+fn Screen.news(self) -> Text { @text_at(0, 22, 80).trim() }
+
 // The tile of each rival that's drawn, from the smallest to the biggest.
 fn Screen.rivals(self) -> List<Text> {
   tiles = grid.cells.map(cell => @tile(cell))
@@ -350,4 +353,74 @@ test "a guard that's flustered is still drawn as a guard" {
 
 test "a landing mark takes a guard's first column" {
   expect Screen.of(after_keys(284, "qqqqcddsexwzzxxszzaa")).rivals().first() == "*S]"
+}
+
+test "the news counts down the minutes of a guard that's in sight" {
+  (keys, clock, news) = each(
+    ("", "6:13", "Duke drives you off! Duke guards for 15 minutes."),
+    ("qa", "6:15", "Duke guards for 13 minutes."),
+    ("qax", "6:16", "Duke guards for 12 minutes."),
+    ("qaawqeeeqeeeew", "6:27", "Duke guards for 1 minute."),
+    ("qaawqeeeqeeeews", "6:28", ""),
+  )
+  screen = Screen.of(after_keys(14, "qqzxazazaeeaz{keys}"))
+  expect (screen.clock(), screen.news()) == (clock, news)
+}
+
+test "a guard that's diagonally beside me drives me off, and isn't counted down once it's out of sight" {
+  beside = after_keys(14, "qqzxazazaeeazqa").morning
+  expect beside.cell_of(:you).squared_distance(beside.cell_of(:duke)) == 2
+  screen = Screen.of(after_keys(14, "qqzxazazaeeazqas"))
+  expect screen.news() == "Duke drives you off!" and not screen.rivals().any(tile => tile.has('D'))
+}
+
+test "a guard that I walk out of sight of leaves the field and the news" {
+  near = Screen.of(after_keys(257, "qzzsxzzdezzs"))
+  expect near.clock() == "6:12"
+    and near.news() == "Duke drives you off! Duke guards for 15 minutes."
+  far = Screen.of(after_keys(257, "qzzsxzzdezzse"))
+  expect far.rivals() == [] and far.news() == ""
+}
+
+test "of two guards, the news names the nearer" {
+  expect Screen.of(after_keys(259, "qqzzzseecdddeedsxzzsscc")).news()
+    == "Pike guards for 14 minutes."
+}
+
+test "nearness is in a straight line, a tie goes to the smallest, and only guards in sight count" {
+  // Each rival's place from mine, and its minutes.
+  (places, news) = each(
+    ([(2, 2, 3), (3, 0, 4), (0, 4, 5)], "Sedge guards for 3 minutes."),
+    ([(3, 3, 3), (0, 4, 4), (4, 1, 5)], "Pike guards for 4 minutes."),
+    ([(1, 1, 3), (-1, 1, 4), (1, -1, 5)], "Sedge guards for 3 minutes."),
+    ([(1, 0, 0), (-1, 1, 4), (1, -1, 5)], "Pike guards for 4 minutes."),
+    ([(5, 0, 3), (1, 0, 0), (4, 2, 1)], "Duke guards for 1 minute."),
+    ([(5, 0, 3), (1, 0, 0), (4, 3, 5)], ""),
+  )
+  var staged = morning.Morning.new(1)
+  you = staged.cell_of(:you)
+  for i, (dx, dy, minutes) in places {
+    cell = you.shifted(dx, dy) else panic("the pond is well inside the fence")
+    staged = morning.with_guard(staged, Bird.all[i + 1], cell, minutes)
+  }
+
+  expect Screen.of(app.showing(staged)).news() == news
+}
+
+test "a warning takes the place of a guard's minutes" {
+  before = Screen.of(after_keys(284, "qqqqcddsexwzzxxszza"))
+  expect before.clock() == "6:19"
+    and before.news() == "Snap! 1 grasshopper. Sedge guards for 11 minutes."
+  expect Screen.of(after_keys(284, "qqqqcddsexwzzxxszzaa")).news()
+    == "Snap! 3 grasshoppers. Sedge wants your place."
+}
+
+test "a refused move shows only its reason, and the guard stays drawn" {
+  // Duke is diagonally beside me.
+  var app = after_keys(14, "qqzxazazaeeazqa")
+  (you, duke) = (app.morning.cell_of(:you), app.morning.cell_of(:duke))
+  way = grid.Direction.all.first_where(way => you.next(way) == duke) else panic("he's farther off")
+  app.play(:walk(way))
+  screen = Screen.of(app)
+  expect screen.news() == "Duke is bigger than you, and won't budge." and screen.tile(duke) == "[D]"
 }

@@ -8,6 +8,7 @@ import ./grid
 import ./herd
 import ./morning { Move }
 import ./pages
+import ./rival { Rival }
 
 const faint = Style { dim: true }
 const dawn_hour = 6
@@ -151,7 +152,7 @@ fn cow_card(app: App, id: herd.Id) {
 
 fn news(app: App) -> Text {
   if app.refusal is some(refusal) { return excuse(refusal) }
-  report(app.morning.events, warning(app))
+  report(app.morning.events, warning(app) else guard_notice(app))
 }
 
 // Says what happened to the player in a minute, in one line. There's room for only the last rival
@@ -185,6 +186,20 @@ fn warning(app: App) -> Text? {
   } else {
     "A rival has seen you eating."
   }
+}
+
+fn guard_notice(app: App) -> Text? {
+  guard = try nearest_guard(app)
+  "{guard.bird.title} guards for {guard.guards_for.with_noun("minute", "minutes")}."
+}
+
+// Only those in sight count, and in a tie it's the smallest.
+fn nearest_guard(app: App) -> Rival? {
+  you = app.morning.cell_of(:you)
+  guards = app.morning.rivals.filter(
+    rival => rival.is_guarding() and app.outlook.sees(app.morning.cell_of(rival.bird))
+  )
+  guards.min_by(guard => (app.morning.cell_of(guard.bird).squared_distance(you), Int(guard.bird)))
 }
 
 fn clock(minute: Size) -> Text { "{dawn_hour + minute / 60}:{(minute % 60).zero_pad(2)}" }

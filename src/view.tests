@@ -175,8 +175,9 @@ test "the news has each kind of thing that happened to me, and fits in one line"
   // A bird that's driven off misses that minute's landing.
   was_driven = drawn.any(event => event is :driven_off(:you, _))
   events = drawn.filter(event => not (was_driven and event is :caught(_))).first_items(99)
-  line = report(events, "A rival has seen you eating.")
-  expect line.char_count() <= 80 and line.ends_with("A rival has seen you eating.")
+  threat = each("A rival has seen you eating.", "Sedge guards for 15 minutes.")
+  line = report(events, threat)
+  expect line.char_count() <= 80 and line.ends_with(threat)
   expect line.contains("Snap!")
     == events.any(event => event is :caught(caught) and caught.bird == :you)
   expect line.contains("drives you off") == events.any(event => event is :driven_off(:you, _))
