@@ -24,7 +24,7 @@ Grass counts 1 to 4, and bare ground 0. If she's thirsty, add 1 to a step toward
 
 Wait two cells beyond where you think her hoof will fall. A `*` marks where a grasshopper will land after your next move, and a `+` the move after that. You miss one landing if you've just got down from a cow, been driven off or been nudged by a hoof.
 
-When a rival wants your place, move on to another cow, or ride until it loses interest. Once it has taken anyone's place, it drives you off for 15 minutes if you're beside it, with no warning.
+When a rival wants your place, move on to another cow, or ride until it loses interest. Once it has taken anyone's place, it guards for 15 minutes, and is drawn as `[S]`, `[P]` or `[D]`, on magenta. A guard drives you off if you end your move beside it, diagonals included, unless you're riding or it's going for another bird's place. The news counts down the minutes of the nearest guard in sight.
 
 ## What's proved
 These hold for every seed and every run of moves. They're about the pasture, and stop short of the screen.

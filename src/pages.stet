@@ -51,7 +51,11 @@ pub fn guide() {
     [field.bird_tile(:duke, :standing)],
     "Bigger egrets come for your place if they see you eat well.",
   )
-  entry([], "Then for 15 minutes they drive you off if you're beside them.")
+  entry(
+    [field.bird_tile(:duke, :guarding)],
+    "One that takes any bird's place guards for 15 minutes. It drives",
+  )
+  entry([], "you off if you end your move beside it, diagonals included.")
   ui.label("")
   ui.label("   q w e    Walk with these or the arrows. S or Space waits.")
   ui.label("   a s d    1 to 5 fly to the back of a cow in sight. You see much farther")

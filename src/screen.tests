@@ -283,6 +283,16 @@ test "the guide gives the pulls and the ties that those steps are worked out by"
   )
 }
 
+test "the guide shows a guard, and says when it drives me off" {
+  var app = App.new(1)
+  app.shows_guide = true
+  screen = Screen.of(app)
+  guide = List.filled_by(24, row => screen.text_at(0, row, 80)).join(" ").words().list().join(" ")
+  expect guide.contains("[D] One that takes any bird's place guards for 15 minutes.")
+  expect guide.contains("It drives you off if you end your move beside it, diagonals included.")
+  expect guide.starts_with("BREAKFAST") and guide.ends_with("Press any key to go to the pasture.")
+}
+
 test "the screen is enough to work out where a cow will step" {
   set_time_limit(120s)
   var foretold = 0
