@@ -40,6 +40,24 @@ pub fn with_guard(take morning: Morning, bird: Bird, cell: Cell, minutes: Size) 
   morning
 }
 
+// The cows stand nose to tail from (1, 8) to (10, 8), I'm riding the hindmost, and Duke is
+// guarding.
+pub fn riding_a_line_of_cows(guard: Cell) -> Morning {
+  var morning = staged(Cell { x: 1, y: 7 })
+  for id, edit cow in morning.herd.cows {
+    cow = Cow {
+      head: Cell { x: 2 * id + 2, y: 8 },
+      back: Cell { x: 2 * id + 1, y: 8 },
+      heading: :east,
+      steps_in: 99,
+    }
+  }
+
+  morning.flock.egrets[0] = Egret { perch: :riding(0) }
+  morning.rivals = [Rival.new(:duke, 0)]
+  with_guard(morning, :duke, guard, 15)
+}
+
 // One grasshopper, which will land on `cell` in the next minute.
 fn landing_on(cell: Cell) -> Swarm {
   swarm.in_the_air([swarm.Leap { from: Cell { x: 0, y: 0 }, to: cell, is_high: false }])

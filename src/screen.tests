@@ -434,3 +434,87 @@ test "a refused move shows only its reason, and the guard stays drawn" {
   screen = Screen.of(app)
   expect screen.news() == "Duke is bigger than you, and won't budge." and screen.tile(duke) == "[D]"
 }
+
+// Where I stand once I've moved, and before any rival has. It's none if I'm on a cow's back.
+fn end_of_move(app: App, move: morning.Move) -> Cell? {
+  var birds = copy app.morning.flock
+  match move {
+    :wait => {}
+    :walk(way) => birds.walk(:you, way, app.morning.herd) catch _ { panic("it was allowed") }
+    :ride(_) => return none
+  }
+
+  if birds.egret(:you).perch is :ground(cell) { cell } else { none }
+}
+
+// Tries every move from this screen, and returns how many get me driven off with no warning.
+fn check_drive_offs(screen: Screen, app: App) -> Size {
+  if screen.news().ends_with("wants your place.") or screen.news().ends_with("seen you eating.") {
+    return 0
+  }
+
+  walks: List<morning.Move> = grid.Direction.all.map(way => :walk(way))
+  rides: List<morning.Move> = [:ride(0), :ride(1), :ride(2), :ride(3), :ride(4)]
+  var count = 0
+  for move in [morning.Move.wait] + walks + rides {
+    var next = copy app.morning
+    next.play(move) catch _ { continue }
+    if not next.events.any(event => event is :driven_off(:you, _)) { continue }
+    end = end_of_move(app, move) else panic("I was driven off a cow's back")
+    beside = grid.Direction.all.filter_map(way => end.next(way))
+    expect beside.any(cell => ["S]", "P]", "D]"].any(tail => screen.tile(cell).ends_with(tail)))
+    count += 1
+  }
+
+  count
+}
+
+test "with no warning, any move that gets me driven off ends beside a rival that's drawn as a guard" {
+  set_time_limit(120s)
+  var count = 0
+  for seed in 0..20 {
+    each_minute(u32(seed), (screen, app, _) => { count += check_drive_offs(screen, app) })
+  }
+
+  expect count > 100
+}
+
+test "only a warning or a drawn guard gets me driven off, however I move among two guards" (
+  moves: List<morning.Move>,
+) {
+  var app = after_keys(259, "qqzzzseecdddeedsxzzsscc")
+  for move in moves.first_items(30) {
+    app.play(move)
+
+    // A refusal hides the warning of a minute that's been checked already.
+    if app.refusal is none { _ = check_drive_offs(Screen.of(app), app) }
+  }
+}
+
+test "I can see a guard at the far end of the longest way down from a cow" {
+  riding = app.showing(morning.riding_a_line_of_cows(guard: Cell { x: 12, y: 9 }))
+  expect end_of_move(riding, :walk(:east)) == Cell { x: 11, y: 8 }
+  expect check_drive_offs(Screen.of(riding), riding) == 1
+}
+
+test "the screen is the same whether or not the rivals that are out of sight are guarding" {
+  set_time_limit(120s)
+  var hidden_guards = 0
+  each_minute(each(0, 1, 2), (_, now, _) => {
+    hidden =
+      now.morning.rivals.filter(rival => not is_in_sight(now, now.morning.cell_of(rival.bird)))
+    hidden_guards += hidden.count(rival => rival.guards_for > 0)
+    screens = [0, 15].map(minutes => {
+      var staged = copy now.morning
+      for rival in hidden {
+        staged = morning.with_guard(staged, rival.bird, staged.cell_of(rival.bird), minutes)
+      }
+
+      Screen.of(app.showing(staged))
+    })
+
+    expect screens[0] == screens[1]
+  })
+
+  expect hidden_guards > 0
+}
