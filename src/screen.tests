@@ -518,3 +518,24 @@ test "the screen is the same whether or not the rivals that are out of sight are
 
   expect hidden_guards > 0
 }
+
+test "a guard that's going for another place leaves me alone, and starts its 15 minutes again there" {
+  (before, after) = (after_keys(200, "s".repeat(34)), after_keys(200, "s".repeat(35)))
+  you = before.morning.cell_of(:you)
+  screen = Screen.of(before)
+  expect screen.clock() == "6:34" and screen.news() == "Duke guards for 15 minutes."
+  expect screen.tile(you.next(:south) else panic("Duke is there")) == "[D]"
+  expect before.morning.events.has(:driven_off(:sedge, :duke))
+  expect before.morning.rivals[2].coveted()?.bird == :pike
+
+  expect after.morning.events.has(:driven_off(:pike, :duke)) and after.morning.cell_of(:you) == you
+  expect Screen.of(after).news() == "Duke guards for 15 minutes."
+}
+
+test "a guard's minutes run down while it goes for another place" {
+  before = after_keys(683, "s".repeat(31))
+  screen = Screen.of(before)
+  expect screen.clock() == "6:31" and screen.news() == "Duke guards for 15 minutes."
+  expect before.morning.rivals[2].coveted()?.bird == :sedge
+  expect Screen.of(after_keys(683, "s".repeat(32))).news() == "Duke guards for 14 minutes."
+}
