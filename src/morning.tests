@@ -324,6 +324,11 @@ test "in any morning the herd stirs two feasts' worth" (seed: u32) {
   expect stirred_in_time(seed) >= 100
 }
 
+// The first swarm of each of these reaches 100 only by the steps of the last minute or two.
+test "grasshoppers that are stirred too late to land don't count toward the two feasts" {
+  expect stirred_in_time(each(1268, 2164, 4908, 7017, 12889)) >= 100
+}
+
 // A poor morning is rare enough that a hundred drawn seeds could miss it.
 test "the herd stirs two feasts' worth in each of the first mornings" {
   set_time_limit(120s)

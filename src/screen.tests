@@ -539,3 +539,8 @@ test "a guard's minutes run down while it goes for another place" {
   expect before.morning.rivals[2].coveted()?.bird == :sedge
   expect Screen.of(after_keys(683, "s".repeat(32))).news() == "Duke guards for 14 minutes."
 }
+
+test "morning 1268 has the swarm that's hatched again, since its first is stirred too late" {
+  expect Screen.of(after_keys(1268, "s".repeat(180))).text_at(0, 21, 80).trim()
+    == "The field shows where the other 408 of 502 grasshoppers are."
+}
