@@ -93,6 +93,18 @@ pub spec fn Rival.has_eye_on(self, other: Bird) -> Bool {
       >= @memory.count(seen => seen.caught.bird == @bird) + 4
 }
 
+// Whether it's beside the place that it wants. That's its owner's cell if the owner is on the
+// ground within 4 cells of the catch, and otherwise the catch's.
+spec fn Rival.has_reached_place(self, birds: Flock, cattle: Herd) -> Bool {
+  spot = @coveted() else return false
+  here = birds.cell_of(@bird, cattle)
+  if birds.egret(spot.bird).perch is :ground(place) and place.is_within(4, spot.cell) {
+    place.is_within(1, here)
+  } else {
+    spot.cell.is_within(1, here)
+  }
+}
+
 // Makes the rival's move, and returns the bird that it drove off, if any.
 pub fn Rival.act(edit self, edit birds: Flock, cattle: Herd, leaps: [Leap]) -> Bird? {
   // Only a smaller bird is driven off.
@@ -100,7 +112,28 @@ pub fn Rival.act(edit self, edit birds: Flock, cattle: Herd, leaps: [Leap]) -> B
 
   // It goes for a bird only if it wants that bird's place, or is guarding one that it wanted.
   claim if result is some(victim) { (old self).has_eye_on(victim) }
-  claim if (old self).coveted() is none { @guards_for == max(old @guards_for - 1, 0) }
+
+  // While it wants a place it drives off no bystander, even if it's guarding.
+  claim if result is some(victim) {
+    if (old self).coveted() is some(spot) { victim == spot.bird } else { old @guards_for > 0 }
+  }
+
+  // Otherwise a guard does drive me off if I'm on the ground beside it.
+  claim if @bird is not :you
+      and old @guards_for > 0
+      and (old self).coveted() is none
+      and (old birds).egret(:you).perch is :ground(place)
+      and place.is_within(1, (old birds).cell_of(@bird, cattle)) {
+    result == :you
+  }
+
+  // Taking a place starts 15 minutes of guarding, and any other move uses one up.
+  claim @guards_for
+    == if (old self).has_reached_place(old birds, cattle) {
+      15
+    } else {
+      max(old @guards_for - 1, 0)
+    }
 
   // That bird was on the ground beside it, and ends up flustered and more than 3 cells away.
   claim if result is some(victim) {
