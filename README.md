@@ -45,6 +45,8 @@ These hold for every seed and every run of moves. They're about the pasture, and
 - A rival learns of each catch within 6 cells of its own place, and of nothing else. It forgets one after 15 minutes, and sooner only if it wanted the place of the bird that made it. At dawn it has seen nothing, and guards nothing.
 - It only wants a spot where it remembers a smaller bird eating, and only if it remembers that bird eating at least four more than itself.
 - It drives off only a smaller bird that's on the ground beside it, and only if it has seen that bird eat those four more or is guarding a place that it wanted. That bird ends up flustered, more than 3 cells away.
+- A rival that reaches a place that it wants has 15 minutes of guarding, and each of its other moves uses one up. While it wants a place it drives off no bystander. Otherwise a guard does drive you off if you're on the ground beside it when it moves.
+- Unless a rival wanted your place, you're driven off only if you end your move on the ground beside a guard. That guard was in your sight before the move, though that's only tested if you got down from a cow.
 - A rival's move is one cell at most. Unless it wants a place or is driving a bird off, it gets under a leap, or else as near as it can to the cell that's 3 ahead of its cow.
 - While you wait on the ground, nothing moves you but such a rival, or a hoof that comes down on your own cell.
 
@@ -52,15 +54,17 @@ These hold for every seed and every run of moves. They're about the pasture, and
 - A move takes a minute, and one that's refused changes nothing in the pasture. You can wait at any time until nine o'clock.
 - Until then, a step on the ground is refused only by the fence or an animal, and a ride only if the cow is out of sight.
 - You see 4 cells from the ground and 11 from a back. Each look shows the grass in sight as it is, leaves the rest as you last saw it, and takes in just the leaps that start or end in sight.
+- The guard that's chosen for the news is the nearest in sight, or in a tie the smallest. There's one just when a guard is in sight.
 
 `stet prove` lists one assumption, that a cow's minute returns when a claim plays it with no birds or insects there. The game plays that same minute itself.
 
 ## What's only tested
 - The screen. At each minute of several whole mornings, tests compare every cell and every card with the pasture, so a hidden grasshopper or an unseen rival that showed would be noticed. They also foretell cows' steps from the grass and the cards as drawn.
+- That guards are drawn and counted down, and that a rival that wants your place gives a warning. At each minute of 20 mornings, tests try every move, and check that any that gets you driven off with no warning ends beside a guard's tile. They also check that the screen is the same whether or not unseen rivals are guarding.
 - That no two tiles look alike without color, and that none is lost in its background with only 16 colors.
 - The keys, the messages, the guide and the results.
 - That you move first, and then the rivals from smallest to biggest, before anything lands.
-- Where a rival walks when it wants a place, and which leap it chooses. Also which catches count as one spot, that a raid does come, how long it guards, and which cow it follows.
+- Where a rival walks when it wants a place, and which leap it chooses. Also which catches count as one spot, that a raid does come, that nothing but its own moves runs its guard down, and which cow it follows.
 - That leaps spread over the whole fan, and go to the side only when that's blocked.
 - Where a rider gets down, how far a hoof nudges a bird, and that a bird is flustered for just one landing.
 - Which of two equally near cows a lonely one turns to, and that every cow gets a drink in the end.
@@ -69,4 +73,4 @@ These hold for every seed and every run of moves. They're about the pasture, and
 ## What's checked as the game runs
 Arithmetic and indexes that aren't proved safe, that the pond and the cows start inside the fence, and that a bird that's driven off has somewhere to go. The proofs say nothing of a move that fails one of those checks.
 
-At dawn, the grasshoppers are placed again until at least 100 are where a cow will step in time. That the cows do then stir them is only tested.
+At dawn, the grasshoppers are placed again until at least 100 are where a cow will step in time. That the cows do then stir them, in time for them to land, is only tested.

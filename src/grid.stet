@@ -82,6 +82,13 @@ pub proof fn within_is_a_circle(cell: Cell, middle: Cell, radius: Offset) {
   claim cell.is_within(radius, middle) == is_in_circle(cell, middle, radius)
 }
 
+// What's beside the end of a step is within 4 cells of its start.
+pub proof fn two_steps_are_near(start: Cell, way: Direction, other: Cell) {
+  claim if start.next(way) is some(end) and end.is_within(1, other) {
+    is_in_circle(other, start, 4)
+  }
+}
+
 test "nothing lies beyond the fence" {
   expect Cell { x: 0, y: 5 }.next(:west) is none
   expect Cell { x: width - 1, y: height - 1 }.next(:south) is none

@@ -38,6 +38,11 @@ pub type Morning {
   claim @herd.is_spaced(@pasture) and @flock.is_spaced() and @flock.is_clear_of(@herd)
   claim every rival in @rivals { rival.bird is not :you }
 
+  // They move from the smallest to the biggest, so none is shoved aside before its own move.
+  claim every i in 0..@rivals.size {
+    every j in i + 1..@rivals.size { Int(@rivals[i].bird) < Int(@rivals[j].bird) }
+  }
+
 // The same seed always gives the same morning.
 pub fn Morning.new(seed: u32) -> Morning {
   // At dawn no rival has seen anything, or has a place to guard.
@@ -107,6 +112,25 @@ spec fn obeys_hooves(
 spec fn had_cause(rivals: [Rival], bully: Bird, victim: Bird) -> Bool {
   Int(victim) < Int(bully)
     and any rival in rivals { rival.bird == bully and rival.has_eye_on(victim) }
+}
+
+// Whether the rival wants the player's place, or is guarding beside a player who's on the ground.
+spec fn is_threat(rival: Rival, birds: Flock, cattle: Herd) -> Bool {
+  rival.coveted()?.bird == :you
+    or (rival.guards_for > 0
+      and birds.egret(:you).perch is :ground(end)
+      and end.is_within(1, birds.cell_of(rival.bird, cattle)))
+}
+
+// Whether the move ends on the ground beside `guard`, a cell that was in sight before the move.
+// Getting down from a cow is left out.
+spec fn ends_beside(move: Move, guard: Cell, birds: Flock, cattle: Herd) -> Bool {
+  :ground(here) = birds.egret(:you).perch else return move is :walk(_)
+  birds.is_in_sight(guard, cattle) and match move {
+    :wait => here.is_within(1, guard)
+    :walk(way) => here.next(way) is some(end) and end.is_within(1, guard)
+    :ride(_) => false
+  }
 }
 
 spec fn could_see(egret: Egret, caught: Catch) -> Bool {
@@ -180,7 +204,17 @@ pub fn Morning.play(edit self, move: Move) {
     }
   }
 
-  // Nothing but that or a hoof moves a player who waits.
+  // Unless a rival wanted their place, the player is driven off only by ending the move beside a
+  // guard that they could see.
+  claim if succeeds and @events.any(event => event is :driven_off(:you, _)) {
+    any rival in old @rivals {
+      rival.coveted()?.bird == :you
+        or (rival.guards_for > 0
+          and ends_beside(move, (old @flock).cell_of(rival.bird, old @herd), old @flock, old @herd))
+    }
+  }
+
+  // Nothing but a rival or a hoof moves a player who waits.
   claim if move is :wait and @flock.egret(:you).perch != (old @flock).egret(:you).perch {
     @events.any(event => event is :driven_off(:you, _) | :nearly_trodden(:you, _))
   }
@@ -215,6 +249,17 @@ pub fn Morning.play(edit self, move: Move) {
     :ride(id) => @flock.ride(id, @herd)
   }
 
+  prove every rival in @rivals { @flock.egret(rival.bird) == (old @flock).egret(rival.bird) }
+  prove every guard: Cell {
+    if @flock.egret(:you).perch is :ground(end) and end.is_within(1, guard) {
+      ends_beside(move, guard, old @flock, @herd)
+    }
+  } by {
+    if move is :walk(way) {
+      grid.two_steps_are_near((old @flock).cell_of(:you, @herd), way, guard)
+    }
+  }
+
   @events.clear()
   @move_rivals()
   @land_leaps()
@@ -237,8 +282,26 @@ fn Morning.move_rivals(edit self) {
   claim @flock.egret(:you) == (old @flock).egret(:you)
     or @events.any(event => event is :driven_off(:you, _))
 
+  // The player is driven off only if a rival was a threat before any of them moved.
+  claim every event in @events {
+    if event is :driven_off(:you, _) and not (old @events).has(event) {
+      any rival in old @rivals { is_threat(rival, old @flock, @herd) }
+    }
+  }
+
   leaps = @swarm.leaps()
-  for edit rival in @rivals {
+  spec is_threatened = any rival in @rivals { is_threat(rival, @flock, @herd) }
+  for at, edit rival in @rivals {
+    invariant every later in at..@rivals.size {
+      @rivals[later] == old @rivals[later]
+        and @flock.egret(@rivals[later].bird) == (old @flock).egret(@rivals[later].bird)
+    }
+
+    invariant is_threatened or @flock.egret(:you) == (old @flock).egret(:you)
+    invariant every event in @events {
+      if event is :driven_off(:you, _) { is_threatened or (old @events).has(event) }
+    }
+
     if rival.act(edit @flock, @herd, leaps) is some(victim) {
       @events.push(:driven_off(victim, rival.bird))
     }

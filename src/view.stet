@@ -193,8 +193,30 @@ fn guard_notice(app: App) -> Text? {
   "{guard.bird.title} guards for {guard.guards_for.with_noun("minute", "minutes")}."
 }
 
-// Only those in sight count, and in a tie it's the smallest.
+// The square of the straight line from the player.
+spec fn distance_to(app: App, rival: Rival) -> Int {
+  (from, to) = (app.morning.cell_of(:you), app.morning.cell_of(rival.bird))
+  (to.x - from.x) * (to.x - from.x) + (to.y - from.y) * (to.y - from.y)
+}
+
 fn nearest_guard(app: App) -> Rival? {
+  // It never gives away a rival that's out of sight.
+  claim if result is some(guard) {
+    app.morning.rivals.has(guard)
+      and guard.guards_for > 0
+      and app.outlook.sees(app.morning.cell_of(guard.bird))
+  }
+
+  // No guard in sight is nearer, or as near and smaller.
+  claim every other in app.morning.rivals {
+    if other.guards_for > 0 and app.outlook.sees(app.morning.cell_of(other.bird)) {
+      result is some(guard)
+        and (distance_to(app, guard) < distance_to(app, other)
+          or (distance_to(app, guard) == distance_to(app, other)
+            and Int(guard.bird) <= Int(other.bird)))
+    }
+  }
+
   you = app.morning.cell_of(:you)
   guards = app.morning.rivals.filter(
     rival => rival.is_guarding() and app.outlook.sees(app.morning.cell_of(rival.bird))
