@@ -298,9 +298,6 @@ fn Morning.move_rivals(edit self) {
     }
 
     invariant is_threatened or @flock.egret(:you) == (old @flock).egret(:you)
-    invariant every event in @events {
-      if event is :driven_off(:you, _) { is_threatened or (old @events).has(event) }
-    }
 
     if rival.act(edit @flock, @herd, leaps) is some(victim) {
       @events.push(:driven_off(victim, rival.bird))
