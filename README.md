@@ -46,7 +46,7 @@ These hold for every seed and every run of moves. They're about the pasture, and
 - It only wants a spot where it remembers a smaller bird eating, and only if it remembers that bird eating at least four more than itself.
 - It drives off only a smaller bird that's on the ground beside it, and only if it has seen that bird eat those four more or is guarding a place that it wanted. That bird ends up flustered, more than 3 cells away.
 - A rival that reaches a place that it wants has 15 minutes of guarding, and each of its other moves uses one up. While it wants a place it drives off no bystander. Otherwise a guard does drive you off if you're on the ground beside it when it moves.
-- Unless a rival wanted your place, you're driven off only if you end your move on the ground beside a guard. That guard was in your sight before the move, though that's only tested if you got down from a cow.
+- Unless a rival wanted your place, you're driven off only if you end your move on the ground beside a guard that was in your sight. If that move was getting down from a cow, all that's proved is that a guard was beside you when the rivals began to move, and seeing it is only tested.
 - A rival's move is one cell at most. Unless it wants a place or is driving a bird off, it gets under a leap, or else as near as it can to the cell that's 3 ahead of its cow.
 - While you wait on the ground, nothing moves you but such a rival, or a hoof that comes down on your own cell.
 
