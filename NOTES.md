@@ -2,16 +2,17 @@
 
 ## Open questions
 This is for the owner.
-- **Should a warning stay on the screen after a refused move?** It doesn't, since a refused move shows only its reason. That takes no time, so rule 7 is read as being about the screen that the minute began with. A player who bumps the fence has seen the warning, but can be driven off next with none showing.
+- **Should a second copy of the program refuse a FILE that's being played?** It doesn't. Each copy saves its own whole week, so the last to save wins, and a key in a forgotten window can undo the other's progress.
 
 The owner has answered these.
 - **May a guard drive off a bird that it never saw eat?** Yes, any smaller bird. It won that place by catches that it saw.
 - **Must mornings be about equally hard?** No. The floor of 100 stays, and so does the goal of 35.
 - **Do cows make way for a parched one?** No.
+- **Should a warning stay on the screen after a refused move?** Yes, after the reason.
 
 SPEC.md is a brief, so these were decided here.
 - **Turns or real time?** Turns. Reading the grass takes thought, so nothing moves until a key is pressed.
-- **How does it end?** Breakfast lasts one morning, and is won by eating enough before it's over.
+- **How does it end?** Breakfast lasts one morning, and is won by eating enough before it's over. With `--week`, it lasts up to seven.
 - **Can a rival see a grasshopper in the air?** Yes, and it runs for one that's landing close by. But it chooses where to feed only by catches.
 
 ## Rules that must always hold
@@ -23,13 +24,16 @@ SPEC.md is a brief, so these were decided here.
 6. No two animals stand in one place, and only a bigger bird can drive another away.
 7. If the screen gives no warning that a rival wants my place or has seen me eating, I'm driven off in the next minute only if I end my move beside a rival that's drawn as a guard.
 8. Nothing on the screen tells me that a rival out of my sight is guarding.
+9. However the program is stopped, even if it's killed while saving, I lose at most my last key, and the week goes on exactly as if I'd never stopped.
+10. Overnight, no grasshopper appears or vanishes, and a hidden one stays where it is, unseen.
+11. My reserve is always 80, plus my catches on finished mornings, less 35 for each of those and 15 for each flight.
 
 ## Other rules
 - In each minute you move, then the rivals from smallest to biggest, then grasshoppers land, and then the cows step in the order of their numbers. So one cow's step can block another's, or change who's lonely.
 - A cow is thirsty 70 minutes after drinking, and parched after 100. Either way, she stops for 6 minutes to drink once she reaches the shore. Other cows can be in her way for a long time.
 - She's lonely at 6 paces from the nearest cow, and lost at 10. Paces are counted from head to head. In a tie between companions, the next in number after 5 is 1.
 - She grazes a cell bare, and stays 2 minutes on bare ground, 3 on short grass and 4 on tall. A parched cow stays only 2. One that's boxed in turns around, which takes 2 minutes, and stirs nothing.
-- Grass doesn't grow back, and grasshoppers don't breed. Most start in a few patches that have nothing to do with the grass. At least 100 start where a cow will step in time for them to land.
+- Grass doesn't grow back within a morning, and grasshoppers don't breed. Most start in a few patches that have nothing to do with the grass. On a pasture's first morning, at least 100 start where a cow will step in time for them to land.
 - A leap ends 1 to 3 cells beyond the hoof and up to 1 to the side, at random. The longest take two minutes. If that's all fence or water, it ends 1 or 2 cells to the side.
 - A bird catches all that land on its cell. Birds can wade in the pond.
 - Rivals miss a landing after being driven off or nudged, just as you do.
@@ -37,8 +41,19 @@ SPEC.md is a brief, so these were decided here.
 - A rival sees catches within 6 cells, and remembers them for 15 minutes. It comes for a smaller bird, even another rival, that it saw catch 4 more in one spot than it caught itself. The spot is within 4 cells of that bird's latest catch that it saw.
 - It drives that bird more than 3 cells off, if the bird is still on the ground near there. Either way it takes the place, forgets that bird's catches and follows the nearest cow. For the next 15 minutes it drives off any smaller bird that's beside it, except while it's going for another place.
 - A guard shows as one for 15 screens, from the one on which it takes any bird's place, even while it swallows, flaps or goes for another place. Taking another starts the 15 again. A landing mark takes its first column, as in `*S]`.
-- The news ends with the minutes left to the nearest guard in sight, in a straight line, or in a tie the smallest. A warning that a rival wants your place, or has seen you eating, takes that sentence's place. A refused move shows only its reason.
+- The news ends with the minutes left to the nearest guard in sight, in a straight line, or in a tie the smallest. A warning that a rival wants your place, or has seen you eating, takes that sentence's place.
+- A refused move shows its reason, and then any warning that was showing, but not a guard's minutes. Before a warning, a far cow's reason is only "Clover is too far off."
 - A rival stands straight ahead of its cow, and tries the next cow after 15 minutes without a catch.
-- Eating 50 is a feast. The results show where every uneaten grasshopper is, and then `n` plays the next seed and `r` the same one.
-- A blocked move takes no time, and nothing moves while the window is too small. Nothing is saved.
+- Without `--week`, eating 50 is a feast. The results show where every uneaten grasshopper is, and then `n` plays the next seed and `r` the same one.
+- A blocked move takes no time, and nothing moves while the window is too small. Nothing is saved without `--week`.
 - If several cows nudge you in one minute, or several rivals drive you off, only the last of each is named. Caps Lock makes no difference.
+
+In a week:
+- A grasshopper that's in the air at nine lands uncaught where it was going. None is added, however few are left, and the leaps' dice go on from where they were.
+- After a night, the birds start as on a first morning, remembering and guarding nothing. If a cow covers a rival's corner, it takes the nearest free cell in a straight line: in a tie the topmost, then the leftmost. You remember no grass, and the cards list no stirs.
+- Every bird's count of catches starts again each morning. The last results count a pasture's grasshoppers from your first dawn there.
+- While the week goes on, the results give each bird's catch, your reserve and your two choices, and `r` does nothing. The field stays as you saw it at nine, without landing marks. Nothing says where the uneaten grasshoppers are, or how many.
+- The day and the reserve are in the heading, where the bar of what you've eaten is shorter to make room.
+- The guide has a second page. Esc closes the guide from either page, and any other key goes on.
+- A week that's picked up shows the screen that you left, even the reason for a refused key. It's saved again at once, so a FILE that can't be written is reported before any move.
+- If a save fails later, the program stops there with the same report, and FILE has the week as it was before that key. If the disk fails only in confirming that save, FILE may have that key too.
