@@ -425,7 +425,42 @@ test "a warning takes the place of a guard's minutes" {
     == "Snap! 3 grasshoppers. Sedge wants your place."
 }
 
-test "a refused move shows only its reason, and the guard stays drawn" {
+test "a refused move shows its reason, and then the warning" {
+  (keys, news) = each(
+    ("", "Snap! 3 grasshoppers. Sedge wants your place."),
+    ("x", "Pike is bigger than you, and won't budge. Sedge wants your place."),
+    ("x2", "Clover is too far off. Sedge wants your place."),
+  )
+  screen = Screen.of(after_keys(284, "qqqqcddsexwzzxxszzaa{keys}"))
+  expect (screen.clock(), screen.news()) == ("6:20", news)
+}
+
+test "with no warning, a far cow's reason says what to do" {
+  expect Screen.of(after_keys(284, "qqqqcddsexwzzxxszza2")).news()
+    == "Clover is too far off. Get nearer, or ride a cow that is."
+}
+
+test "no refused move hides either warning" {
+  set_time_limit(120s)
+  var kept = Set<Str>()
+  for seed in 0..6 {
+    each_minute(u32(seed), (screen, app, _) => {
+      warnings: [Str; 2] = ["wants your place.", "A rival has seen you eating."]
+      warning = warnings.first_where(words => screen.news().ends_with(words)) else return
+      for move in every_move() {
+        var next = copy app
+        next.play(move)
+        if next.refusal is none { continue }
+        expect Screen.of(next).news().ends_with(warning)
+        kept.add(warning)
+      }
+    })
+  }
+
+  expect kept.size == 2
+}
+
+test "with no warning, a refused move shows only its reason, and the guard stays drawn" {
   // Duke is diagonally beside me.
   var app = after_keys(14, "qqzxazazaeeazqa")
   (you, duke) = (app.morning.cell_of(:you), app.morning.cell_of(:duke))
@@ -447,16 +482,20 @@ fn end_of_move(app: App, move: morning.Move) -> Cell? {
   if birds.egret(:you).perch is :ground(cell) { cell } else { none }
 }
 
+fn every_move() -> List<morning.Move> {
+  walks: List<morning.Move> = grid.Direction.all.map(way => :walk(way))
+  rides: List<morning.Move> = [:ride(0), :ride(1), :ride(2), :ride(3), :ride(4)]
+  [morning.Move.wait] + walks + rides
+}
+
 // Tries every move from this screen, and returns how many get me driven off with no warning.
 fn check_drive_offs(screen: Screen, app: App) -> Size {
   if screen.news().ends_with("wants your place.") or screen.news().ends_with("seen you eating.") {
     return 0
   }
 
-  walks: List<morning.Move> = grid.Direction.all.map(way => :walk(way))
-  rides: List<morning.Move> = [:ride(0), :ride(1), :ride(2), :ride(3), :ride(4)]
   var count = 0
-  for move in [morning.Move.wait] + walks + rides {
+  for move in every_move() {
     var next = copy app.morning
     next.play(move) catch _ { continue }
     if not next.events.any(event => event is :driven_off(:you, _)) { continue }
@@ -485,9 +524,7 @@ test "only a warning or a drawn guard gets me driven off, however I move among t
   var app = after_keys(259, "qqzzzseecdddeedsxzzsscc")
   for move in moves.first_items(30) {
     app.play(move)
-
-    // A refusal hides the warning of a minute that's been checked already.
-    if app.refusal is none { _ = check_drive_offs(Screen.of(app), app) }
+    _ = check_drive_offs(Screen.of(app), app)
   }
 }
 

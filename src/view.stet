@@ -47,7 +47,7 @@ table excuse(refusal: Refusal) -> Text {
   :cow_in_the_way        => "A cow is in the way."
   :bird_in_the_way(bird) => "{bird.title} is bigger than you, and won't budge."
   :too_late              => "The morning is over."
-  :too_far(id)           => "{names[id]} is too far off. Get nearer, or ride a cow that is."
+  :too_far(id)           => "{names[id]} is too far off."
 }
 
 // This runs again after every key or timer, so change the state only inside a handler.
@@ -151,8 +151,14 @@ fn cow_card(app: App, id: herd.Id) {
 }
 
 fn news(app: App) -> Text {
-  if app.refusal is some(refusal) { return excuse(refusal) }
-  report(app.morning.events, warning(app) else guard_notice(app))
+  refusal = app.refusal else return report(app.morning.events, warning(app) else guard_notice(app))
+  if warning(app) is some(sentence) {
+    "{excuse(refusal)} {sentence}"
+  } else if refusal is :too_far(_) {
+    "{excuse(refusal)} Get nearer, or ride a cow that is."
+  } else {
+    excuse(refusal)
+  }
 }
 
 // Says what happened to the player in a minute, in one line. There's room for only the last rival

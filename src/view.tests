@@ -144,9 +144,7 @@ test "catches, warnings and being driven off are all reported" {
       line = news(app)
       expect line.char_count() <= field.columns
       is_wanted = app.morning.rivals.any(rival => rival.coveted()?.bird == :you)
-      if app.refusal is none {
-        expect (line.contains("wants your place") or line.contains("seen you eating")) == is_wanted
-      }
+      expect (line.contains("wants your place") or line.contains("seen you eating")) == is_wanted
 
       for words in [
         "Snap! 1 grasshopper.",
