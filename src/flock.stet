@@ -51,6 +51,15 @@ pub fn Flock.arriving(pond: Cell) -> Flock {
   ])
 }
 
+// Moves a bird from under a cow to the nearest free cell.
+pub fn Flock.make_way(edit self, bird: Bird, herd: Herd) {
+  here = @cell_of(bird, herd)
+  if not herd.covers(here) { return }
+  free = grid.cells.filter(cell => @is_free(cell, herd))
+  nearest = free.min_by(cell => (cell.squared_distance(here), cell.y, cell.x))
+  @place(bird, nearest else panic("the field is never full"))
+}
+
 pub fn Flock.standing(cells: [Cell; size]) -> Flock {
   var flock = Flock { egrets: [Egret { perch: :ground(cells[0]) }; size] }
   for bird in Bird.all { flock.place(bird, cells[Int(bird)]) }

@@ -31,6 +31,7 @@ pub type Morning {
   pub readonly swarm: Swarm,
   pub readonly rivals: List<Rival>,
   rng: Rng,
+  first_grass: Pasture,  // as it was on the player's first dawn here
   pub readonly minute: Size = 0,
   pub readonly events: List<Event> = [],  // what happened in the last minute
 }
@@ -48,11 +49,11 @@ pub fn Morning.new(seed: u32) -> Morning {
   // At dawn no rival has seen anything, or has a place to guard.
   claim result.minute == 0
   claim every rival in result.rivals { rival.memory.is_empty() and not rival.has_eye_on(:you) }
+  claim result.first_grass == result.pasture
 
   var rng = random.new(seed)
   pasture = Pasture.grow(edit rng)
   flock = Flock.arriving(pasture.pond)
-  rivals = [Rival.new(:sedge, 2), Rival.new(:pike, 3), Rival.new(:duke, 4)]
   herd = Herd.scatter(pasture, edit rng)
 
   // The herd may miss every rich patch, and then nobody could win. The last two minutes don't
@@ -61,7 +62,49 @@ pub fn Morning.new(seed: u32) -> Morning {
   var swarm = Swarm.hatch(pasture, edit rng)
   while swarm.hidden_in(path) < fewest_stirred { swarm = Swarm.hatch(pasture, edit rng) }
 
-  Morning { pasture, herd, flock, swarm, rivals, rng }
+  Morning { pasture, herd, flock, swarm, rivals: rivals_at_dawn(), rng, first_grass: pasture }
+}
+
+fn rivals_at_dawn() -> List<Rival> {
+  [Rival.new(:sedge, 2), Rival.new(:pike, 3), Rival.new(:duke, 4)]
+}
+
+// Turns this into the next morning in the same pasture.
+pub fn Morning.pass_night(edit self) {
+  // No grasshopper appears or vanishes. One that's hidden stays where it is, one that's in the air
+  // lands where it was going, and one that's eaten stays eaten by the same bird.
+  claim @swarm.hoppers.size == old @swarm.hoppers.size
+  claim every i, hopper in old @swarm.hoppers {
+    match hopper {
+      :hidden(cell) => @swarm.hoppers[i] == :hidden(cell)
+      :leaping(leap) => @swarm.hoppers[i] == :hidden(leap.to)
+      :eaten(bird) | :digested(bird) => @swarm.hoppers[i] == :digested(bird)
+    }
+  }
+
+  // Nobody has caught anything yet, and there's no leap or step to be seen.
+  claim every bird: Bird { @swarm.eaten_by(bird) == 0 }
+  claim @swarm.leaps().is_empty() and @events.is_empty() and @minute == 0
+
+  // The grass grows by 1, but never above its first height. The cows and the dice are as they were.
+  claim every cell: Cell {
+    @pasture.height_at(cell)
+      == min((old @pasture).height_at(cell) + 1, @first_grass.height_at(cell))
+  }
+
+  claim @first_grass == old @first_grass and @pasture.pond == old @pasture.pond
+  claim @herd == old @herd and identical(@rng, old @rng)
+
+  // The player is in the middle of the pond, and no rival has seen anything or has a place to
+  // guard.
+  claim @flock.egret(:you) == Egret { perch: :ground(@pasture.pond) }
+  claim every rival in @rivals { rival.memory.is_empty() and rival.guards_for == 0 }
+
+  @swarm.pass_night()
+  @pasture.regrow(@first_grass)
+  @flock = Flock.arriving(@pasture.pond)
+  for bird in Bird.all { @flock.make_way(bird, @herd) }
+  (@rivals, @minute, @events) = (rivals_at_dawn(), 0, [])
 }
 
 pub fn Morning.cell_of(self, bird: Bird) -> Cell { @flock.cell_of(bird, @herd) }
@@ -140,6 +183,7 @@ spec fn could_see(egret: Egret, caught: Catch) -> Bool {
 // Fails with a `flock.Refusal` if the move can't be made.
 pub fn Morning.play(edit self, move: Move) {
   claim if fails { identical(self, old self) }
+  claim @first_grass == old @first_grass
 
   // A move takes a minute. A fair one is accepted until three hours are up.
   claim if succeeds { @minute == old @minute + 1 and @minute <= 180 }
@@ -149,6 +193,10 @@ pub fn Morning.play(edit self, move: Move) {
   claim @swarm.hoppers.size == old @swarm.hoppers.size
   claim every i in 0..@swarm.hoppers.size {
     if old @swarm.hoppers[i] is :eaten(bird) { @swarm.hoppers[i] == :eaten(bird) }
+  }
+
+  claim every i in 0..@swarm.hoppers.size {
+    if old @swarm.hoppers[i] is :digested(bird) { @swarm.hoppers[i] == :digested(bird) }
   }
 
   // One is newly eaten only if it was about to land when the move was made.

@@ -388,3 +388,68 @@ test "a rival remembers a catch, and stays with its cow after one, for 15 played
   expect minutes_of(morning, now => not now.rivals[0].memory.is_empty()) == 15
   expect minutes_of(morning, now => now.rivals[0].cow == 0) == 15
 }
+
+fn sat_out(take morning: Morning) -> Morning {
+  while not morning.is_over() { morning.play(:wait) }
+  morning
+}
+
+test "overnight, each cell keeps the grasshoppers that were in it or on their way to it" (
+  seed: u32,
+) {
+  dusk = sat_out(Morning.new(seed))
+  var dawn = copy dusk
+  dawn.pass_night()
+  expect grid.cells.all(cell => dawn.swarm.left_at(cell) == dusk.swarm.left_at(cell))
+  expect dawn.swarm.leaps() == [] and Bird.all.all(bird => dawn.swarm.eaten_by(bird) == 0)
+  expect dawn.herd == dusk.herd and dawn.rng.stand_in() == dusk.rng.stand_in()
+  expect dawn.rivals == Morning.new(seed).rivals and dawn.minute == 0 and dawn.events == []
+}
+
+test "a grasshopper that's in the air at nine isn't caught by the bird that's under it" {
+  you = Cell { x: 18, y: 4 }
+  var morning = staged(you)
+  morning.swarm = swarm.in_the_air([
+    swarm.Leap { from: Cell { x: 16, y: 4 }, to: you, is_high: each(false, true) },
+  ])
+  morning.pass_night()
+  expect morning.swarm.hoppers == [:hidden(you)]
+}
+
+test "grass grows by 1 a night, up to its height on the first dawn and not the last" {
+  first = Morning.new(43).pasture
+  var morning = sat_out(Morning.new(43))
+  grazed = copy morning.pasture
+  for nights in 1..=5 {
+    morning.pass_night()
+    for cell in grid.cells {
+      expect morning.pasture.height_at(cell)
+        == min(grazed.height_at(cell) + nights, first.height_at(cell))
+    }
+  }
+
+  expect morning.pasture == first and grazed != first
+}
+
+test "a rival whose corner a cow covers takes the nearest free cell, the topmost in a tie" {
+  // Each cow's back and head, and where the rival starts.
+  (bird, cows, start) = each(
+    (Bird.pike, [((25, 16), (25, 17)), ((5, 5), (6, 5))], (24, 17)),
+    (Bird.pike, [((24, 17), (25, 17)), ((5, 5), (6, 5))], (25, 16)),
+    (Bird.pike, [((25, 17), (25, 16)), ((23, 17), (24, 17))], (24, 16)),
+    (Bird.pike, [((25, 17), (25, 16)), ((24, 16), (24, 17))], (25, 15)),
+    (Bird.sedge, [((25, 0), (25, 1)), ((24, 0), (24, 1))], (23, 0)),
+    (Bird.duke, [((0, 17), (0, 16)), ((1, 17), (1, 16))], (0, 15)),
+    (Bird.duke, [((1, 17), (2, 17)), ((0, 16), (0, 15))], (0, 17)),
+  )
+  var morning = staged(Cell { x: 0, y: 0 })
+  for id, (back, head) in cows {
+    morning.herd.cows[id].back = Cell { x: back.0, y: back.1 }
+    morning.herd.cows[id].head = Cell { x: head.0, y: head.1 }
+  }
+
+  morning.pass_night()
+  var expected = Flock.arriving(morning.pasture.pond)
+  expected.place(bird, Cell { x: start.0, y: start.1 })
+  expect morning.flock == expected
+}

@@ -80,7 +80,7 @@ fn verdict(eaten: Size) -> Str {
 pub fn results(morning: Morning, seed: u32) {
   swarm = morning.swarm
   ranked = Bird.all.sorted_by(bird => -swarm.eaten_by(bird))
-  left = swarm.hoppers.count(hopper => hopper is not :eaten(_))
+  left = swarm.uneaten()
   ui.label("The herd lies down in the heat. {verdict(swarm.eaten_by(:you))}", style: bold)
 
   ui.label(ranked.map(bird => "{bird.title} {swarm.eaten_by(bird)}").join("   "))

@@ -45,6 +45,18 @@ pub fn Pasture.plant(edit self, cell: Cell, height: Height) { @grass[cell.y][cel
 // Nothing grows back within a morning.
 pub fn Pasture.graze(edit self, cell: Cell) { @plant(cell, 0) }
 
+// A night's growth, which takes no cell above its height in `full`.
+pub fn Pasture.regrow(edit self, full: Pasture) {
+  claim @pond == old @pond
+  claim every cell: Cell {
+    @height_at(cell) == min((old self).height_at(cell) + 1, full.height_at(cell))
+  }
+
+  for y, edit row in @grass {
+    for x, edit height in row { height = min(height + 1, full.grass[y][x]) }
+  }
+}
+
 pub fn Pasture.height_at(self, cell: Cell) -> Height { @grass[cell.y][cell.x] }
 
 pub fn Pasture.is_water(self, cell: Cell) -> Bool {

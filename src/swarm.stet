@@ -1,4 +1,4 @@
-// Every grasshopper in the pasture. Each keeps its place in one list all morning, even once it's
+// Every grasshopper in the pasture. Each keeps its place in one list for good, even once it's
 // eaten, so the birds' scores are counted from that list and can't disagree with it.
 import random { Rng }
 import ./flock { Bird, Flock }
@@ -12,7 +12,11 @@ pub data Leap {
   is_high: Bool,  // A high leap lands a minute later than a low one.
 }
 
-pub type Hopper = hidden(Cell) | leaping(Leap) | eaten(Bird)
+pub type Hopper =
+  | hidden(Cell)
+  | leaping(Leap)
+  | eaten(Bird)     // this morning
+  | digested(Bird)  // eaten on an earlier morning
 
 pub data Catch { bird: Bird, cell: Cell }
 
@@ -54,6 +58,19 @@ pub fn Swarm.left_at(self, cell: Cell) -> Size {
 }
 
 pub fn Swarm.eaten_by(self, bird: Bird) -> Size { @hoppers.count(hopper => hopper == :eaten(bird)) }
+
+pub fn Swarm.uneaten(self) -> Size { @hoppers.count(hopper => hopper is :hidden(_) | :leaping(_)) }
+
+// Those in the air land uncaught, and the morning's catches stop counting.
+pub fn Swarm.pass_night(edit self) {
+  for edit hopper in @hoppers {
+    match hopper {
+      :leaping(leap) => hopper = :hidden(leap.to)
+      :eaten(bird) => hopper = :digested(bird)
+      :hidden(_) | :digested(_) => {}
+    }
+  }
+}
 
 // Whether `to` is farther than the hoof is from the cell that the cow stepped out of.
 spec fn is_away(step: Step, to: Cell) -> Bool {
