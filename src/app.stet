@@ -1,35 +1,90 @@
-// The state of the interface around a morning.
+// The state of the interface around a morning, which may be one of a week.
 import ./flock { Refusal }
 import ./morning { Morning, Move }
 import ./outlook { Outlook }
 import ./swarm { Leap }
+import ./week { Choice, Week }
 
 // How many frames it takes to show a grasshopper crossing from the hoof to its mark.
 pub const flight_frames = 5
 
 pub type App {
-  pub readonly seed: u32,
+  pub readonly seed: u32,  // this pasture's
   pub readonly morning: Morning,
   pub readonly outlook: Outlook,
+  pub readonly week: Week? = none,
   pub readonly refusal: Refusal? = none,    // why the last key did nothing
   pub readonly flight_frame: Size? = none,  // This is only for show, and never holds up a key.
   pub shows_guide: Bool = false,
 }
+  // Today's catch is in the reserve just when it's nine o'clock.
+  claim if @week is some(week) { (week.catches.size == week.day) == (@morning.minute >= 180) }
 
-pub fn App.new(seed: u32) -> App {
-  morning = Morning.new(seed)
-  App { seed, morning, outlook: Outlook.new(morning) }
+pub fn App.new(seed: u32) -> App { App.at_dawn(seed, Morning.new(seed), none) }
+
+pub fn App.new_week(seed: u32) -> App { App.at_dawn(seed, Morning.new(seed), Week.new(seed)) }
+
+fn App.at_dawn(seed: u32, take morning: Morning, take week: Week?) -> App {
+  proved require morning.minute == 0 and if week is some(it) { it.catches.size < it.day }
+
+  App { seed, outlook: Outlook.new(morning), morning, week }
 }
 
 pub fn App.play(edit self, move: Move) {
+  // The move that ends a morning adds what the player ate in it, and no other changes the reserve.
+  claim if old @week is some(before) {
+    @week is some(after)
+      and (after.day, after.flights) == (before.day, before.flights)
+      and after.catches
+        == if old @morning.minute < 180 and @morning.minute == 180 {
+          before.catches + [@morning.swarm.hoppers.count(hopper => hopper == :eaten(:you))]
+        } else {
+          before.catches
+        }
+  }
+
   @refusal = none
   @morning.play(move) catch refusal {
     @refusal = refusal
     return
   }
 
+  if edit @week is some(week) and @morning.is_over() {
+    week.end_morning(@morning.swarm.eaten_by(:you))
+  }
+
   @outlook.look(@morning)
   @flight_frame = if @fresh_leaps().is_empty() { none } else { 0 }
+}
+
+// Does nothing unless a week is waiting for this choice.
+pub fn App.choose(edit self, choice: Choice) {
+  // The next day starts if the choice is open, and only a flight that's made is paid for.
+  claim if old @week is some(before) {
+    is_open = before.stage() is :choosing and (choice is :stay or before.reserve >= 15)
+    has_flown = is_open and choice is :fly
+    @week is some(after)
+      and after.catches == before.catches
+      and after.day == before.day + (if is_open { 1 } else { 0 })
+      and after.flights == before.flights + (if has_flown { 1 } else { 0 })
+      and @seed == if has_flown { old @seed +% 1 } else { old @seed }
+  }
+
+  var week = @week else return
+  if week.stage() is not :choosing { return }
+  week.choose(choice) catch refusal {
+    @refusal = refusal
+    return
+  }
+
+  match choice {
+    :stay => {
+      var morning = copy @morning
+      morning.pass_night()
+      self = App.at_dawn(@seed, morning, week)
+    }
+    :fly => self = App.at_dawn(@seed +% 1, Morning.new(@seed +% 1), week)
+  }
 }
 
 // The leaps in sight that began in the last minute.
@@ -44,6 +99,12 @@ pub fn App.advance_flight(edit self) {
   @flight_frame = if frame + 1 < flight_frames { frame + 1 } else { none }
 }
 
-pub fn App.replay(edit self) { self = App.new(@seed) }
+// Starts the same morning again, or the same week.
+pub fn App.replay(edit self) {
+  self = if @week is some(week) { App.new_week(week.first_seed) } else { App.new(@seed) }
+}
 
-pub fn App.start_next_morning(edit self) { self = App.new(@seed +% 1) }
+// Starts a morning or a week from the seed after this pasture's.
+pub fn App.start_next(edit self) {
+  self = if @week is none { App.new(@seed +% 1) } else { App.new_week(@seed +% 1) }
+}

@@ -1,4 +1,80 @@
+import ./balance
+import ./grid
+
 // The interface around a morning that a test has staged.
 pub fn showing(take morning: Morning) -> App {
   App { seed: 0, outlook: Outlook.new(morning), morning }
+}
+
+fn App.sit_out(edit self) {
+  for _ in 0..180 { @play(:wait) }
+}
+
+test "the reserve follows the catches that are reported, through a whole week" (
+  seed: u32,
+  choices: [Choice; 6],
+) {
+  set_time_limit(120s)
+  var app = App.new_week(seed), reserve = 80
+  for day in 1..=7 {
+    var caught = 0
+    while not app.morning.is_over() {
+      expect app.week?.reserve == reserve and app.week?.day == day
+      app.play(balance.choose(app, :choose_cows))
+      caught += app.morning.events.count(event => event is :caught(it) and it.bird == :you)
+    }
+
+    reserve += caught - 35
+    app.play(:wait)  // This comes too late, and mustn't count the morning again.
+    expect app.week?.reserve == reserve
+    if reserve < 0 or day == 7 { break }
+    choice = if reserve < 15 { Choice.stay } else { choices[day - 1] }
+    app.choose(choice)
+    if choice is :fly { reserve -= 15 }
+  }
+
+  expect app.week?.stage() == if reserve < 0 { :lost } else { :won }
+}
+
+test "a choice does nothing in a morning, after the week, or with no week" {
+  (is_week, mornings) = each((true, 0), (true, 3), (false, 1))
+  var app = if is_week { App.new_week(43) } else { App.new(43) }
+  for _ in 0..mornings {
+    app.choose(:stay)
+    app.sit_out()
+  }
+
+  before = copy app
+  app.choose(each(Choice.all))
+  expect (app.week, app.morning.minute, app.seed) == (before.week, before.morning.minute, 43)
+}
+
+test "after a flight, the grass grows back to the new pasture's heights" {
+  var app = App.new_week(700)
+  app.sit_out()
+  app.choose(:fly)
+  app.sit_out()
+  (dusk, first) = (copy app.morning.pasture, Morning.new(701).pasture)
+  app.choose(:stay)
+  expect grid.cells.all(
+    cell => app.morning.pasture.height_at(cell)
+      == min(dusk.height_at(cell) + 1, first.height_at(cell))
+  )
+}
+
+test "after a night I remember no grass, and no stirs" {
+  var app = App.new_week(43)
+  app.play(:ride(1))
+  app.sit_out()
+  app.choose(:stay)
+  expect grid.cells.all(cell => (app.outlook.height_at(cell) is not none) == app.outlook.sees(cell))
+  expect app.outlook.stirred.all(counts => counts.is_empty()) and app.outlook.leaps.is_empty()
+  expect app.refusal is none and app.flight_frame is none
+}
+
+test "a flight from the last seed goes to the first" {
+  var app = App.new_week(u32.max_value())
+  app.sit_out()
+  app.choose(:fly)
+  expect app.seed == 0 and app.morning.swarm == Morning.new(0).swarm
 }

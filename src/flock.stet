@@ -20,7 +20,13 @@ pub data Egret {
 }
 
 // Why a move can't be made. Trying one takes no time.
-pub type Refusal = fenced | cow_in_the_way | bird_in_the_way(Bird) | too_far(herd.Id) | too_late
+pub type Refusal =
+  | fenced
+  | cow_in_the_way
+  | bird_in_the_way(Bird)
+  | too_far(herd.Id)
+  | too_late
+  | too_weak  // to fly to another pasture
 
 pub data Flock { egrets: [Egret; size] }
 

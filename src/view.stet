@@ -9,6 +9,7 @@ import ./herd
 import ./morning { Move }
 import ./pages
 import ./rival { Rival }
+import ./week
 
 const faint = Style { dim: true }
 const dawn_hour = 6
@@ -48,6 +49,7 @@ table excuse(refusal: Refusal) -> Text {
   :bird_in_the_way(bird) => "{bird.title} is bigger than you, and won't budge."
   :too_late              => "The morning is over."
   :too_far(id)           => "{names[id]} is too far off."
+  :too_weak              => "Your reserve is too low to fly. You need {week.flight_cost}."
 }
 
 // This runs again after every key or timer, so change the state only inside a handler.
@@ -108,7 +110,7 @@ fn show_play(edit app: App) {
 fn show_results(edit app: App) {
   ui.intercept_keys(event => {
     match key_of(event) {
-      some(:char('n')) => app.start_next_morning()
+      some(:char('n')) => app.start_next()
       some(:char('r')) => app.replay()
       else => return false
     }
