@@ -6,6 +6,21 @@ pub fn showing(take morning: Morning) -> App {
   App { seed: 0, outlook: Outlook.new(morning), morning }
 }
 
+// The same game, at nine o'clock on a morning in which the player caught that many.
+pub fn after_catching(take app: App, count: Size) -> App {
+  for _ in 0..179 { app.play(:wait) }
+  app.morning = morning.with_swarm(app.morning, swarm.all_eaten(:you, count))
+  app.play(:wait)
+  app
+}
+
+// The same game, but with only the grasshoppers that were eaten this morning.
+pub fn with_none_left(take app: App) -> App {
+  app.morning = morning.with_swarm(app.morning, swarm.only_eaten(app.morning.swarm))
+  app.outlook.look(app.morning)
+  app
+}
+
 fn App.sit_out(edit self) {
   for _ in 0..180 { @play(:wait) }
 }

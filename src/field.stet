@@ -145,6 +145,12 @@ fn draw_landings(edit frame: Frame, morning: Morning, outlook: Outlook) {
 }
 
 pub fn draw(edit frame: Frame, morning: Morning, outlook: Outlook) {
+  draw_without_landings(edit frame, morning, outlook)
+  draw_landings(edit frame, morning, outlook)
+}
+
+// This shows nothing of the grasshoppers.
+pub fn draw_without_landings(edit frame: Frame, morning: Morning, outlook: Outlook) {
   draw_fence(edit frame)
   for cell in grid.cells { put(edit frame, cell, ground_tile(morning, outlook, cell)) }
 
@@ -161,8 +167,6 @@ pub fn draw(edit frame: Frame, morning: Morning, outlook: Outlook) {
       put(edit frame, cell, bird_tile(bird, pose_of(morning, bird)))
     }
   }
-
-  draw_landings(edit frame, morning, outlook)
 }
 
 // Draws each grasshopper `done` parts in `whole` of the way along its leap.

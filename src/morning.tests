@@ -40,6 +40,11 @@ pub fn with_guard(take morning: Morning, bird: Bird, cell: Cell, minutes: Size) 
   morning
 }
 
+pub fn with_swarm(take morning: Morning, take hoppers: Swarm) -> Morning {
+  morning.swarm = hoppers
+  morning
+}
+
 // The cows stand nose to tail from (1, 8) to (10, 8), I'm riding the hindmost, and Duke is
 // guarding.
 pub fn riding_a_line_of_cows(guard: Cell) -> Morning {

@@ -5,6 +5,8 @@ import ./field
 import ./flock { Bird }
 import ./herd { Company, Thirst }
 import ./morning { Morning }
+import ./swarm { Swarm }
+import ./week { Week }
 
 const bold = Style { bold: true }
 
@@ -76,16 +78,41 @@ fn verdict(eaten: Size) -> Str {
   }
 }
 
-// This takes the place of the cows' cards, so that the field stays in view.
-pub fn results(morning: Morning, seed: u32) {
-  swarm = morning.swarm
+fn show_catches(swarm: Swarm) {
   ranked = Bird.all.sorted_by(bird => -swarm.eaten_by(bird))
-  left = swarm.uneaten()
-  ui.label("The herd lies down in the heat. {verdict(swarm.eaten_by(:you))}", style: bold)
-
   ui.label(ranked.map(bird => "{bird.title} {swarm.eaten_by(bird)}").join("   "))
-  ui.label("The field shows where the other {left} of {swarm.hoppers.size} grasshoppers are.")
+}
+
+fn show_uneaten(swarm: Swarm) {
+  ui.label(
+    "The field shows where the other {swarm.uneaten()} of {swarm.hoppers.size} grasshoppers are."
+  )
+}
+
+// The results take the place of the cows' cards, so that the field stays in view.
+pub fn results(morning: Morning, seed: u32) {
+  ui.label("The herd lies down in the heat. {verdict(morning.swarm.eaten_by(:you))}", style: bold)
+  show_catches(morning.swarm)
+  show_uneaten(morning.swarm)
   ui.label("That was morning {seed}.")
+}
+
+// The player may stay, so this mustn't say what's left in the grass.
+pub fn day_results(morning: Morning, reserve: Int) {
+  ui.label("The herd lies down in the heat. Your reserve is {reserve}.", style: bold)
+  show_catches(morning.swarm)
+  ui.label("Stay here for tomorrow, or fly to a fresh pasture, which costs {week.flight_cost}.")
+}
+
+pub fn week_results(morning: Morning, played: Week) {
+  outcome = if played.stage() is :won { "won" } else { "lost" }
+  ui.label(
+    "The week is {outcome}, with a reserve of {played.reserve}. It began with morning {played.first_seed}.",
+    style: bold,
+  )
+  show_catches(morning.swarm)
+  show_uneaten(morning.swarm)
+  ui.label("Your catches by day: {played.catches.map(count => "{count}").join(", ")}")
 }
 
 test "35 grasshoppers win the morning" {

@@ -15,6 +15,14 @@ fn landings(cell: Cell, heading: Heading) -> Set<(Int, Int)> {
 
 pub fn in_the_air(leaps: [Leap]) -> Swarm { Swarm { hoppers: leaps.map(leap => :leaping(leap)) } }
 
+pub fn all_eaten(bird: Bird, count: Size) -> Swarm {
+  Swarm { hoppers: List.filled(count, :eaten(bird)) }
+}
+
+pub fn only_eaten(swarm: Swarm) -> Swarm {
+  Swarm { hoppers: swarm.hoppers.filter(hopper => hopper is :eaten(_)) }
+}
+
 fn leaping_to_target(is_high: Bool) -> Swarm {
   in_the_air(List.filled(2, Leap { from: hoof, to: target, is_high }))
 }

@@ -16,6 +16,7 @@ const dawn_hour = 6
 const flight_frame_time = 50ms
 const screen_rows = 24
 const card_columns = 16
+const short_bar_columns = 20  // This leaves room in the heading for the day and the reserve.
 const names: [Str; herd.size] = ["Bess", "Clover", "Dot", "Fern", "Hazel"]
 
 // The letters make a square around S. The other keys make one on a number pad.
@@ -64,7 +65,13 @@ pub fn show(edit app: App) {
       show_guide(edit app)
     } else {
       heading(app)
-      if app.morning.is_over() { show_results(edit app) } else { show_play(edit app) }
+      if not app.morning.is_over() {
+        show_play(edit app)
+      } else if app.week is some(so_far) and so_far.stage() is :choosing {
+        show_choices(edit app, so_far.reserve)
+      } else {
+        show_results(edit app)
+      }
     }
   })
 }
@@ -106,6 +113,24 @@ fn show_play(edit app: App) {
   ui.label("qwe/a d/zxc or arrows walk   s wait   1-5 ride   ? guide   Esc quit", style: faint)
 }
 
+// The results of a morning when the week goes on. As at the end, neither key is a move.
+fn show_choices(edit app: App, reserve: Int) {
+  ui.intercept_keys(event => {
+    match key_of(event) {
+      some(:char('t')) => app.choose(:stay)
+      some(:char('n')) => app.choose(:fly)
+      else => return false
+    }
+
+    true
+  })
+
+  field_canvas((edit frame) => field.draw_without_landings(edit frame, app.morning, app.outlook))
+  pages.day_results(app.morning, reserve)
+  ui.label(if app.refusal is some(refusal) { excuse(refusal) } else { "" })
+  ui.label("t stay here   n fly on   Esc quit", style: faint)
+}
+
 // Neither of its keys is a move, so one that's still held down can't skip the results.
 fn show_results(edit app: App) {
   ui.intercept_keys(event => {
@@ -119,8 +144,13 @@ fn show_results(edit app: App) {
   })
 
   field_canvas((edit frame) => field.reveal_all(edit frame, app.morning))
-  pages.results(app.morning, app.seed)
-  ui.label("n next morning   r this one again   Esc quit", style: faint)
+  if app.week is some(played) {
+    pages.week_results(app.morning, played)
+    ui.label("n new week   r this week again   Esc quit", style: faint)
+  } else {
+    pages.results(app.morning, app.seed)
+    ui.label("n next morning   r this one again   Esc quit", style: faint)
+  }
 }
 
 fn field_canvas(draw: fn(edit Frame)) {
@@ -130,11 +160,18 @@ fn field_canvas(draw: fn(edit Frame)) {
 fn heading(app: App) {
   eaten = app.morning.swarm.eaten_by(:you)
   belly = min(eaten, morning.full_belly)
+  bar = if app.week is none { morning.full_belly } else { short_bar_columns }
+  filled = belly * bar / morning.full_belly
   ui.row(gap: 2, () => {
     ui.label("{clock(app.morning.minute)} of {clock(morning.minutes)}", style: Style { bold: true })
     ui.label("Eaten {eaten} of {morning.full_belly}", style: Style { bold: true })
     color: tui.Color = if belly == morning.full_belly { :green } else { :yellow }
-    ui.label("■".repeat(belly) + "·".repeat(morning.full_belly - belly), style: Style { color })
+    ui.label("■".repeat(filled) + "·".repeat(bar - filled), style: Style { color })
+    if app.week is some(so_far) {
+      ui.label("Day {so_far.day} of {week.days}  Reserve {so_far.reserve}", style: Style {
+        bold: true,
+      })
+    }
   })
 }
 
