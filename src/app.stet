@@ -8,6 +8,8 @@ import ./week { Choice, Week }
 // How many frames it takes to show a grasshopper crossing from the hoof to its mark.
 pub const flight_frames = 5
 
+pub type GuidePage = morning_rules | week_rules
+
 pub type App {
   pub readonly seed: u32,  // this pasture's
   pub readonly morning: Morning,
@@ -15,7 +17,7 @@ pub type App {
   pub readonly week: Week? = none,
   pub readonly refusal: Refusal? = none,    // why the last key did nothing
   pub readonly flight_frame: Size? = none,  // This is only for show, and never holds up a key.
-  pub shows_guide: Bool = false,
+  pub guide: GuidePage? = none,
 }
   // Today's catch is in the reserve just when it's nine o'clock.
   claim if @week is some(week) { (week.catches.size == week.day) == (@morning.minute >= 180) }

@@ -40,7 +40,7 @@ fn run_on_screen(edit app: App) -> ui.Ending {
 fn main() -> u8 {
   options = cli.read<Options>("hooves") catch e { return cli.report(e) }
   var app = App.new(options.seed else u32(Random.below(random_seeds)))
-  app.shows_guide = true
+  app.guide = :morning_rules
   ending = run_on_screen(edit app) catch e {
     return io.report(1, "hooves: can't use the terminal: {e}")
   }

@@ -62,8 +62,36 @@ pub fn guide() {
   ui.label("   q w e    Walk with these or the arrows. S or Space waits.")
   ui.label("   a s d    1 to 5 fly to the back of a cow in sight. You see much farther")
   ui.label("   z x c    from there, but catch nothing. Walk to get down.")
+}
+
+pub fn week_guide() {
+  ui.label("A WEEK WITH THE HERD", style: bold)
+  for line in [
+    "Last {week.days} mornings on your reserve. What's left of it is your score.",
+    "",
+    "You start with {week.first_reserve}. At nine, it gains that morning's catch and loses {week.morning_cost}.",
+    "Below 0, the week is lost. Otherwise you choose where to spend tomorrow.",
+    "",
+    "   t   Stay here. No grasshopper is added, and those in the air land uncaught.",
+    "       Grass grows by 1, but never above its height on your first dawn here.",
+    "       The cows wake as they lay down. The birds start afresh, remembering",
+    "       and guarding nothing, and you remember no grass.",
+    "",
+    "   n   Fly to a fresh pasture. That costs {week.flight_cost}, so you need at least {week.flight_cost}.",
+    "",
+    "You aren't told what's left in the grass until the week is over.",
+    "",
+    "The week is saved after every move and choice. Quit when you like, and give",
+    "--week the same file to go on.",
+  ] {
+    ui.label(line)
+  }
+}
+
+pub fn guide_prompt(has_more: Bool) {
   ui.label("")
-  ui.label("Press any key to go to the pasture.", style: bold)
+  next = if has_more { "for the rules of the week" } else { "to go to the pasture" }
+  ui.label("Press any key {next}.", style: bold)
 }
 
 fn verdict(eaten: Size) -> Str {

@@ -272,7 +272,7 @@ fn foretell(screen: Screen, app: App, id: Size) -> Cell? {
 
 test "the guide gives the pulls and the ties that those steps are worked out by" {
   var app = App.new(1)
-  app.shows_guide = true
+  app.guide = :morning_rules
   screen = Screen.of(app)
   guide = List.filled_by(24, row => screen.text_at(16, row, 64)).join(" ").words().list().join(" ")
   expect guide.contains(
@@ -287,7 +287,7 @@ test "the guide gives the pulls and the ties that those steps are worked out by"
 
 test "the guide shows a guard, and says when it drives me off" {
   var app = App.new(1)
-  app.shows_guide = true
+  app.guide = :morning_rules
   screen = Screen.of(app)
   guide = List.filled_by(24, row => screen.text_at(0, row, 80)).join(" ").words().list().join(" ")
   expect guide.contains("[D] One that takes any bird's place guards for 15 minutes.")

@@ -1,7 +1,7 @@
 // What the screen shows, and what each key does.
 import extra/term_ui as ui
 import extra/tui { Frame, Key, Style }
-import ./app { App, flight_frames }
+import ./app { App, GuidePage, flight_frames }
 import ./field
 import ./flock { Refusal }
 import ./grid
@@ -61,8 +61,8 @@ pub fn show(edit app: App) {
       ui.text(
         "The pasture needs {field.columns} columns and {screen_rows} rows. Enlarge the window, or press Esc to quit."
       )
-    } else if app.shows_guide {
-      show_guide(edit app)
+    } else if app.guide is some(page) {
+      show_guide(edit app, page)
     } else {
       heading(app)
       if not app.morning.is_over() {
@@ -77,14 +77,20 @@ pub fn show(edit app: App) {
 }
 
 // Esc only closes the guide, so that backing out of it can't throw a morning away.
-fn show_guide(edit app: App) {
+fn show_guide(edit app: App, page: GuidePage) {
+  has_more = page is :morning_rules and app.week is not none
   ui.intercept_keys(event => {
-    if event is not :key(_, :plain) { return false }
-    app.shows_guide = false
+    :key(key, :plain) = event else return false
+    app.guide = if has_more and key is not :escape { :week_rules } else { none }
     true
   })
 
-  pages.guide()
+  match page {
+    :morning_rules => pages.guide()
+    :week_rules => pages.week_guide()
+  }
+
+  pages.guide_prompt(has_more)
 }
 
 fn show_play(edit app: App) {
@@ -95,7 +101,7 @@ fn show_play(edit app: App) {
     true
   })
 
-  if ui.is_pressed(:char('?')) { app.shows_guide = true }
+  if ui.is_pressed(:char('?')) { app.guide = :morning_rules }
   if app.flight_frame is not none and ui.every("flight", flight_frame_time) { app.advance_flight() }
 
   field_canvas((edit frame) => {

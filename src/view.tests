@@ -204,5 +204,29 @@ test "Esc quits a morning or its results, but only closes the guide" {
   session.send_keys(keys)
   session.send_event(:key(:escape, :plain))
   _ = session.render((edit provider) => with ui.View = edit provider { show(edit app) })
-  expect session.has_quit() == quits and not app.shows_guide
+  expect session.has_quit() == quits and app.guide is none
+}
+
+test "in a week, the guide has a second page, and neither of its keys is a move" {
+  var app = App.new_week(1), alone = App.new(1)
+  first = type_keys(edit app, "?").lines().map(line => "{line}")
+  expect first[..23] == type_keys(edit alone, "?").lines().map(line => "{line}")[..23]
+  expect first[23].trim() == "Press any key for the rules of the week."
+
+  second = type_keys(edit app, each("s", "\r", "?"))
+  expect not second.contains("…") and second.trim().ends_with("any key to go to the pasture.")
+  for words in ["7 mornings", "start with 80", "loses 35", "costs 15", "t   Stay", "n   Fly"] {
+    expect second.contains(words)
+  }
+
+  expect type_keys(edit app, "s").contains("6:00")
+  expect type_keys(edit app, "?").contains("BREAKFAST")
+}
+
+test "Esc closes a week's guide from either page" {
+  var app = App.new_week(1), session = ui.Session.new((80, 24))
+  session.send_keys(each("?", "? "))
+  session.send_event(:key(:escape, :plain))
+  _ = session.render((edit provider) => with ui.View = edit provider { show(edit app) })
+  expect not session.has_quit() and app.guide is none
 }
