@@ -1,4 +1,5 @@
 // The state of the interface around a morning, which may be one of a week.
+import ./diary { Action, Diary }
 import ./flock { Refusal }
 import ./morning { Morning, Move }
 import ./outlook { Outlook }
@@ -47,12 +48,13 @@ pub fn App.play(edit self, move: Move) {
 
   @refusal = none
   @morning.play(move) catch refusal {
-    @refusal = refusal
+    @refuse(:move(move), refusal)
     return
   }
 
-  if edit @week is some(week) and @morning.is_over() {
-    week.end_morning(@morning.swarm.eaten_by(:you))
+  if edit @week is some(week) {
+    week.diary.add(:move(move))
+    if @morning.is_over() { week.end_morning(@morning.swarm.eaten_by(:you)) }
   }
 
   @outlook.look(@morning)
@@ -75,10 +77,11 @@ pub fn App.choose(edit self, choice: Choice) {
   var week = @week else return
   if week.stage() is not :choosing { return }
   week.choose(choice) catch refusal {
-    @refusal = refusal
+    @refuse(:choice(choice), refusal)
     return
   }
 
+  week.diary.add(:choice(choice))
   match choice {
     :stay => {
       var morning = copy @morning
@@ -86,6 +89,29 @@ pub fn App.choose(edit self, choice: Choice) {
       self = App.at_dawn(@seed, morning, week)
     }
     :fly => self = App.at_dawn(@seed +% 1, Morning.new(@seed +% 1), week)
+  }
+}
+
+fn App.refuse(edit self, action: Action, refusal: Refusal) {
+  @refusal = refusal
+  if edit @week is some(week) { week.diary.refused = action }
+}
+
+// Plays a week again, up to where its diary ends. Returns none if no week has that diary.
+pub fn App.resume(diary: Diary) -> App? {
+  claim if result is some(app) { app.week?.diary == diary }
+
+  var app = App.new_week(diary.seed)
+  for action in diary.actions { app.act(action) }
+  if diary.refused is some(action) { app.act(action) }
+  app.flight_frame = none
+  if app.week?.diary == diary { app } else { none }
+}
+
+fn App.act(edit self, action: Action) {
+  match action {
+    :move(move) => @play(move)
+    :choice(choice) => @choose(choice)
   }
 }
 
@@ -103,7 +129,7 @@ pub fn App.advance_flight(edit self) {
 
 // Starts the same morning again, or the same week.
 pub fn App.replay(edit self) {
-  self = if @week is some(week) { App.new_week(week.first_seed) } else { App.new(@seed) }
+  self = if @week is some(week) { App.new_week(week.diary.seed) } else { App.new(@seed) }
 }
 
 // Starts a morning or a week from the seed after this pasture's.

@@ -93,3 +93,65 @@ test "a flight from the last seed goes to the first" {
   app.choose(:fly)
   expect app.seed == 0 and app.morning.swarm == Morning.new(0).swarm
 }
+
+// Checks that the game is just the same when it's picked up from what would be saved now.
+fn check_resumes(app: App) {
+  week = app.week else panic("it's a week")
+  diary = Diary.decode(week.diary.encode()) else panic("it can't be read back")
+  resumed = App.resume(diary) else panic("it can't be resumed")
+  expect (resumed.seed, resumed.week, resumed.refusal) == (app.seed, app.week, app.refusal)
+  expect morning.is_same(resumed.morning, app.morning) and resumed.outlook == app.outlook
+  expect resumed.flight_frame is none and resumed.guide is none
+}
+
+test "a week is picked up exactly as it was, whatever I try around a night or a flight" (
+  seed: u32,
+  actions: List<Action>,
+) {
+  set_time_limit(120s)
+  var app = App.new_week(seed)
+  check_resumes(app)
+  for _ in 0..177 { app.play(:wait) }
+  for action in actions.first_items(12) {
+    app.act(action)
+    check_resumes(app)
+  }
+}
+
+// A week that the bot wins, with flights and nights.
+test "a week is picked up exactly as it was, at each dawn and each nine o'clock" {
+  set_time_limit(120s)
+  var app = App.new_week(1)
+  for day in 1..=7 {
+    check_resumes(app)
+    while not app.morning.is_over() { app.play(balance.choose(app, :choose_cows)) }
+    check_resumes(app)
+    app.choose(if day % 2 == 0 { :fly } else { :stay })
+  }
+
+  expect app.week?.stage() == :won
+}
+
+test "a refused flight is still refused when the week is picked up" {
+  var app = App.new_week(43)
+  app.sit_out()
+  app.choose(:stay)
+  app.sit_out()
+  app.choose(:fly)
+  expect app.refusal == :too_weak
+  check_resumes(app)
+}
+
+test "a diary that no week could have isn't picked up" {
+  morning: List<Action> = List.filled(180, :move(:wait))
+  (stay, fly) = ([Action.choice(:stay)], [Action.choice(:fly)])
+  diary = each(
+    Diary { seed: 43, actions: stay },
+    Diary { seed: 43, actions: List.filled(18, :move(:walk(:north))) },
+    Diary { seed: 43, actions: morning + morning },
+    Diary { seed: 43, actions: morning + stay + morning + fly },
+    Diary { seed: 43, actions: morning + stay + morning + stay + morning + stay },
+    Diary { seed: 43, refused: :move(:wait) },
+  )
+  expect App.resume(diary) is none
+}

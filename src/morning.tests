@@ -45,6 +45,13 @@ pub fn with_swarm(take morning: Morning, take hoppers: Swarm) -> Morning {
   morning
 }
 
+// `==` can't compare the dice.
+pub fn is_same(a: Morning, b: Morning) -> Bool {
+  (a.pasture, a.first_grass, a.herd, a.flock) == (b.pasture, b.first_grass, b.herd, b.flock)
+    and (a.swarm, a.rivals, a.minute, a.events) == (b.swarm, b.rivals, b.minute, b.events)
+    and a.rng.stand_in() == b.rng.stand_in()
+}
+
 // The cows stand nose to tail from (1, 8) to (10, 8), I'm riding the hindmost, and Duke is
 // guarding.
 pub fn riding_a_line_of_cows(guard: Cell) -> Morning {

@@ -135,7 +135,7 @@ pub fn day_results(morning: Morning, reserve: Int) {
 pub fn week_results(morning: Morning, played: Week) {
   outcome = if played.stage() is :won { "won" } else { "lost" }
   ui.label(
-    "The week is {outcome}, with a reserve of {played.reserve}. It began with morning {played.first_seed}.",
+    "The week is {outcome}, with a reserve of {played.reserve}. It began with morning {played.diary.seed}.",
     style: bold,
   )
   show_catches(morning.swarm)

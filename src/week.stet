@@ -1,4 +1,5 @@
 // The count of a week's days, and the reserve that has to last through them.
+import ./diary { Diary }
 import ./flock { Refusal }
 
 pub const days = 7
@@ -12,7 +13,7 @@ pub type Stage = foraging | choosing | won | lost
 pub type Choice = stay | fly
 
 pub type Week {
-  pub readonly first_seed: u32,
+  pub diary: Diary,
   pub readonly day: Size = 1,
   pub readonly catches: List<Size> = [],  // one for each finished morning
   pub readonly flights: Size = 0,
@@ -27,7 +28,7 @@ pub type Week {
 pub fn Week.new(first_seed: u32) -> Week {
   claim result.day == 1 and result.catches.is_empty() and result.flights == 0
 
-  Week { first_seed }
+  Week { diary: Diary { seed: first_seed } }
 }
 
 pub fn Week.stage(self) -> Stage {
