@@ -3,7 +3,7 @@ import io
 import ./app { App }
 import ./diary { Diary }
 
-// A whole week takes under 10 KB, so a file that's larger than this needn't be read.
+// A whole week takes about 11 KB, so a file that's larger than this needn't be read.
 const max_bytes = 1 << 20
 
 pub type NotAWeek {}
@@ -17,13 +17,11 @@ pub fn SaveFile.new(path: Path) -> SaveFile { SaveFile { path } }
 
 // Returns none if there's no such file yet.
 pub fn SaveFile.load(self) -> App? {
-  contents = io.read(@path, max_bytes) catch e {
-    if e.reason is :missing { return none }
-    if e.reason is :too_large { fail NotAWeek {} }
-    fail e
-  }
+  found = io.stat(@path) else return none
 
-  diary = Diary.decode(contents) else fail NotAWeek {}
+  // Reading a named pipe could wait forever.
+  if found.kind is not :file or found.size > max_bytes { fail NotAWeek {} }
+  diary = Diary.decode(io.read(@path, max_bytes)) else fail NotAWeek {}
   App.resume(diary) else fail NotAWeek {}
 }
 

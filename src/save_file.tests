@@ -1,4 +1,5 @@
 // These tests run the real main on a whole simulated machine, which has a disk.
+import codec
 import extra/tui
 import server/scenarios {
   HostProcess, becomes_true, main_host, read_file_bytes, run_command, start_command, wait,
@@ -119,28 +120,30 @@ test "a file that isn't a saved week is reported, and left as it was" with scena
   })
 }
 
+test "a folder or a device isn't a saved week" with scenarios {
+  scenarios.run(main.main, autostart: false, files: [("folder/other", "")], () => {
+    ran = run_command("--week {each("folder", "/dev/null")}", has_terminal: true)
+    expect ran.exit_code == 1 and ran.stderr.ends_with(" isn't a saved week\n")
+  })
+}
+
 test "a file that can't be read or written is reported before any move is asked for"
     with scenarios {
   saved = Diary { seed: 14 }.encode()
-  scenarios.run(
-    main.main,
-    autostart: false,
-    files: [("week", saved), ("folder/other", saved)],
-    () => {
-      (name, trouble) =
-        each(("nowhere/week", ""), ("folder", ""), ("week", "denied"), ("week", "full"))
-      main_host().edit_disk((edit disk) => {
-        if trouble == "denied" { disk.denied = ["week"] }
-        if trouble == "full" { disk.free_bytes = 0 }
-      })
+  scenarios.run(main.main, autostart: false, files: [("week", saved)], () => {
+    (name, trouble) =
+      each(("nowhere/week", ""), ("week/within", ""), ("week", "denied"), ("week", "full"))
+    main_host().edit_disk((edit disk) => {
+      if trouble == "denied" { disk.denied = ["week"] }
+      if trouble == "full" { disk.free_bytes = 0 }
+    })
 
-      game = start_command("--week {name}", has_terminal: true)
-      expect game.wait_for_exit(10s) == 1 and not game.terminal_output().contains("Bess")
-      expect game.stderr().starts_with(`hooves: can't read or write the week in "` + name)
-      main_host().edit_disk((edit disk) => { disk.denied = [] })
-      expect read_file_bytes("week") == saved
-    },
-  )
+    game = start_command("--week {name}", has_terminal: true)
+    expect game.wait_for_exit(10s) == 1 and not game.terminal_output().contains("Bess")
+    expect game.stderr().starts_with(`hooves: can't read or write the week in "` + name)
+    main_host().edit_disk((edit disk) => { disk.denied = [] })
+    expect read_file_bytes("week") == saved
+  })
 }
 
 test "a save that fails stops the game, and leaves the file as it was" with scenarios {
@@ -186,5 +189,20 @@ test "--help explains the week" with scenarios {
     expect help.contains(
       each("--week FILE", "seven mornings", "reserve of 80", "loses 35", "for 15")
     )
+  })
+}
+
+// The first program that saved weeks wrote this, after `qqzxazazaeeaz2` from seed 14.
+const first_saved_week =
+  "834fb1e9ecd1f3c15f18c1ce7c010e6dc15f18c13682c0edeac15f18c13682c0edeac15f18c13682c0ff6bc15f18"
+    + "c13682c05d23c15f18c13682c047a3c15f18c13682c0ff6bc15f18c13682c047a3c15f18c13682c0ff6bc15f18c1"
+    + "3682c047a3c15f18c13682c0fbcdc15f18c13682c0fbcdc15f18c13682c047a3c15f18c13682c0ff6bba7ffe44"
+
+test "a week that an earlier program saved still opens" with scenarios {
+  scenarios.run(main.main, autostart: false, () => {
+    write_file("week", codec.from_hex(first_saved_week) else panic("it's hex"))
+    game = resume_week()
+    expect screen(game).starts_with("6:13") and screen(game).contains("Clover is too far off.")
+    press(game, "qa", "Duke guards for 13 minutes.")
   })
 }
