@@ -74,6 +74,14 @@ pub fn App.choose(edit self, choice: Choice) {
       and @seed == if has_flown { old @seed +% 1 } else { old @seed }
   }
 
+  // Unless the player flies off, the grasshoppers are the same ones, and none that's hidden moves.
+  claim if @seed == old @seed {
+    @morning.swarm.hoppers.size == old @morning.swarm.hoppers.size
+      and every i, hopper in old @morning.swarm.hoppers {
+        if hopper is :hidden(_) { @morning.swarm.hoppers[i] == hopper }
+      }
+  }
+
   var week = @week else return
   if week.stage() is not :choosing { return }
   week.choose(choice) catch refusal {

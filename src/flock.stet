@@ -59,8 +59,25 @@ pub fn Flock.arriving(pond: Cell) -> Flock {
 
 // Moves a bird from under a cow to the nearest free cell.
 pub fn Flock.make_way(edit self, bird: Bird, herd: Herd) {
+  // No free cell is nearer, or as near and higher up, or as high and farther left.
+  spec from = (old self).cell_of(bird, herd)
+  claim if herd.is_clear_of(from) {
+    self == old self
+  } else {
+    @egret(bird).perch is :ground(end) and (old self).is_free(end, herd) and every cell: Cell {
+      if (old self).is_free(cell, herd) {
+        end.squared_distance(from) < cell.squared_distance(from)
+          or (end.squared_distance(from) == cell.squared_distance(from)
+            and (end.y < cell.y or (end.y == cell.y and end.x <= cell.x)))
+      }
+    }
+  }
+
+  claim every other: Bird { other == bird or @egret(other) == (old self).egret(other) }
+
   here = @cell_of(bird, herd)
   if not herd.covers(here) { return }
+  proof grid.has_every_cell()
   free = grid.cells.filter(cell => @is_free(cell, herd))
   nearest = free.min_by(cell => (cell.squared_distance(here), cell.y, cell.x))
   @place(bird, nearest else panic("the field is never full"))

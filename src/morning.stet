@@ -50,6 +50,7 @@ pub fn Morning.new(seed: u32) -> Morning {
   claim result.minute == 0
   claim every rival in result.rivals { rival.memory.is_empty() and not rival.has_eye_on(:you) }
   claim result.first_grass == result.pasture
+  claim every hopper in result.swarm.hoppers { hopper is :hidden(_) }
 
   var rng = random.new(seed)
   pasture = Pasture.grow(edit rng)

@@ -52,8 +52,14 @@ pub fn Pasture.regrow(edit self, full: Pasture) {
     @height_at(cell) == min((old self).height_at(cell) + 1, full.height_at(cell))
   }
 
-  for y, edit row in @grass {
-    for x, edit height in row { height = min(height + 1, full.grass[y][x]) }
+  before = copy self
+  proof grid.has_every_cell()
+  for at, cell in grid.cells {
+    invariant every done in grid.cells[..at] {
+      @height_at(done) == min(before.height_at(done) + 1, full.height_at(done))
+    }
+
+    @plant(cell, min(before.height_at(cell) + 1, full.height_at(cell)))
   }
 }
 
