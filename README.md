@@ -2,8 +2,9 @@
 A game for the terminal. You're a cattle egret, and your breakfast is hidden in the grass until a hoof comes down on it. Pick a cow, guess where she'll step, and be standing where the grasshoppers land. Eat 35 between six and nine o'clock, while three bigger egrets watch how well you're doing.
 
     stet build
-    tmp/main              # a new morning
-    tmp/main --seed 12    # the same morning each time
+    tmp/main                 # a new morning
+    tmp/main --seed 12       # the same morning each time
+    tmp/main --week my.week  # seven mornings, saved as you go
 
 It needs 80 columns and 24 rows, and looks best in full color.
 
@@ -25,6 +26,18 @@ Grass counts 1 to 4, and bare ground 0. If she's thirsty, add 1 to a step toward
 Wait two cells beyond where you think her hoof will fall. A `*` marks where a grasshopper will land after your next move, and a `+` the move after that. You miss one landing if you've just got down from a cow, been driven off or been nudged by a hoof.
 
 When a rival wants your place, move on to another cow, or ride until it loses interest. Once it has taken anyone's place, it guards for 15 minutes, and is drawn as `[S]`, `[P]` or `[D]`, on magenta. A guard drives you off if you end your move beside it, diagonals included, unless you're riding or it's going for another bird's place. The news counts down the minutes of the nearest guard in sight.
+
+## A week
+`--week FILE` plays seven mornings, starting with the one that `--seed` gives, or a random one. You start with a reserve of 80. At nine, it gains that morning's catch and loses 35. Below 0, the week is lost. Otherwise the seventh morning wins it, and the reserve is your score. After any other morning, you choose:
+
+| Key | What it does |
+|-|-|
+| `t` | Stay here for tomorrow. No grasshopper is added, so worked ground stays poor. Each cell's grass grows by 1, up to its height on your first dawn here. The cows wake as they lay down, and the birds start afresh |
+| `n` | Fly to the next seed's pasture. That costs 15, and is refused if you have less |
+
+You aren't told what's left in the grass until the week is over. Then `r` starts the same week again, and `n` a new one from the seed after that pasture's. Either uses the same FILE.
+
+The week is saved in FILE as it starts, and after every move and choice. If FILE exists, the week goes on from there, without the guide, and `--seed` is ignored. If FILE isn't a saved week, or can't be read or written, the program says so, exits with 1 and leaves it as it was. Play a FILE in one window at a time, since the last to save wins. Without `--week`, nothing is saved.
 
 ## What's proved
 These hold for every seed and every run of moves. They're about the pasture, and stop short of the screen.
@@ -56,13 +69,22 @@ These hold for every seed and every run of moves. They're about the pasture, and
 - You see 4 cells from the ground and 11 from a back. Each look shows the grass in sight as it is, leaves the rest as you last saw it, and takes in just the leaps that start or end in sight.
 - The guard that's chosen for the news is the nearest in sight, or in a tie the smallest. There's one just when a guard is in sight.
 
+**A week**
+- Your reserve is 80, plus your catches on finished mornings, less 35 for each of those and 15 for each flight. The move that reaches nine adds just what you ate that morning, and every bird's count starts at 0.
+- The week is lost just when the reserve is below 0, and won just when it isn't after seven mornings. Between mornings you can always stay, and can fly just when you have 15. No morning starts below 0.
+- Overnight, no grasshopper appears or vanishes. A hidden one stays where it is, and one in the air lands uncaught where it was going.
+- Overnight, each cell's grass grows by 1, up to its height on the first dawn. The cows and the leaps' dice are unchanged. You start in the middle of the pond, and no rival remembers or guards anything.
+- A bird that's moved from under a cow at dawn takes the nearest free cell: in a tie the topmost, then the leftmost. That rivals start from their corners is only tested.
+
 `stet prove` lists one assumption, that a cow's minute returns when a claim plays it with no birds or insects there. The game plays that same minute itself.
 
 ## What's only tested
 - The screen. At each minute of several whole mornings, tests compare every cell and every card with the pasture, so a hidden grasshopper or an unseen rival that showed would be noticed. They also foretell cows' steps from the grass and the cards as drawn.
 - That guards are drawn and counted down, and that a rival that wants your place gives a warning. At each minute of 20 mornings, tests try every move, and check that any that gets you driven off with no warning ends beside a guard's tile. They also check that the screen is the same whether or not unseen rivals are guarding.
 - That no two tiles look alike without color, and that none is lost in its background with only 16 colors.
-- The keys, the messages, the guide and the results.
+- The keys, the messages, the guide and the results. That includes that a refused move keeps its warning, and that the results between a week's mornings are the same whatever is left in the grass or the air.
+- Saving. A week that's picked up is compared with the one that was saved, down to its dice. A simulated machine kills the program, cuts the power and fails the disk during saves, and a script plays a whole week on the built program, killing it each morning.
+- That a flight leads to the next seed's pasture as it starts, and that you remember no grass or stirs after a night.
 - That you move first, and then the rivals from smallest to biggest, before anything lands.
 - Where a rival walks when it wants a place, and which leap it chooses. Also which catches count as one spot, that a raid does come, that nothing but its own moves runs its guard down, and which cow it follows.
 - That leaps spread over the whole fan, and go to the side only when that's blocked.
@@ -73,4 +95,6 @@ These hold for every seed and every run of moves. They're about the pasture, and
 ## What's checked as the game runs
 Arithmetic and indexes that aren't proved safe, that the pond and the cows start inside the fence, and that a bird that's driven off has somewhere to go. The proofs say nothing of a move that fails one of those checks.
 
-At dawn, the grasshoppers are placed again until at least 100 are where a cow will step in time. That the cows do then stir them, in time for them to land, is only tested.
+On a pasture's first dawn, the grasshoppers are placed again until at least 100 are where a cow will step in time. That the cows do then stir them, in time for them to land, is only tested.
+
+FILE holds the first seed and your moves and choices, with a checksum. They're played again when it's opened, and it's refused unless the game accepts them all.

@@ -67,7 +67,7 @@ pub fn guide() {
 pub fn week_guide() {
   ui.label("A WEEK WITH THE HERD", style: bold)
   for line in [
-    "Last {week.days} mornings on your reserve. What's left of it is your score.",
+    "Make your reserve last {week.days} mornings. What's left of it is your score.",
     "",
     "You start with {week.first_reserve}. At nine, it gains that morning's catch and loses {week.morning_cost}.",
     "Below 0, the week is lost. Otherwise you choose where to spend tomorrow.",
