@@ -2,13 +2,14 @@
 
 ## Open questions
 This is for the owner.
-- **Should a second copy of the program refuse a FILE that's being played?** It doesn't. Each copy saves its own whole week, so the last to save wins, and a key in a forgotten window can undo the other's progress.
+- **Should a guard's sighting look like a guard?** It doesn't. A sighting is to look much as the rival did, but `[d]` would tell me that a rival out of my sight is guarding, which rule 8 forbids. So it's `(d>`, `(d<` or `\d/`, just as if he hadn't been guarding.
 
 The owner has answered these.
 - **May a guard drive off a bird that it never saw eat?** Yes, any smaller bird. It won that place by catches that it saw.
 - **Must mornings be about equally hard?** No. The floor of 100 stays, and so does the goal of 35.
 - **Do cows make way for a parched one?** No.
 - **Should a warning stay on the screen after a refused move?** Yes, after the reason.
+- **Should a second copy of the program refuse a FILE that's being played?** No. The warning in README.md is enough.
 
 SPEC.md is a brief, so these were decided here.
 - **Turns or real time?** Turns. Reading the grass takes thought, so nothing moves until a key is pressed.
@@ -27,6 +28,8 @@ SPEC.md is a brief, so these were decided here.
 9. However the program is stopped, even if it's killed while saving, I lose at most my last key, and the week goes on exactly as if I'd never stopped.
 10. Overnight, no grasshopper appears or vanishes, and a hidden one stays where it is, unseen.
 11. My reserve is always 80, plus my catches on finished mornings, less 35 for each of those and 15 for each flight.
+12. A sighting never follows a rival that I can't see. It's always on a cell where I saw that rival in the last 10 minutes.
+13. The same keys give the same morning as they did before there were sightings, and a week that's already saved goes on, with the sightings that it would have had.
 
 ## Other rules
 - In each minute you move, then the rivals from smallest to biggest, then grasshoppers land, and then the cows step in the order of their numbers. So one cow's step can block another's, or change who's lonely.
@@ -37,7 +40,9 @@ SPEC.md is a brief, so these were decided here.
 - A leap ends 1 to 3 cells beyond the hoof and up to 1 to the side, at random. The longest take two minutes. If that's all fence or water, it ends 1 or 2 cells to the side.
 - A bird catches all that land on its cell. Birds can wade in the pond.
 - Rivals miss a landing after being driven off or nudged, just as you do.
-- You see 4 cells from the ground and 11 from a back. Cattle and the pond show from anywhere, and grass that's out of sight shows as you last saw it. A rival shows only while it's in sight, and a leap if it starts or ends in sight.
+- You see 4 cells from the ground and 11 from a back. Cattle and the pond show from anywhere, and grass that's out of sight shows as you last saw it. A rival shows where it is only while it's in sight, and a leap if it starts or ends in sight.
+- A rival that's out of sight leaves a sighting where you last saw it, on the 10 screens after that one. It goes sooner, and for good, once you see that rival or that cell. Only what's on a screen counts as seen, and not what you pass within a minute.
+- A sighting has the rival's small letter and its color, dim on old grass's background, even in the pond. A cow or a landing mark takes its whole cell, while its minutes run on. The news doesn't mention it, and results that show the grasshoppers have none.
 - A rival sees catches within 6 cells, and remembers them for 15 minutes. It comes for a smaller bird, even another rival, that it saw catch 4 more in one spot than it caught itself. The spot is within 4 cells of that bird's latest catch that it saw.
 - It drives that bird more than 3 cells off, if the bird is still on the ground near there. Either way it takes the place, forgets that bird's catches and follows the nearest cow. For the next 15 minutes it drives off any smaller bird that's beside it, except while it's going for another place.
 - A guard shows as one for 15 screens, from the one on which it takes any bird's place, even while it swallows, flaps or goes for another place. Taking another starts the 15 again. A landing mark takes its first column, as in `*S]`.
@@ -50,9 +55,9 @@ SPEC.md is a brief, so these were decided here.
 
 In a week:
 - A grasshopper that's in the air at nine lands uncaught where it was going. None is added, however few are left, and the leaps' dice go on from where they were.
-- After a night, the birds start as on a first morning, remembering and guarding nothing. If a cow covers a rival's corner, it takes the nearest free cell in a straight line: in a tie the topmost, then the leftmost. You remember no grass, and the cards list no stirs.
+- After a night, the birds start as on a first morning, remembering and guarding nothing. If a cow covers a rival's corner, it takes the nearest free cell in a straight line: in a tie the topmost, then the leftmost. You remember no grass and no rival, and the cards list no stirs.
 - Every bird's count of catches starts again each morning. The last results count a pasture's grasshoppers from your first dawn there.
-- While the week goes on, the results give each bird's catch, your reserve and your two choices, and `r` does nothing. The field stays as you saw it at nine, without landing marks. Nothing says where the uneaten grasshoppers are, or how many.
+- While the week goes on, the results give each bird's catch, your reserve and your two choices, and `r` does nothing. The field stays as you saw it at nine, with its sightings and without landing marks, so a sighting that a mark covered shows. Nothing says where the uneaten grasshoppers are, or how many.
 - The day and the reserve are in the heading, where the bar of what you've eaten is shorter to make room.
 - The guide has a second page. Esc closes the guide from either page, and any other key goes on.
 - A week that's picked up shows the screen that you left, even the reason for a refused key. It's saved again at once, so a FILE that can't be written is reported before any move.
