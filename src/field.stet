@@ -4,7 +4,7 @@ import ./flock { Bird }
 import ./grid { Cell, Heading }
 import ./herd { Cow }
 import ./morning { Morning }
-import ./outlook { Outlook }
+import ./outlook { Outlook, Pose, pose_of }
 import ./pasture { Height }
 import ./swarm { Leap }
 
@@ -73,8 +73,6 @@ table plumage(bird: Bird) -> Color {
   :duke  => :numbered(183)
 }
 
-pub type Pose = standing | swallowing | flapping | guarding
-
 pub fn bird_tile(bird: Bird, pose: Pose) -> Run {
   mark = if bird is :you { "@" } else { bird.title[..1] }
   match pose {
@@ -83,15 +81,6 @@ pub fn bird_tile(bird: Bird, pose: Pose) -> Run {
     :flapping => tile("\\{mark}/", :numbered(160), plumage(bird), bold: true)
     :guarding => tile("[{mark}]", ink, :numbered(201), bold: true)
   }
-}
-
-// Guarding comes first, since it's the pose that the player has to keep clear of.
-fn pose_of(morning: Morning, bird: Bird) -> Pose {
-  if morning.rivals.any(rival => rival.bird == bird and rival.is_guarding()) { return :guarding }
-  was_driven = morning.events.any(event => event is :driven_off(victim, _) and victim == bird)
-  if was_driven or morning.flock.egret(bird).is_flustered { return :flapping }
-  has_eaten = morning.events.any(event => event is :caught(caught) and caught.bird == bird)
-  if has_eaten { :swallowing } else { :standing }
 }
 
 // Marks a cell that leaps end on, with a star for each that's about to land.

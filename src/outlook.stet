@@ -1,6 +1,6 @@
 // What the player can see, and remembers seeing. Cattle and the pond show from anywhere, but grass,
 // leaps and other birds show only nearby.
-import ./flock
+import ./flock { Bird }
 import ./grid { Cell }
 import ./herd
 import ./morning { Morning }
@@ -8,14 +8,21 @@ import ./pasture { Height }
 import ./swarm { Leap }
 
 const remembered_steps = 4
+pub const sighting_minutes = 10
 
 // How many grasshoppers a step stirred, or none if the step was out of sight.
 pub type Stirred = Size?
 
+pub type Pose = standing | swallowing | flapping | guarding
+
+// Where a bird was seen, how it looked, and when.
+pub data Sighting { cell: Cell, pose: Pose, minute: Size }
+
 pub type Outlook {
   eye: Cell,
   radius: grid.Offset = 0,
-  grass: Map<Cell, Height> = Map(),  // as it was when it was last seen
+  grass: Map<Cell, Height> = Map(),                         // as it was when it was last seen
+  last_seen: [Sighting?; flock.size] = [none; flock.size],  // for each bird, even one in sight
   pub readonly leaps: List<Leap> = [],
   pub readonly stirred: List<List<Stirred>> = List.filled(herd.size, []),  // each cow's last steps
 }
@@ -30,6 +37,25 @@ pub fn Outlook.sees(self, cell: Cell) -> Bool { cell.is_within(@radius, @eye) }
 
 // Returns none for grass that has never been in sight.
 pub fn Outlook.height_at(self, cell: Cell) -> Height? { @grass.get(cell) }
+
+// Returns none for a bird that's in sight, or has been forgotten.
+pub fn Outlook.sighting_of(self, bird: Bird) -> Sighting? {
+  seen = try @last_seen[Int(bird)]
+  if @sees(seen.cell) { none } else { seen }
+}
+
+// Guarding comes first, since it's the pose that the player has to keep clear of.
+pub fn pose_of(morning: Morning, bird: Bird) -> Pose {
+  is_guard = morning.rivals.any(rival => rival.bird == bird and rival.is_guarding())
+  if is_guard { :guarding } else { pose_apart_from_guarding(morning, bird) }
+}
+
+fn pose_apart_from_guarding(morning: Morning, bird: Bird) -> Pose {
+  was_driven = morning.events.any(event => event is :driven_off(victim, _) and victim == bird)
+  if was_driven or morning.flock.egret(bird).is_flustered { return :flapping }
+  has_eaten = morning.events.any(event => event is :caught(caught) and caught.bird == bird)
+  if has_eaten { :swallowing } else { :standing }
+}
 
 // Call this once after each minute.
 pub fn Outlook.look(edit self, morning: Morning) {
@@ -62,6 +88,8 @@ pub fn Outlook.look(edit self, morning: Morning) {
     if @sees(cell) { @grass[cell] = morning.pasture.height_at(cell) }
   }
 
+  for bird in Bird.all { @look_for(bird, morning) }
+
   leaps = morning.swarm.leaps()
   @leaps = leaps.filter(leap => @sees(leap.from) or @sees(leap.to))
   for event in morning.events {
@@ -69,5 +97,17 @@ pub fn Outlook.look(edit self, morning: Morning) {
     count: Stirred = if @sees(hoof) { leaps.count(leap => leap.from == hoof) } else { none }
     @stirred[id].push(count)
     if @stirred[id].size > remembered_steps { _ = @stirred[id].remove(0) }
+  }
+}
+
+fn Outlook.look_for(edit self, bird: Bird, morning: Morning) {
+  cell = morning.cell_of(bird)
+  if @sees(cell) {
+    // The screen mustn't tell the player that a rival is guarding once it's out of sight.
+    pose = pose_apart_from_guarding(morning, bird)
+    @last_seen[Int(bird)] = Sighting { cell, pose, minute: morning.minute }
+  } else if @last_seen[Int(bird)] is some(seen)
+      and (@sees(seen.cell) or morning.minute - seen.minute > sighting_minutes) {
+    @last_seen[Int(bird)] = none
   }
 }

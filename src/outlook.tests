@@ -1,3 +1,6 @@
+import ./grid { Direction }
+import ./morning { Move }
+
 test "grass is known only once it's been near, and is remembered as it was" {
   var morning = Morning.new(1)
   var outlook = Outlook.new(morning), seen = Map<Cell, Height>(), was_stale = false
@@ -56,4 +59,44 @@ test "I see 4 cells from the ground, and 11 from a back" {
   expect seen.map(cell => (cell.x - you.x).abs()).max() == radius
   expect seen
     == grid.cells.filter(cell => F64(cell.squared_distance(you)).sqrt() < F64(radius) + 0.5)
+}
+
+// Makes the move, or waits if it's refused.
+fn Outlook.follow(edit self, edit morning: Morning, move: Move) {
+  morning.play(move) catch _ { morning.play(:wait) }
+  @look(morning)
+}
+
+test "a rival that I lose sight of is remembered where it was, for 10 minutes" {
+  var morning = Morning.new(142)
+  var outlook = Outlook.new(morning)
+  for move in [Move.ride(1), Move.wait, Move.ride(3)] { outlook.follow(edit morning, move) }
+  cell = morning.cell_of(:duke)
+  expect outlook.sees(cell) and outlook.sighting_of(:duke) is none
+
+  for minute in 4..=13 {
+    outlook.follow(edit morning, if minute == 4 { :walk(:north_east) } else { :wait })
+    expect outlook.sighting_of(:duke) == Sighting { cell, pose: :standing, minute: 3 }
+  }
+
+  expect morning.cell_of(:duke) != cell
+  outlook.follow(edit morning, :wait)
+  expect outlook.sighting_of(:duke) is none
+}
+
+test "a sighting doesn't come back once I've seen its cell" {
+  dawn = Morning.new(1)
+  cell = dawn.pasture.pond.shifted(4, 0) else panic("the pond is well inside the fence")
+  var outlook = Outlook.new(morning.with_guard(dawn, :duke, cell, 0)), later = copy dawn
+
+  // Duke is really far off, in his corner.
+  for (way, is_in_sight, has_sighting) in [
+    (Direction.west, false, true),
+    (Direction.east, true, false),
+    (Direction.west, false, false),
+  ] {
+    outlook.follow(edit later, :walk(way))
+    expect outlook.sees(cell) == is_in_sight and not outlook.sees(later.cell_of(:duke))
+    expect (outlook.sighting_of(:duke) is not none) == has_sighting
+  }
 }
