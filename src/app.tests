@@ -6,6 +6,13 @@ pub fn showing(take morning: Morning) -> App {
   App { seed: 0, outlook: Outlook.new(morning), morning }
 }
 
+// The same game with all that the player remembers, but in a morning that a test has staged.
+pub fn with_morning(take app: App, take staged: Morning) -> App {
+  app.morning = staged
+  app.outlook.look(app.morning)
+  app
+}
+
 // The same game, at nine o'clock on a morning in which the player caught that many.
 pub fn after_catching(take app: App, count: Size) -> App {
   for _ in 0..179 { app.play(:wait) }

@@ -83,6 +83,14 @@ pub fn bird_tile(bird: Bird, pose: Pose) -> Run {
   }
 }
 
+// It keeps its color, so that it can be picked out from the old grass around it.
+pub fn sighting_tile(bird: Bird, pose: Pose) -> Run {
+  Run {
+    text: bird_tile(bird, pose).text.lower_ascii(),
+    style: Style { ..remembered, color: plumage(bird) },
+  }
+}
+
 // Marks a cell that leaps end on, with a star for each that's about to land.
 pub table landing_tile(about_to_land: Size) -> Run {
   0    => tile(" + ", ink, :numbered(143), bold: true)
@@ -142,6 +150,10 @@ pub fn draw(edit frame: Frame, morning: Morning, outlook: Outlook) {
 pub fn draw_without_landings(edit frame: Frame, morning: Morning, outlook: Outlook) {
   draw_fence(edit frame)
   for cell in grid.cells { put(edit frame, cell, ground_tile(morning, outlook, cell)) }
+  for bird in Bird.all {
+    seen = outlook.sighting_of(bird) else continue
+    put(edit frame, seen.cell, sighting_tile(bird, seen.pose))
+  }
 
   nearest = morning.herd.nearest_to(morning.cell_of(:you))
   draw_choices(edit frame, morning, outlook, morning.herd.cows[nearest])

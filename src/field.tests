@@ -59,6 +59,12 @@ test "middling grass isn't green on green in 16 colors" {
   expect style.color != style.background
 }
 
+test "a sighting stands out from its background, whatever the colors" {
+  palette = each(ColorSupport.ansi16, ColorSupport.ansi256, ColorSupport.true_color)
+  style = as_sent(sighting_tile(each(Bird.sedge, Bird.pike, Bird.duke), :standing), palette).style
+  expect style.dim and style.color != style.background
+}
+
 test "all that's drawn in a morning stands out from its background, whatever the colors" {
   var app = App.new(1), samples = List<Run>()
   while not app.morning.is_over() {
@@ -101,6 +107,7 @@ test "no two things on the field look alike without color" {
   }
 
   for bird in Bird.all { all.append(Pose.all.map(pose => bird_tile(bird, pose))) }
+  for bird in Bird.all[1..] { all.append(Pose.all.map(pose => sighting_tile(bird, pose))) }
   texts = all.map(tile => tile.text)
   expect texts.filter(text => texts.count(other => other == text) > 1) == []
 }
@@ -113,6 +120,7 @@ test "a guard has a background that nothing else has, whatever the colors" {
   for count in 0..=3 { others.push(landing_tile(count)) }
   for id in 0..herd.size { others.push(back_tile(id, :east)) }
   for bird in Bird.all { others.push(bird_tile(bird, :standing)) }
+  for bird in Bird.all[1..] { others.push(sighting_tile(bird, :standing)) }
 
   alike = others.filter(other => as_sent(other, palette).style.background == guard.background)
   expect guard.color != guard.background and alike.map(other => other.text) == []

@@ -73,10 +73,11 @@ table cow_tiles(heading: Heading, number: Int) -> (Str, Text) {
 
 fn bird_tile(app: App, bird: Bird) -> Text {
   letter = ["@", "S", "P", "D"][Int(bird)]
-  if app.morning.rivals.any(rival => rival.bird == bird and rival.guards_for > 0) {
-    return "[{letter}]"
-  }
+  is_guard = app.morning.rivals.any(rival => rival.bird == bird and rival.guards_for > 0)
+  if is_guard { "[{letter}]" } else { posed(app, bird, letter) }
+}
 
+fn posed(app: App, bird: Bird, letter: Str) -> Text {
   var tile = "({letter}>"
   for event in app.morning.events {
     if event is :caught(caught) and caught.bird == bird { tile = "({letter}<" }
@@ -111,6 +112,23 @@ fn ground_tile(app: App, remembered: Map<Cell, Int>, cell: Cell) -> Text {
   }
 }
 
+// Works out the sightings afresh from the game at each minute so far, the last of which is now.
+fn sightings(so_far: [App]) -> Map<Cell, Text> {
+  recent = so_far.last_items(11)
+  var tiles = Map<Cell, Text>()
+  for (bird, letter) in [(Bird.sedge, "s"), (Bird.pike, "p"), (Bird.duke, "d")] {
+    last =
+      recent.find_last_where(then => is_in_sight(then, then.morning.cell_of(bird))) else continue
+    cell = recent[last].morning.cell_of(bird)
+    since = recent[last + 1..]
+    if since.is_empty() or since.any(then => is_in_sight(then, cell)) { continue }
+    expect not tiles.has(cell)
+    tiles[cell] = posed(recent[last], bird, letter)
+  }
+
+  tiles
+}
+
 // Goes by what the next move does to each leap in sight, and not by what the leap says of itself.
 fn landing_marks(app: App, next: App) -> Map<Cell, Str> {
   var landings = Map<Cell, Int>()
@@ -126,19 +144,21 @@ fn landing_marks(app: App, next: App) -> Map<Cell, Str> {
 
 // Returns the tiles that were drawn.
 fn check_field(seed: u32) -> Set<Text> {
-  var remembered = Map<Cell, Int>(), drawn = Set<Text>()
+  var remembered = Map<Cell, Int>(), drawn = Set<Text>(), so_far = List<App>()
   each_minute(seed, (screen, app, next) => {
-    marks = landing_marks(app, next)
+    so_far.push(app)
+    (marks, sighted) = (landing_marks(app, next), sightings(so_far))
     for cell in grid.cells {
       if is_in_sight(app, cell) { remembered[cell] = app.morning.pasture.height_at(cell) }
       expected: Text = match (animal_tile(app, cell), marks.get(cell)) {
         (some(animal), some(mark)) => "{mark.trim()[..1]}{animal[1..]}"
         (some(animal), none) => animal
         (none, some(mark)) => mark
-        (none, none) => ground_tile(app, remembered, cell)
+        (none, none) => sighted.get(cell) else ground_tile(app, remembered, cell)
       }
 
       expect (app.morning.minute, cell, screen.tile(cell)) == (app.morning.minute, cell, expected)
+      if sighted.get(cell) == expected { expect screen.style(cell).dim }
       drawn.add(expected)
     }
   })
@@ -146,7 +166,7 @@ fn check_field(seed: u32) -> Set<Text> {
   drawn
 }
 
-test "every cell shows its grass, its animal and what's about to land on it" {
+test "every cell shows its grass, its animal or sighting, and what's about to land on it" {
   set_time_limit(120s)
   var drawn = Set<Text>()
   for seed in 0..6 { drawn.add_all(check_field(u32(seed))) }
@@ -166,6 +186,11 @@ test "every cell shows its grass, its animal and what's about to land on it" {
     "[P]",
     "[D]",
     "*D]",
+    "(s>",
+    "(p>",
+    "(d>",
+    "(d<",
+    `\s/`,
   ].all(tile => drawn.has(tile))
 }
 
@@ -551,7 +576,7 @@ test "the screen is the same whether or not the rivals that are out of sight are
         staged = morning.with_guard(staged, rival.bird, staged.cell_of(rival.bird), minutes)
       }
 
-      Screen.of(app.showing(staged))
+      Screen.of(app.with_morning(now, staged))
     })
 
     expect screens[0] == screens[1]
@@ -634,8 +659,9 @@ test "while a week goes on, the field stays as I saw it at nine, without landing
   set_time_limit(120s)
   var marks = 0
   for seed in 40..50 {
-    var game = App.new_week(u32(seed)), remembered = Map<Cell, Int>()
+    var game = App.new_week(u32(seed)), remembered = Map<Cell, Int>(), so_far = List<App>()
     loop {
+      so_far.push(game)
       for cell in grid.cells {
         if is_in_sight(game, cell) { remembered[cell] = game.morning.pasture.height_at(cell) }
       }
@@ -645,9 +671,10 @@ test "while a week goes on, the field stays as I saw it at nine, without landing
     }
 
     marks += game.outlook.leaps.size
-    screen = Screen.of(game)
+    (screen, sighted) = (Screen.of(game), sightings(so_far))
     for cell in grid.cells {
-      expect screen.tile(cell) == (animal_tile(game, cell) else ground_tile(game, remembered, cell))
+      beneath = sighted.get(cell) else ground_tile(game, remembered, cell)
+      expect screen.tile(cell) == (animal_tile(game, cell) else beneath)
     }
   }
 
@@ -730,4 +757,106 @@ test "the seventh morning wins the week, and then t does nothing" {
   expect won.line(19) == "The week is won, with a reserve of 32. It began with morning 1."
   expect won.line(22) == "Your catches by day: 42, 30, 36, 25, 45, 31, 33"
   expect Screen.of(typed(game, "t")) == won
+}
+
+// Each sighting that's drawn, and how far right and down it is from me, in reading order.
+fn drawn_sightings(game: App) -> List<(Text, Int, Int)> {
+  (screen, you) = (Screen.of(game), game.morning.cell_of(:you))
+  grid.cells
+    .map(cell => (screen.tile(cell), cell.x - you.x, cell.y - you.y))
+    .filter(((tile, _, _)) => tile.has('s') or tile.has('p') or tile.has('d'))
+}
+
+fn tile_from_me(game: App, right: grid.Offset, down: grid.Offset) -> Text {
+  Screen.of(game)
+    .tile(game.morning.cell_of(:you).shifted(right, down) else panic("it's fenced off"))
+}
+
+fn old_grass(game: App) -> Cell {
+  grid.cells.first_where(
+    cell => game.outlook.height_at(cell) is not none and not is_in_sight(game, cell)
+  ) else panic("all that I've seen is still in sight")
+}
+
+test "when I get down, each rival leaves a sighting, and the news says nothing of them" {
+  game = after_keys(142, "2s4e")
+  screen = Screen.of(game)
+  expect screen.clock() == "6:04" and screen.rivals() == [] and screen.news() == ""
+  expect drawn_sightings(game) == [("(s>", 8, -9), ("(d>", -12, 3), ("(p>", 7, 3)]
+}
+
+test "a sighting goes when I see its rival or after 10 minutes, and one that walks off leaves none" {
+  sedge = ("(s>", 8, -9)
+  pike = ("(p>", 7, 3)
+  duke = ("(d>", -12, 3)
+  cases: List<(Size, Str, Text, List<(Text, Int, Int)>)> = [
+    (1, "6:05", "", [sedge, duke, pike]),
+    (2, "6:06", "P", [sedge, duke]),
+    (3, "6:07", "P", [sedge, duke]),
+    (4, "6:08", "SP", [duke]),
+    (7, "6:11", "SP", [duke]),
+    (8, "6:12", "S", [duke]),
+    (9, "6:13", "S", [duke]),
+    (10, "6:14", "SP", []),
+  ]
+  for (waits, clock, in_sight, expected) in cases {
+    game = after_keys(142, "2s4e" + "s".repeat(waits))
+    screen = Screen.of(game)
+    letters = screen.rivals().map(tile => tile[1..2]).join("")
+    expect (screen.clock(), letters, drawn_sightings(game)) == (clock, in_sight, expected)
+  }
+}
+
+test "a rival that was swallowing leaves a sighting that's swallowing" {
+  expect drawn_sightings(after_keys(4, "2s4e")) == [("(d<", -10, 0)]
+}
+
+test "a guard's sighting doesn't show that it's guarding" {
+  (near, far) = (after_keys(257, "qzzsxzzdezzs"), after_keys(257, "qzzsxzzdezzse"))
+  cell = near.morning.cell_of(:duke)
+  expect Screen.of(near).tile(cell) == "[D]" and far.morning.rivals[2].guards_for > 0
+  expect Screen.of(far).tile(cell) == "(d>"
+  expect Screen.of(far).style(cell).background == Screen.of(far).style(old_grass(far)).background
+}
+
+test "a sighting gives way to its grass once I can see its cell" {
+  expect drawn_sightings(after_keys(70, "s21q")) == [("(d>", -3, 4)]
+  game = after_keys(70, "s21qx")
+  expect tile_from_me(game, -3, 3) == grass[game.morning.pasture.height_at(Cell { x: 3, y: 14 })]
+  expect drawn_sightings(game) == [] and not is_in_sight(game, game.morning.cell_of(:duke))
+}
+
+test "a landing mark is drawn in a sighting's place" {
+  covered = after_keys(292, "2ssacdz")
+  expect Screen.of(covered).clock() == "6:07" and tile_from_me(covered, 4, -4) == " * "
+  expect tile_from_me(typed(covered, "s"), 4, -4) == "(s>"
+}
+
+test "a cow is drawn in a sighting's place, and its minutes run on meanwhile" {
+  covered = after_keys(101, "qzdw")
+  (screen, hazel) = (Screen.of(covered), covered.morning.herd.cows[4])
+  expect screen.clock() == "6:04" and covered.outlook.sighting_of(:duke)?.cell == hazel.head
+  expect screen.tile(hazel.head) == cow_tiles(hazel.heading, 5).0
+
+  left = typed(covered, "sswqcqwz")
+  expect Screen.of(left).clock() == "6:12" and tile_from_me(left, 0, 6) == "(d>"
+  expect left.morning.cell_of(:you).shifted(0, 6) == hazel.head
+  expect Screen.of(typed(left, "s")).tile(hazel.head) == "(d>"
+  expect Screen.of(typed(left, "ss")).tile(hazel.head) != "(d>"
+}
+
+test "sightings stay in the results between mornings, and none lasts into the next" {
+  game = week_after(4, "s".repeat(178) + "3w")
+  expect Screen.of(game).line(23).starts_with("t stay here")
+  expect drawn_sightings(game) == [("(s>", 8, 2), ("(p>", 11, 3)]
+  next = typed(game, each("t", "n"))
+  expect Screen.of(next).clock() == "6:00" and drawn_sightings(next) == []
+}
+
+test "results that show the grasshoppers have no sightings" {
+  keys = "s".repeat(178) + "3w"
+  game = each(after_keys(4, keys), week_after(3, "-n{keys}"))
+  expect Screen.of(game).line(21).starts_with("The field shows")
+  expect Bird.all.any(bird => game.outlook.sighting_of(bird) is not none)
+  expect drawn_sightings(game) == []
 }
