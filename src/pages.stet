@@ -5,6 +5,7 @@ import ./field
 import ./flock { Bird }
 import ./herd { Company, Thirst }
 import ./morning { Morning }
+import ./outlook
 import ./swarm { Swarm }
 import ./week { Week }
 
@@ -21,7 +22,6 @@ pub fn guide() {
   ui.label(
     "Grasshoppers hide until a hoof comes down on them. Eat {morning.full_belly} by nine o'clock."
   )
-  ui.label("")
   entry([field.bird_tile(:you, :standing)], "You, a cattle egret. Each move takes a minute.")
   entry(
     [field.back_tile(0, :east), field.head_tile(0, :east, false)],
@@ -58,6 +58,10 @@ pub fn guide() {
     "One that takes any bird's place guards for 15 minutes. It drives",
   )
   entry([], "you off if you end your move beside it, diagonals included.")
+  entry(
+    [field.sighting_tile(:duke, :standing)],
+    "You last saw a rival here. It shows for up to {outlook.sighting_minutes} minutes.",
+  )
   ui.label("")
   ui.label("   q w e    Walk with these or the arrows. S or Space waits.")
   ui.label("   a s d    1 to 5 fly to the back of a cow in sight. You see much farther")

@@ -320,6 +320,14 @@ test "the guide shows a guard, and says when it drives me off" {
   expect guide.starts_with("BREAKFAST") and guide.ends_with("Press any key to go to the pasture.")
 }
 
+test "the guide shows a sighting, as dim as it is on the field" {
+  var app = App.new(1)
+  app.guide = :morning_rules
+  screen = Screen.of(app)
+  expect screen.line(17) == "(d>  You last saw a rival here. It shows for up to 10 minutes."
+  expect screen.rows[17][12].char == 'd' and screen.rows[17][12].style.dim
+}
+
 test "the screen is enough to work out where a cow will step" {
   set_time_limit(120s)
   var foretold = 0
