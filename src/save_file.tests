@@ -81,6 +81,22 @@ test "a week goes on from its start or its results, and the next one uses the sa
   })
 }
 
+test "the results have the same sightings after a kill, and the next morning has none"
+    with scenarios {
+  set_time_limit(120s)
+  scenarios.run(main.main, autostart: false, () => {
+    first = start_week(4)
+    press(first, "s".repeat(178) + "3w", "Your reserve is")
+    before = screen(first)
+    expect before.contains("(s>") and before.contains("(p>")
+    first.signal(:kill)
+    second = resume_week()
+    expect screen(second) == before
+    press(second, "t", "Day 2 of 7")
+    expect not screen(second).contains("(s>") and not screen(second).contains("(p>")
+  })
+}
+
 test "whatever fails during a save, the file has every move that was shown, and at most one more"
     with scenarios {
   set_time_limit(120s)
@@ -204,5 +220,22 @@ test "a week that an earlier program saved still opens" with scenarios {
     game = resume_week()
     expect screen(game).starts_with("6:13") and screen(game).contains("Clover is too far off.")
     press(game, "qa", "Duke guards for 13 minutes.")
+  })
+}
+
+// The last program that had no sightings wrote this, after `2s4e` from seed 142.
+const week_before_sightings =
+  "834fb1e9ecd1f3e0188e64c15f18c1ce7c01c15f18c08ec5c15f18c1ce7c03c15f18c13682c0fbcda279af6c"
+
+test "a week that was saved before there were sightings has those that it would have had"
+    with scenarios {
+  scenarios.run(main.main, autostart: false, () => {
+    write_file("week", codec.from_hex(week_before_sightings) else panic("it's hex"))
+    game = resume_week()
+    expect ["6:04", "(s>", "(p>", "(d>"].all(text => screen(game).contains(text))
+    press(game, "s".repeat(9), "6:13")
+    expect screen(game).contains("(d>")
+    press(game, "s", "6:14")
+    expect not screen(game).contains("(d>")
   })
 }
