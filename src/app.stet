@@ -1,8 +1,8 @@
 // The state of the interface around a morning, which may be one of a week.
 import ./diary { Action, Diary }
-import ./flock { Refusal }
+import ./flock { Bird, Refusal }
 import ./morning { Morning, Move }
-import ./outlook { Outlook }
+import ./outlook { Outlook, Sighting }
 import ./swarm { Leap }
 import ./week { Choice, Week }
 
@@ -22,6 +22,17 @@ pub type App {
 }
   // Today's catch is in the reserve just when it's nine o'clock.
   claim if @week is some(week) { (week.catches.size == week.day) == (@morning.minute >= 180) }
+  claim @outlook.is_up_to_date(@morning)
+
+  // Each sighting is from one of this morning's last 10 minutes, so there's none at dawn. It's
+  // never on a cell in sight, and never shows a guard.
+  claim every bird: Bird {
+    if @outlook.sighting_of(bird) is some(seen) {
+      1 <= @morning.minute - seen.minute <= 10
+        and not @morning.flock.is_in_sight(seen.cell, @morning.herd)
+        and seen.pose is not :guarding
+    }
+  }
 
 pub fn App.new(seed: u32) -> App { App.at_dawn(seed, Morning.new(seed), none) }
 
@@ -44,6 +55,20 @@ pub fn App.play(edit self, move: Move) {
         } else {
           before.catches
         }
+  }
+
+  // A sighting starts only on the cell where that bird was in sight before the move, and never
+  // changes. It goes just when the bird or its cell is in sight, or it's over 10 minutes old.
+  claim every bird: Bird {
+    was_in_sight = (old @morning).flock.is_in_sight((old @morning).cell_of(bird), old @morning.herd)
+    last: Sighting? = if was_in_sight {
+      outlook.seen_now(old @morning, bird)
+    } else {
+      (old @outlook).sighting_of(bird)
+    }
+
+    @outlook.sighting_of(bird)
+      == if last is some(seen) and outlook.still_shows(seen, bird, @morning) { seen } else { none }
   }
 
   @refusal = none

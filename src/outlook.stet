@@ -28,6 +28,9 @@ pub type Outlook {
 }
 
 pub fn Outlook.new(morning: Morning) -> Outlook {
+  claim result.is_up_to_date(morning)
+  claim every bird: Bird { result.sighting_of(bird) is none }
+
   var outlook = Outlook { eye: morning.pasture.pond }
   outlook.look(morning)
   outlook
@@ -42,6 +45,40 @@ pub fn Outlook.height_at(self, cell: Cell) -> Height? { @grass.get(cell) }
 pub fn Outlook.sighting_of(self, bird: Bird) -> Sighting? {
   seen = try @last_seen[Int(bird)]
   if @sees(seen.cell) { none } else { seen }
+}
+
+// Whether it has taken in each bird that's in sight now, and has no other that it should forget.
+pub spec fn Outlook.is_up_to_date(self, morning: Morning) -> Bool {
+  every bird: Bird {
+    if morning.flock.is_in_sight(morning.cell_of(bird), morning.herd) {
+      @last_seen[Int(bird)] == seen_now(morning, bird) and @sees(morning.cell_of(bird))
+    } else {
+      @last_seen[Int(bird)] == @sighting_of(bird)
+    }
+  }
+}
+
+pub spec fn seen_now(morning: Morning, bird: Bird) -> Sighting {
+  Sighting {
+    cell: morning.cell_of(bird),
+    pose: pose_apart_from_guarding(morning, bird),
+    minute: morning.minute,
+  }
+}
+
+// Whether the bird and that cell are out of sight, and 10 minutes or less have gone by.
+pub spec fn still_shows(seen: Sighting, bird: Bird, morning: Morning) -> Bool {
+  not morning.flock.is_in_sight(morning.cell_of(bird), morning.herd)
+    and not morning.flock.is_in_sight(seen.cell, morning.herd)
+    and morning.minute <= seen.minute + 10
+}
+
+spec fn remembered(before: Sighting?, bird: Bird, morning: Morning) -> Sighting? {
+  if morning.flock.is_in_sight(morning.cell_of(bird), morning.herd) {
+    return seen_now(morning, bird)
+  }
+
+  if before is some(seen) and still_shows(seen, bird, morning) { seen } else { none }
 }
 
 // Guarding comes first, since it's the pose that the player has to keep clear of.
@@ -73,6 +110,17 @@ pub fn Outlook.look(edit self, morning: Morning) {
       == (morning.swarm.hoppers.has(:leaping(leap)) and (@sees(leap.from) or @sees(leap.to)))
   }
 
+  // A sighting is just what was last seen of that bird, for as long as that still shows.
+  claim @is_up_to_date(morning)
+  claim every bird: Bird {
+    @sighting_of(bird)
+      == if old @last_seen[Int(bird)] is some(seen) and still_shows(seen, bird, morning) {
+        seen
+      } else {
+        none
+      }
+  }
+
   (@eye, @radius) = (morning.cell_of(:you), flock.sight_from(morning.flock.egret(:you).perch))
   proof grid.has_every_cell()
   for at, cell in grid.cells {
@@ -88,7 +136,18 @@ pub fn Outlook.look(edit self, morning: Morning) {
     if @sees(cell) { @grass[cell] = morning.pasture.height_at(cell) }
   }
 
-  for bird in Bird.all { @look_for(bird, morning) }
+  for at, bird in Bird.all {
+    invariant every other: Bird {
+      @last_seen[Int(other)]
+        == if Int(other) < at {
+          remembered(old @last_seen[Int(other)], other, morning)
+        } else {
+          old @last_seen[Int(other)]
+        }
+    }
+
+    @look_for(bird, morning)
+  }
 
   leaps = morning.swarm.leaps()
   @leaps = leaps.filter(leap => @sees(leap.from) or @sees(leap.to))
