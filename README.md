@@ -27,6 +27,8 @@ Wait two cells beyond where you think her hoof will fall. A `*` marks where a gr
 
 When a rival wants your place, move on to another cow, or ride until it loses interest. Once it has taken anyone's place, it guards for 15 minutes, and is drawn as `[S]`, `[P]` or `[D]`, on magenta. A guard drives you off if you end your move beside it, diagonals included, unless you're riding or it's going for another bird's place. The news counts down the minutes of the nearest guard in sight.
 
+A rival that's out of sight leaves a sighting where you last saw it. That looks much as the rival did then, but is dim and has a small letter, so Duke's is `(d>`, or `(d<` if he was swallowing. It never shows whether he was guarding. It stays put for 10 minutes, wherever he goes, and goes sooner if you see him or that cell. A cow or a landing mark is drawn in its place, while its minutes run on. Sightings stay in the results between a week's mornings, and none lasts into the next morning.
+
 ## A week
 `--week FILE` plays seven mornings, starting with the one that `--seed` gives, or a random one. You start with a reserve of 80. At nine, it gains that morning's catch and loses 35. Below 0, the week is lost. Otherwise the seventh morning wins it, and the reserve is your score. After any other morning, you choose:
 
@@ -68,6 +70,8 @@ These hold for every seed and every run of moves. They're about the pasture, and
 - Until then, a step on the ground is refused only by the fence or an animal, and a ride only if the cow is out of sight.
 - You see 4 cells from the ground and 11 from a back. Each look shows the grass in sight as it is, leaves the rest as you last saw it, and takes in just the leaps that start or end in sight.
 - The guard that's chosen for the news is the nearest in sight, or in a tie the smallest. There's one just when a guard is in sight.
+- A move that takes a rival and the cell where you saw it out of sight leaves a sighting on that cell, and no other move starts one. No move shifts or changes a sighting. One ends it just when that rival or that cell is then in sight, or you last saw the rival over 10 minutes ago.
+- No sighting is of a guard's pose, and there's none at dawn. Which other pose it has, and how it's drawn, are only tested.
 
 **A week**
 - Your reserve is 80, plus your catches on finished mornings, less 35 for each of those and 15 for each flight. The move that reaches nine adds just what you ate that morning, and every bird's count starts at 0.
@@ -80,10 +84,11 @@ These hold for every seed and every run of moves. They're about the pasture, and
 
 ## What's only tested
 - The screen. At each minute of several whole mornings, tests compare every cell and every card with the pasture, so a hidden grasshopper or an unseen rival that showed would be noticed. They also foretell cows' steps from the grass and the cards as drawn.
+- That sightings are drawn, dim and in the right pose, under cows and landing marks, and in just the results that don't show the grasshoppers. Tests work them out afresh from the last 10 minutes, at each minute of those mornings.
 - That guards are drawn and counted down, and that a rival that wants your place gives a warning. At each minute of 20 mornings, tests try every move, and check that any that gets you driven off with no warning ends beside a guard's tile. They also check that the screen is the same whether or not unseen rivals are guarding.
 - That no two tiles look alike without color, and that none is lost in its background with only 16 colors.
 - The keys, the messages, the guide and the results. That includes that a refused move keeps its warning, and that the results between a week's mornings are the same whatever is left in the grass or the air.
-- Saving. A week that's picked up is compared with the one that was saved, down to its dice. A simulated machine kills the program, cuts the power and fails the disk during saves, and a script plays a whole week on the built program, killing it each morning.
+- Saving. A week that's picked up is compared with the one that was saved, down to its dice and its sightings. Files that earlier versions saved are opened too. A simulated machine kills the program, cuts the power and fails the disk during saves, and a script plays a whole week on the built program, killing it each morning.
 - That a flight leads to the next seed's pasture as it starts, and that you remember no grass or stirs after a night.
 - That you move first, and then the rivals from smallest to biggest, before anything lands.
 - Where a rival walks when it wants a place, and which leap it chooses. Also which catches count as one spot, that a raid does come, that nothing but its own moves runs its guard down, and which cow it follows.
