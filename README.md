@@ -42,13 +42,13 @@ You aren't told what's left in the grass until the week is over. Then `r` starts
 The week is saved in FILE as it starts, and after every move and choice. If FILE exists, the week goes on from there, without the guide, and `--seed` is ignored. If FILE isn't a saved week, or can't be read or written, the program says so, exits with 1 and leaves it as it was. Play a FILE in one window at a time, since the last to save wins. Without `--week`, nothing is saved.
 
 ## What's proved
-These hold for every seed and every run of moves. They're about the pasture, and stop short of the screen.
+These hold for every seed and every run of moves. They're about the game's rules, so how anything is drawn or saved is only tested. How far a bird sees, and how far it's driven, are measured in a straight line, to the nearest whole cell.
 
 **Grasshoppers**
 - None appears or vanishes, and one that's eaten stays eaten by the same bird.
 - A hidden one stays where it is all minute, unless a cow steps on its cell. Then all that are there leap, onto dry ground and never back toward the cow.
 - A leap ends 1 to 3 cells beyond the hoof and up to 1 to the side, or 1 or 2 straight to the side. Just those that end 3 beyond take two minutes.
-- A bird eats only what's landing on the cell where it stands, and eats all of that unless it's flustered. One that's missed is hidden where it fell. If you end a minute on a cow's back, you ate nothing in it.
+- A bird eats only what's landing on the cell where it stands, and eats all of that unless it's flustered, as it is after getting down, being driven off or being nudged. One that's missed is hidden where it fell. If you end a minute on a cow's back, you ate nothing in it.
 
 **Cattle**
 - The cows step in the order of their numbers, exactly as they would with no birds or insects there, and with no dice.
@@ -57,21 +57,23 @@ These hold for every seed and every run of moves. They're about the pasture, and
 
 **Birds**
 - No two animals stand in one place, and no cow stands in the pond. Only you can ride.
-- A rival learns of each catch within 6 cells of its own place, and of nothing else. It forgets one after 15 minutes, and sooner only if it wanted the place of the bird that made it. At dawn it has seen nothing, and guards nothing.
-- It only wants a spot where it remembers a smaller bird eating, and only if it remembers that bird eating at least four more than itself.
-- It drives off only a smaller bird that's on the ground beside it, and only if it has seen that bird eat those four more or is guarding a place that it wanted. That bird ends up flustered, more than 3 cells away.
-- A rival that reaches a place that it wants has 15 minutes of guarding, and each of its other moves uses one up. While it wants a place it drives off no bystander. Otherwise a guard does drive you off if you're on the ground beside it when it moves.
-- Unless a rival wanted your place, you're driven off only if you end your move on the ground beside a guard that was in your sight. If that move was getting down from a cow, all that's proved is that a guard was beside you when the rivals began to move, and seeing it is only tested.
-- A rival's move is one cell at most. Unless it wants a place or is driving a bird off, it gets under a leap, or else as near as it can to the cell that's 3 ahead of its cow.
-- While you wait on the ground, nothing moves you but such a rival, or a hoof that comes down on your own cell.
+- A rival remembers each catch that's made within 6 cells of it, and no others. It forgets one after 15 minutes, and sooner only if it wanted the place of the bird that made it. At dawn it remembers nothing, and guards nothing.
+- It wants a place only where it remembers a smaller bird eating, and only if it remembers that bird eating at least four more than itself.
+- Once it reaches a place that it wants, it guards for its next 15 moves.
+- It drives off only a smaller bird that's on the ground beside it, and only if it wants that bird's place or is guarding. That bird ends up flustered, more than 3 cells from where it stood.
+- While a rival wants a bird's place, it drives off no other bird. A guard that wants no place does drive you off if you're on the ground beside it when it moves.
+- Unless a rival wanted your place, you're driven off only if you end your move on the ground beside a guard. That guard was in your sight, though this is only tested if you were getting down from a cow.
+- A rival moves one cell at most. Unless it wants a place or is driving a bird off, it ends up either under a leap, or as near as it can get to the cell that's 3 ahead of its cow. That it prefers the leap is only tested.
+- While you wait on the ground, nothing moves you but a rival that drives you off, or a hoof that comes down on your own cell.
 
 **Your moves and your sight**
 - A move takes a minute, and one that's refused changes nothing in the pasture. You can wait at any time until nine o'clock.
 - Until then, a step on the ground is refused only by the fence or an animal, and a ride only if the cow is out of sight.
-- You see 4 cells from the ground and 11 from a back. Each look shows the grass in sight as it is, leaves the rest as you last saw it, and takes in just the leaps that start or end in sight.
+- You see 4 cells from the ground and 11 from a back. After each move, you know the grass in sight as it is, and the rest as you knew it before. You see just the leaps that start or end in sight.
 - The guard that's chosen for the news is the nearest in sight, or in a tie the smallest. There's one just when a guard is in sight.
-- A move that takes a rival and the cell where you saw it out of sight leaves a sighting on that cell, and no other move starts one. No move shifts or changes a sighting. One ends it just when that rival or that cell is then in sight, or you last saw the rival over 10 minutes ago.
-- No sighting is of a guard's pose, and there's none at dawn. Which other pose it has, and how it's drawn, are only tested.
+- A rival leaves a sighting just when it goes out of sight along with the cell where you last saw it. The sighting is on that cell, and never moves or changes.
+- A sighting goes just when you see that rival or that cell, or when you last saw the rival over 10 minutes ago. There's none at dawn.
+- A sighting never has a rival as a guard. Whether it has him standing, swallowing or flapping is only tested.
 
 **A week**
 - Your reserve is 80, plus your catches on finished mornings, less 35 for each of those and 15 for each flight. The move that reaches nine adds just what you ate that morning, and every bird's count starts at 0.
@@ -89,8 +91,8 @@ These hold for every seed and every run of moves. They're about the pasture, and
 - That no two tiles look alike without color, and that none is lost in its background with only 16 colors.
 - The keys, the messages, the guide and the results. That includes that a refused move keeps its warning, and that the results between a week's mornings are the same whatever is left in the grass or the air.
 - Saving. A week that's picked up is compared with the one that was saved, down to its dice and its sightings. Files that earlier versions saved are opened too. A simulated machine kills the program, cuts the power and fails the disk during saves, and a script plays a whole week on the built program, killing it each morning.
-- That a flight leads to the next seed's pasture as it starts, and that you remember no grass or stirs after a night.
-- That you move first, and then the rivals from smallest to biggest, before anything lands.
+- That a flight leads to the next seed's pasture as it starts, that staying passes just one night, and that you remember no grass or stirs after a night.
+- That you move first, and then each rival moves once, from smallest to biggest, before anything lands.
 - Where a rival walks when it wants a place, and which leap it chooses. Also which catches count as one spot, that a raid does come, that nothing but its own moves runs its guard down, and which cow it follows.
 - That leaps spread over the whole fan, and go to the side only when that's blocked.
 - Where a rider gets down, how far a hoof nudges a bird, and that a bird is flustered for just one landing.
