@@ -1,15 +1,18 @@
 # Notes
 
 ## Open questions
-This is for the owner.
-- **Should a guard's sighting look like a guard?** It doesn't. A sighting is to look much as the rival did, but `[d]` would tell me that a rival out of my sight is guarding, which rule 8 forbids. So it's `(d>`, `(d<` or `\d/`, just as if he hadn't been guarding.
-
-The owner has answered these.
+None is open. The owner has answered these.
 - **May a guard drive off a bird that it never saw eat?** Yes, any smaller bird. It won that place by catches that it saw.
 - **Must mornings be about equally hard?** No. The floor of 100 stays, and so does the goal of 35.
 - **Do cows make way for a parched one?** No.
 - **Should a warning stay on the screen after a refused move?** Yes, after the reason.
 - **Should a second copy of the program refuse a FILE that's being played?** No. The warning in README.md is enough.
+- **Should a guard's sighting look like a guard?** No. It's `(d>`, `(d<` or `\d/`, just as if he hadn't been guarding.
+- **Must a guard that's going for a place drive me off as it passes?** No, even if the place is mine.
+- **May two guards drive me back to where I was?** Yes.
+- **May a save replace something else that's been put in FILE while the week is open?** Yes.
+- **May a kill lose keys that were typed ahead?** Yes, if they haven't been taken yet.
+- **Must `?` work between mornings?** No.
 
 SPEC.md is a brief, so these were decided here.
 - **Turns or real time?** Turns. Reading the grass takes thought, so nothing moves until a key is pressed.
@@ -25,7 +28,7 @@ SPEC.md is a brief, so these were decided here.
 6. No two animals stand in one place, and only a bigger bird can drive another away.
 7. If the screen gives no warning that a rival wants my place or has seen me eating, I'm driven off in the next minute only if I end my move beside a rival that's drawn as a guard.
 8. Nothing on the screen tells me that a rival out of my sight is guarding.
-9. However the program is stopped, even if it's killed while saving, I lose at most my last key, and the week goes on exactly as if I'd never stopped.
+9. However the program is stopped, even if it's killed while saving, I never lose a move that's been shown. Of the keys that it has taken, I lose at most the last, and the week goes on exactly as if I'd never stopped.
 10. Overnight, no grasshopper appears or vanishes, and a hidden one stays where it is, unseen.
 11. My reserve is always 80, plus my catches on finished mornings, less 35 for each of those and 15 for each flight.
 12. A sighting never follows a rival that I can't see. It's always on a cell where I saw that rival in the last 10 minutes.
@@ -44,7 +47,7 @@ SPEC.md is a brief, so these were decided here.
 - A rival that's out of sight leaves a sighting where you last saw it, on the 10 screens after that one. It goes sooner, and for good, once you see that rival or that cell. Only what's on a screen counts as seen, and not what you pass within a minute.
 - A sighting has the rival's small letter and its color, dim on old grass's background, even in the pond. A cow or a landing mark takes its whole cell, while its minutes run on. The news doesn't mention it, and results that show the grasshoppers have none.
 - A rival sees catches within 6 cells, and remembers them for 15 minutes. It comes for a smaller bird, even another rival, that it saw catch 4 more in one spot than it caught itself. The spot is within 4 cells of that bird's latest catch that it saw.
-- It drives that bird more than 3 cells off, if the bird is still on the ground near there. Either way it takes the place, forgets that bird's catches and follows the nearest cow. For the next 15 minutes it drives off any smaller bird that's beside it, except while it's going for another place.
+- It drives that bird more than 3 cells off, if the bird is still on the ground near there. Either way it takes the place, forgets that bird's catches and follows the nearest cow. For the next 15 minutes it drives off any smaller bird that's beside it, except while it's going for any place, even that bird's.
 - A guard shows as one for 15 screens, from the one on which it takes any bird's place, even while it swallows, flaps or goes for another place. Taking another starts the 15 again. A landing mark takes its first column, as in `*S]`.
 - The news ends with the minutes left to the nearest guard in sight, in a straight line, or in a tie the smallest. A warning that a rival wants your place, or has seen you eating, takes that sentence's place.
 - A refused move shows its reason, and then any warning that was showing, but not a guard's minutes. Before a warning, a far cow's reason is only "Clover is too far off."

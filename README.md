@@ -16,7 +16,7 @@ Each move takes a minute, and nothing happens until you make one.
 | `q w e`, `a d`, `z x c`, or the arrows with Home, End, Page Up and Page Down | Walk in eight directions, or get down from a cow |
 | `s` or Space | Wait |
 | `1` to `5` | Fly to the back of a cow that's in sight. You see much farther from there, but catch nothing |
-| `?` | Show the guide |
+| `?` | Show the guide, during a morning |
 | Esc | Quit |
 
 A cow steps ahead, left or right, to the tallest grass. From short to tall, that's `.`, `v`, `Y` and `\|/`, and she leaves it bare, as `_`. Her card below the field counts down to her next step, says if thirst or loneliness will sway her, and lists how many grasshoppers her last steps stirred.
@@ -25,7 +25,7 @@ Grass counts 1 to 4, and bare ground 0. If she's thirsty, add 1 to a step toward
 
 Wait two cells beyond where you think her hoof will fall. A `*` marks where a grasshopper will land after your next move, and a `+` the move after that. You miss one landing if you've just got down from a cow, been driven off or been nudged by a hoof.
 
-When a rival wants your place, move on to another cow, or ride until it loses interest. Once it has taken anyone's place, it guards for 15 minutes, and is drawn as `[S]`, `[P]` or `[D]`, on magenta. A guard drives you off if you end your move beside it, diagonals included, unless you're riding or it's going for another bird's place. The news counts down the minutes of the nearest guard in sight.
+When a rival wants your place, move on to another cow, or ride until it loses interest. Once it has taken anyone's place, it guards for 15 minutes, and is drawn as `[S]`, `[P]` or `[D]`, on magenta. A guard drives you off if you end your move beside it, diagonals included, unless you're riding. One that's going for any bird's place, even yours, may pass you by. The news counts down the minutes of the nearest guard in sight.
 
 A rival that's out of sight leaves a sighting where you last saw it. That looks much as the rival did then, but is dim and has a small letter, so Duke's is `(d>`, or `(d<` if he was swallowing. It never shows whether he was guarding. It stays put for 10 minutes, wherever he goes, and goes sooner if you see him or that cell. A cow or a landing mark is drawn in its place, while its minutes run on. Sightings stay in the results between a week's mornings, and none lasts into the next morning.
 
@@ -39,7 +39,7 @@ A rival that's out of sight leaves a sighting where you last saw it. That looks 
 
 You aren't told what's left in the grass until the week is over. Then `r` starts the same week again, and `n` a new one from the seed after that pasture's. Either uses the same FILE.
 
-The week is saved in FILE as it starts, and after every move and choice. If FILE exists, the week goes on from there, without the guide, and `--seed` is ignored. If FILE isn't a saved week, or can't be read or written, the program says so, exits with 1 and leaves it as it was. Play a FILE in one window at a time, since the last to save wins. Without `--week`, nothing is saved.
+The week is saved in FILE as it starts, and after every move and choice. If FILE exists, the week goes on from there, without the guide, and `--seed` is ignored. If FILE isn't a saved week when you start, or can't be read or written, the program says so, exits with 1 and leaves it as it was. While the week is open, each save replaces whatever is in FILE, so play a FILE in one window at a time. A kill may lose keys that you typed ahead, but never a move that's been shown. Without `--week`, nothing is saved.
 
 ## What's proved
 These hold for every seed and every run of moves. They're about the game's rules, so how anything is drawn or saved is only tested. How far a bird sees, and how far it's driven, are measured in a straight line, to the nearest whole cell.
@@ -60,7 +60,7 @@ These hold for every seed and every run of moves. They're about the game's rules
 - A rival remembers each catch that's made within 6 cells of it, and no others. It forgets one after 15 minutes, and sooner only if it wanted the place of the bird that made it. At dawn it remembers nothing, and guards nothing.
 - It wants a place only where it remembers a smaller bird eating, and only if it remembers that bird eating at least four more than itself.
 - Once it reaches a place that it wants, it guards for its next 15 moves.
-- It drives off only a smaller bird that's on the ground beside it, and only if it wants that bird's place or is guarding. That bird ends up flustered, more than 3 cells from where it stood.
+- It drives off only a smaller bird that's on the ground beside it, and only if it wants that bird's place or is guarding. That leaves the bird flustered, more than 3 cells from where it stood, though a second guard may drive it back in the same minute.
 - While a rival wants a bird's place, it drives off no other bird. A guard that wants no place does drive you off if you're on the ground beside it when it moves.
 - Unless a rival wanted your place, you're driven off only if you end your move on the ground beside a guard. That guard was in your sight, though this is only tested if you were getting down from a cow.
 - A rival moves one cell at most. Unless it wants a place or is driving a bird off, it ends up either under a leap, or as near as it can get to the cell that's 3 ahead of its cow. That it prefers the leap is only tested.
