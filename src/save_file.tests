@@ -239,3 +239,17 @@ test "a week that was saved before there were sightings has those that it would 
     expect not screen(game).contains("(d>")
   })
 }
+
+// The last program whose guide had no page about cows wrote this, after 178 `s` and then `3w` from
+// seed 4.
+const week_at_its_results =
+  "834fb1e9ecd1f3e00478b4" + "c15f18c08ec5".repeat(178) + "c15f18c1ce7c02c15f18c13682c0eb4925e5dca1"
+
+test "a week that an earlier program saved at nine o'clock opens at its results" with scenarios {
+  scenarios.run(main.main, autostart: false, () => {
+    write_file("week", codec.from_hex(week_at_its_results) else panic("it's hex"))
+    results = screen(resume_week())
+    expect results.contains("Your reserve is 45.")
+    expect results.contains("Pike 50   Sedge 39   Duke 39   You 0")
+  })
+}
