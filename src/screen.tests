@@ -295,6 +295,43 @@ fn foretell(screen: Screen, app: App, id: Size) -> Cell? {
   best.map(((_, cell)) => cell)
 }
 
+// Each page of the guide, as `?` and then Space show them.
+fn guide_pages(game: App) -> List<Screen> {
+  var pages = List<Screen>(), reading = typed(game, "?")
+  while reading.guide is not none {
+    pages.push(Screen.of(reading))
+    reading = typed(reading, " ")
+  }
+
+  pages
+}
+
+// All that a morning's guide says, without the tiles in its margin.
+fn guide_words() -> Text {
+  lines =
+    guide_pages(App.new(1)).flat_map(page => List.filled_by(24, row => page.text_at(16, row, 64)))
+  lines.join(" ").words().list().join(" ")
+}
+
+// How far right and down the second cell is from the first.
+fn offset(from: Cell, to: Cell) -> (Int, Int) { (to.x - from.x, to.y - from.y) }
+
+test "a parched cow goes by the pond's middle cell, and the guide says so" {
+  game = after_keys(405, "qqqsqsqcccxszds2cdz2ssd2weeassx3zxxscx1")
+  (screen, dot) = (Screen.of(game), game.morning.herd.cows[2])
+  expect screen.clock() == "6:39" and offset(dot.head, game.morning.pasture.pond) == (1, 3)
+  expect typed(game, "s").morning.herd.cows[2].heading == grid.left_of(dot.heading)
+  expect guide_words().contains("its middle cell")
+}
+
+test "a lonely cow measures in cells across plus cells up or down, and the guide says so" {
+  game = after_keys(65, "2")
+  [_, clover, dot, fern, _] = game.morning.herd.cows
+  expect offset(dot.head, clover.head) == (-4, -3) and offset(dot.head, fern.head) == (-2, 5)
+  expect typed(game, "s").morning.herd.cows[2].heading == grid.right_of(dot.heading)
+  expect guide_words().contains("in cells across plus cells up or down")
+}
+
 test "the guide gives the pulls and the ties that those steps are worked out by" {
   var app = App.new(1)
   app.guide = :morning_rules
