@@ -42,14 +42,14 @@ fn Screen.is_red(self, cell: Cell) -> Bool { @style(cell).background == :numbere
 // One of the three lines of a cow's card.
 fn Screen.card(self, id: Size, line: Size) -> Text { @text_at(16 * id, 19 + line, 16).trim() }
 
-// Plays a morning well enough to be raided, with a ride every half hour. Shows `check` each
-// minute's screen, with the game before and after the next move.
-fn each_minute(seed: u32, check: fn(Screen, App, App)) {
+// Plays a morning well enough to be raided, with a ride at the end of every half hour. Shows
+// `check` each minute's screen, with the game before and after the next move.
+fn each_minute(seed: u32, minutes_riding: Size = 4, check: fn(Screen, App, App)) {
   var app = App.new(seed)
   while not app.morning.is_over() {
     before = copy app
     minute = app.morning.minute
-    if minute % 30 >= 26 {
+    if minute % 30 >= 30 - minutes_riding {
       app.play(:ride(app.morning.herd.nearest_to(app.morning.cell_of(:you))))
     }
 
@@ -223,15 +223,17 @@ test "a cow's dots count down to her step, and her head is red just for the last
   })
 }
 
+fn measure(from: Cell, to: Cell) -> Int { (to.x - from.x).abs() + (to.y - from.y).abs() }
+
 // The head of the nearest other cow. In a tie, it's the next in number.
-fn companion(app: App, id: Size) -> Cell {
-  heads = app.morning.herd.cows.map(cow => cow.head)
-  (heads[id + 1..] + heads[..id]).min_by(head => head.paces_to(heads[id])) else panic("she's alone")
+fn companion(cows: [herd.Cow], id: Size) -> Cell {
+  heads = cows.map(cow => cow.head)
+  (heads[id + 1..] + heads[..id]).min_by(head => measure(heads[id], head)) else panic("she's alone")
 }
 
 fn moods(app: App, id: Size) -> Text {
   cow = app.morning.herd.cows[id]
-  paces = companion(app, id).paces_to(cow.head)
+  paces = measure(cow.head, companion(app.morning.herd.cows, id))
   var words = List<Str>()
   if cow.is_drinking { words.push("drinks") }
   if cow.dry_minutes >= 70 {
@@ -273,26 +275,82 @@ fn choices(cow: herd.Cow) -> List<Cell> {
   [(dx, dy), (dy, -dx), (-dy, dx)].filter_map(((across, down)) => cow.head.shifted(across, down))
 }
 
-// Works out a cow's step from the grass that's drawn and the words on her card. Returns none if any
-// of that grass is out of sight or covered by a bird or a mark, or if she's boxed in.
-fn foretell(screen: Screen, app: App, id: Size) -> Cell? {
-  cow = app.morning.herd.cows[id]
-  card = screen.card(id, 1)
+// Each cow as she's drawn, in the order of their numbers. A landing mark may hide a tile's first
+// column, and I hide the number of the cow that I ride.
+fn Screen.cows(self) -> List<herd.Cow> {
+  drawn = grid.cells.filter_map(head => {
+    Heading.all
+      .first_where(heading => @tile(head)[1..] == cow_tiles(heading, 0).0[1..])
+      .map(heading => herd.Cow {
+        head,
+        back: head.next(grid.opposite(heading).direction) else panic("her back is fenced off"),
+        heading,
+      })
+  })
+
+  List.filled_by(5, id => {
+    numbered = drawn.first_where(cow => @tile(cow.back).contains("{id + 1}"))
+    (numbered else drawn.first_where(cow => @tile(cow.back).has('@'))) else panic("she isn't drawn")
+  })
+}
+
+// Birds and their sightings may hide some of the water.
+fn Screen.pond_middle(self) -> Cell {
+  water = grid.cells.filter(cell => @tile(cell) == " ~ ")
+  birds =
+    grid.cells.filter(cell => @tile(cell).char_list()[1] is '@' | 'S' | 'P' | 'D' | 's' | 'p' | 'd')
+  [middle] = grid.cells.filter(
+    cell => water.all(wet => wet.is_within(1, cell))
+      and water.size + birds.count(bird => bird.is_within(1, cell)) == 9
+  ) else panic("the pond's middle can't be told")
+  middle
+}
+
+// Every rule that `counts` and `foretell` go by, in the guide's words.
+const step_rules: List<Text> = [
+  "A cow steps ahead, left or right, to the tallest grass.",
+  "These count 1 to 4. In a tie she goes ahead, or else left.",
+  "Bare ground counts 0.",
+  "This cow faces up, and this one down.",
+  "This cow faces left, and this one right.",
+  "She never steps into the pond, the fence or another cow.",
+  "If all three ways are blocked, she turns around.",
+  "Thirsty adds 1 to a step toward the pond, and takes as much off any other.",
+  "Parched does the same with 8.",
+  "Toward the pond means toward its middle cell.",
+  "Lonely does the same with 1, and lost with 3, toward the nearest cow,",
+  "or in a tie the next in number after her own. After 5 comes 1.",
+  "She measures from her head, to the pond's middle or another cow's head,",
+  "in cells across plus cells up or down. A step toward it makes that less.",
+  "Cows step in the order of their numbers",
+]
+
+// What each of a cow's open steps counts. It's given only the screen, so it can't know more than a
+// player does. Returns none if any of that grass is out of sight, or under a bird or a mark.
+fn counts(screen: Screen, id: Size) -> List<(Cell, Int)>? {
+  (cows, pond, card) = (screen.cows(), screen.pond_middle(), screen.card(id, 1))
+  (head, friend) = (cows[id].head, companion(cows, id))
   thirst = if card.contains("parched") { 8 } else if card.contains("thirsty") { 1 } else { 0 }
   company = if card.contains("lost") { 3 } else if card.contains("lonely") { 1 } else { 0 }
-  var best: (Int, Cell)? = none
-  for cell in choices(cow) {
-    if screen.tile(cell) == " ~ " or app.morning.herd.covers(cell) { continue }
-    if not is_in_sight(app, cell) { return none }
-    var appeal: Int = try grass.find_where(tile => tile == screen.tile(cell))
-    for (pull, goal) in [(thirst, app.morning.pasture.pond), (company, companion(app, id))] {
-      appeal += if cell.paces_to(goal) < cow.head.paces_to(goal) { pull } else { -pull }
+  var open = List<(Cell, Int)>()
+  for cell in choices(cows[id]) {
+    if cell.is_within(1, pond) or cows.any(cow => cow.covers(cell)) { continue }
+    if screen.style(cell).dim { return none }
+    var count: Int = try grass.find_where(tile => tile == screen.tile(cell))
+    for (pull, goal) in [(thirst, pond), (company, friend)] {
+      count += if measure(cell, goal) < measure(head, goal) { pull } else { -pull }
     }
 
-    if best is not some((most, _)) or appeal > most { best = (appeal, cell) }
+    open.push((cell, count))
   }
 
-  best.map(((_, cell)) => cell)
+  open
+}
+
+// Where a cow's head will be after her step.
+fn foretell(screen: Screen, id: Size) -> Cell? {
+  open = try counts(screen, id)
+  open.max_by(((_, count)) => count).map(((cell, _)) => cell) else screen.cows()[id].back
 }
 
 // Each page of the guide, as `?` and then Space show them.
@@ -320,6 +378,7 @@ test "a parched cow goes by the pond's middle cell, and the guide says so" {
   game = after_keys(405, "qqqsqsqcccxszds2cdz2ssd2weeassx3zxxscx1")
   (screen, dot) = (Screen.of(game), game.morning.herd.cows[2])
   expect screen.clock() == "6:39" and offset(dot.head, game.morning.pasture.pond) == (1, 3)
+  expect counts(screen, 2)?.map(((_, count)) => count) == [9, 11, -8]
   expect typed(game, "s").morning.herd.cows[2].heading == grid.left_of(dot.heading)
   expect guide_words().contains("its middle cell")
 }
@@ -328,23 +387,14 @@ test "a lonely cow measures in cells across plus cells up or down, and the guide
   game = after_keys(65, "2")
   [_, clover, dot, fern, _] = game.morning.herd.cows
   expect offset(dot.head, clover.head) == (-4, -3) and offset(dot.head, fern.head) == (-2, 5)
+  expect counts(Screen.of(game), 2)?.map(((_, count)) => count) == [1, 2, 4]
   expect typed(game, "s").morning.herd.cows[2].heading == grid.right_of(dot.heading)
   expect guide_words().contains("in cells across plus cells up or down")
 }
 
-test "the guide gives the pulls and the ties that those steps are worked out by" {
-  var app = App.new(1)
-  app.guide = :morning_rules
-  screen = Screen.of(app)
-  guide = List.filled_by(24, row => screen.text_at(16, row, 64)).join(" ").words().list().join(" ")
-  expect guide.contains(
-    each(
-      "These count 1 to 4. In a tie she goes ahead, or else left.",
-      "Thirsty adds 1 to a step toward the pond, and takes as much off any other.",
-      "Parched adds 8. Lonely adds 1 and lost adds 3,",
-      "toward the nearest cow, or in a tie the next in number.",
-    )
-  )
+test "the guide gives every rule that steps are worked out by" {
+  guide = guide_words()
+  expect step_rules.filter(rule => not guide.contains(rule)) == []
 }
 
 test "the guide shows a guard, and says when it drives me off" {
@@ -365,20 +415,38 @@ test "the guide shows a sighting, as dim as it is on the field" {
   expect screen.rows[17][12].char == 'd' and screen.rows[17][12].style.dim
 }
 
+// Returns the card of each cow whose step could be worked out, or "turns around" if she did.
+fn check_steps(seed: u32, minutes_riding: Size) -> List<Text> {
+  var foretold = List<Text>()
+  each_minute(seed, minutes_riding: minutes_riding, (screen, app, next) => {
+    // Only the first to move is sure to choose by what's on the screen now.
+    id = List.filled_by(5, id => screen.card(id, 0).count("•")).find(1) else return
+    cow = app.morning.herd.cows[id]
+    cell = foretell(screen, id) else return
+    expect next.morning.herd.cows[id].head == cell
+    foretold.push(if cell == cow.back { "turns around" } else { screen.card(id, 1) })
+  })
+
+  foretold
+}
+
 test "the screen is enough to work out where a cow will step" {
   set_time_limit(120s)
-  var foretold = 0
+  var walking = List<Text>(), riding = List<Text>()
   for seed in 0..6 {
-    each_minute(u32(seed), (screen, app, next) => {
-      // Only the first to move is sure to choose by what's on the screen now.
-      id = app.morning.herd.cows.find_where(cow => screen.is_red(cow.head)) else return
-      cell = foretell(screen, app, id) else return
-      expect next.morning.herd.cows[id].head == cell
-      foretold += 1
-    })
+    walking.append(check_steps(u32(seed), 4))
+    riding.append(check_steps(u32(seed), 30))
   }
 
-  expect foretold > 150
+  expect walking.size > 150
+  walking.append(check_steps(21, 4))  // No cow is boxed in during those.
+  kinds = ["grazing", "drinks", "thirsty", "parched", "lonely", "lost", "turns around"]
+  expect kinds.filter(kind => not (walking + riding).any(card => card.contains(kind))) == []
+}
+
+test "the screen is enough to work out steps in a morning that's drawn at random" (seed: u32) {
+  set_time_limit(120s)
+  expect not check_steps(seed, 30).is_empty()
 }
 
 test "the grass that the nearest cow is choosing from is underlined, and old grass is dim" {
