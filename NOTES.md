@@ -23,7 +23,7 @@ SPEC.md is a brief, so these were decided here.
 1. No grasshopper appears or vanishes. Each is in the grass, in the air, or eaten by one bird for good.
 2. A grasshopper stays still and unseen until a hoof comes down on it, and then it leaps away from the cow.
 3. A grasshopper is caught only as it lands, by a bird that's standing there. I never get food on a cow's back.
-4. I can work out a cow's next step from the grass, her thirst and her companions. No dice are rolled, and she takes no notice of birds or insects.
+4. I can work out a cow's next step from the grass, her thirst and her companions. At her last dot, if I can see the grass that she's choosing from, the guide and the screen are enough for that, unless another cow steps first. No dice are rolled, and she takes no notice of birds or insects.
 5. A rival comes for my place only because of catches that it saw.
 6. No two animals stand in one place, and only a bigger bird can drive another away.
 7. If the screen gives no warning that a rival wants my place or has seen me eating, I'm driven off in the next minute only if I end my move beside a rival that's drawn as a guard.
@@ -37,7 +37,7 @@ SPEC.md is a brief, so these were decided here.
 ## Other rules
 - In each minute you move, then the rivals from smallest to biggest, then grasshoppers land, and then the cows step in the order of their numbers. So one cow's step can block another's, or change who's lonely.
 - A cow is thirsty 70 minutes after drinking, and parched after 100. Either way, she stops for 6 minutes to drink once she reaches the shore. Other cows can be in her way for a long time.
-- She's lonely at 6 paces from the nearest cow, and lost at 10. Paces are counted from head to head. In a tie between companions, the next in number after 5 is 1.
+- She's lonely at 6 cells from the nearest cow, and lost at 10, measured as README.md says. In a tie between companions, the next in number after 5 is 1.
 - She grazes a cell bare, and stays 2 minutes on bare ground, 3 on short grass and 4 on tall. A parched cow stays only 2. One that's boxed in turns around, which takes 2 minutes, and stirs nothing.
 - Grass doesn't grow back within a morning, and grasshoppers don't breed. Most start in a few patches that have nothing to do with the grass. On a pasture's first morning, at least 100 start where a cow will step in time for them to land.
 - A leap ends 1 to 3 cells beyond the hoof and up to 1 to the side, at random. The longest take two minutes. If that's all fence or water, it ends 1 or 2 cells to the side.
@@ -53,6 +53,7 @@ SPEC.md is a brief, so these were decided here.
 - A refused move shows its reason, and then any warning that was showing, but not a guard's minutes. Before a warning, a far cow's reason is only "Clover is too far off."
 - A rival stands straight ahead of its cow, and tries the next cow after 15 minutes without a catch.
 - Without `--week`, eating 50 is a feast. The results show where every uneaten grasshopper is, and then `n` plays the next seed and `r` the same one.
+- The guide's second page is about a cow's step. Esc closes the guide from any page, and any other key goes on.
 - A blocked move takes no time, and nothing moves while the window is too small. Nothing is saved without `--week`.
 - If several cows nudge you in one minute, or several rivals drive you off, only the last of each is named. Caps Lock makes no difference.
 
@@ -62,6 +63,6 @@ In a week:
 - Every bird's count of catches starts again each morning. The last results count a pasture's grasshoppers from your first dawn there.
 - While the week goes on, the results give each bird's catch, your reserve and your two choices, and `r` does nothing. The field stays as you saw it at nine, with its sightings and without landing marks, so a sighting that a mark covered shows. Nothing says where the uneaten grasshoppers are, or how many.
 - The day and the reserve are in the heading, where the bar of what you've eaten is shorter to make room.
-- The guide has a second page. Esc closes the guide from either page, and any other key goes on.
+- The guide has a third page, about the week.
 - A week that's picked up shows the screen that you left, even the reason for a refused key. It's saved again at once, so a FILE that can't be written is reported before any move.
 - If a save fails later, the program stops there with the same report, and FILE has the week as it was before that key. If the disk fails only in confirming that save, FILE may have that key too.

@@ -21,7 +21,7 @@ Each move takes a minute, and nothing happens until you make one.
 
 A cow steps ahead, left or right, to the tallest grass. From short to tall, that's `.`, `v`, `Y` and `\|/`, and she leaves it bare, as `_`. Her card below the field counts down to her next step, says if thirst or loneliness will sway her, and lists how many grasshoppers her last steps stirred.
 
-Grass counts 1 to 4, and bare ground 0. If she's thirsty, add 1 to a step toward the pond and take 1 off any other, or 8 if she's parched. Do the same for the nearest cow, with 1 if she's lonely and 3 if she's lost. Of two that are equally near, she turns to the next in number after her own. If steps tie, she goes ahead, or else to her left.
+Grass counts 1 to 4, and bare ground 0. If she's thirsty, add 1 to a step toward the pond and take 1 off any other, or 8 if she's parched. "Toward the pond" means toward its middle cell. Do the same for the nearest cow, with 1 if she's lonely and 3 if she's lost. She measures from her head, to the pond's middle or another cow's head, in cells across plus cells up or down, and a step is toward one if it makes that less. Of two cows that are equally near, she turns to the next in number after her own. If steps tie, she goes ahead, or else to her left. She never steps into the pond, the fence or another cow, and turns around if all three ways are blocked.
 
 Wait two cells beyond where you think her hoof will fall. A `*` marks where a grasshopper will land after your next move, and a `+` the move after that. You miss one landing if you've just got down from a cow, been driven off or been nudged by a hoof.
 
@@ -85,7 +85,7 @@ These hold for every seed and every run of moves. They're about the game's rules
 `stet prove` lists one assumption, that a cow's minute returns when a claim plays it with no birds or insects there. The game plays that same minute itself.
 
 ## What's only tested
-- The screen. At each minute of several whole mornings, tests compare every cell and every card with the pasture, so a hidden grasshopper or an unseen rival that showed would be noticed. They also foretell cows' steps from the grass and the cards as drawn.
+- The screen. At each minute of several whole mornings, tests compare every cell and every card with the pasture, so a hidden grasshopper or an unseen rival that showed would be noticed. They also foretell cows' steps from the screen alone, by rules that they look for in the guide.
 - That sightings are drawn, dim and in the right pose, under cows and landing marks, and in just the results that don't show the grasshoppers. Tests work them out afresh from the last 10 minutes, at each minute of those mornings.
 - That guards are drawn and counted down, and that a rival that wants your place gives a warning. At each minute of 20 mornings, tests try every move, and check that any that gets you driven off with no warning ends beside a guard's tile. They also check that the screen is the same whether or not unseen rivals are guarding.
 - That no two tiles look alike without color, and that none is lost in its background with only 16 colors.

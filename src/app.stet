@@ -9,7 +9,7 @@ import ./week { Choice, Week }
 // How many frames it takes to show a grasshopper crossing from the hoof to its mark.
 pub const flight_frames = 5
 
-pub type GuidePage = morning_rules | week_rules
+pub type GuidePage = morning_rules | cow_rules | week_rules
 
 pub type App {
   pub readonly seed: u32,  // this pasture's

@@ -13,7 +13,7 @@ with Env = FakeEnv.new(),
 test "Esc quits, and the terminal is put back" {
   // If the Esc were lost, the program would rightly keep running.
   run_as_written()
-  Stdin.after(1s, "\r")
+  Stdin.after(1s, "\r\r")
   Stdin.after(2s, "\x1b")
   expect main() == 0 and Terminal.mode is :normal
   expect Stdout.out.contains("BREAKFAST") and Stdout.out.contains("Bess")
@@ -40,7 +40,7 @@ test "it says so if there's no terminal" {
 test "--seed chooses the morning" {
   run_as_written()
   Env.arguments = ["--seed", "4321"]
-  Stdin.after(1s, "s".repeat(181))
+  Stdin.after(1s, "s".repeat(182))
   Stdin.after(2s, "\x1b")
   expect main() == 0 and Stdout.out.contains("4321")
 }

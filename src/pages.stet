@@ -1,8 +1,10 @@
 // The words that are shown before and after a morning.
 import extra/term_ui as ui
 import extra/tui { Run, Style }
+import ./app { GuidePage }
 import ./field
 import ./flock { Bird }
+import ./grid { Heading }
 import ./herd { Company, Thirst }
 import ./morning { Morning }
 import ./outlook
@@ -31,12 +33,7 @@ pub fn guide() {
     [1, 2, 3, 4].map(height => field.grass_tile(height)),
     "These count 1 to 4. In a tie she goes ahead, or else left.",
   )
-  entry([], "Thirsty adds {Thirst.thirsty.pull} to a step toward the pond, and takes as much off")
-  entry(
-    [],
-    "any other. Parched adds {Thirst.parched.pull}. Lonely adds {Company.lonely.pull} and lost adds {Company.lost.pull},",
-  )
-  entry([], "toward the nearest cow, or in a tie the next in number.")
+  entry([], "Thirst and loneliness sway her too. The next page says how.")
   entry(
     [field.back_tile(0, :east), field.head_tile(0, :east, true)],
     "Her dots count down. At the last one, she steps as you move.",
@@ -68,6 +65,37 @@ pub fn guide() {
   ui.label("   z x c    from there, but catch nothing. Walk to get down.")
 }
 
+pub fn cow_guide() {
+  ui.label("WORKING OUT A COW'S STEP", style: bold)
+  ui.label("At her last dot she takes the step that counts most, by its grass and her card.")
+  entry(faces(:north, :south), "This cow faces up, and this one down.")
+  entry(faces(:west, :east), "This cow faces left, and this one right.")
+  entry([field.grass_tile(0)], "Bare ground counts 0. A tie goes ahead, or else to her own left.")
+  for line in [
+    "She never steps into the pond, the fence or another cow. Birds",
+    "don't stop her. If all three ways are blocked, she turns around.",
+    "Cows step in the order of their numbers, so one that goes first",
+    "can change what another does.",
+    "",
+    "Thirsty adds {Thirst.thirsty.pull} to a step toward the pond, and takes as much off",
+    "any other. Parched does the same with {Thirst.parched.pull}. Toward the pond means",
+    "toward its middle cell.",
+    "Lonely does the same with {Company.lonely.pull}, and lost with {Company.lost.pull}, toward the nearest",
+    "cow, or in a tie the next in number after her own.",
+    "After 5 comes 1.",
+    "",
+    "She measures from her head, to the pond's middle or another",
+    "cow's head, in cells across plus cells up or down. A step toward",
+    "it makes that less.",
+  ] {
+    entry([], line)
+  }
+}
+
+fn faces(first: Heading, second: Heading) -> List<Run> {
+  [field.head_tile(0, first, false), Run { text: " " }, field.head_tile(0, second, false)]
+}
+
 pub fn week_guide() {
   ui.label("A WEEK WITH THE HERD", style: bold)
   for line in [
@@ -92,10 +120,15 @@ pub fn week_guide() {
   }
 }
 
-pub fn guide_prompt(has_more: Bool) {
+pub fn guide_prompt(next: GuidePage?) {
+  purpose = match next {
+    some(:cow_rules) => "for how a cow chooses her step"
+    some(:week_rules) => "for the rules of the week"
+    else => "to go to the pasture"
+  }
+
   ui.label("")
-  next = if has_more { "for the rules of the week" } else { "to go to the pasture" }
-  ui.label("Press any key {next}.", style: bold)
+  ui.label("Press any key {purpose}.", style: bold)
 }
 
 fn verdict(eaten: Size) -> Str {

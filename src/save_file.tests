@@ -25,7 +25,7 @@ fn press(game: HostProcess, keys: Str, expected: Str) {
 fn start_week(seed: u32) -> HostProcess {
   game = start_command("--week week --seed {seed}", has_terminal: true)
   press(game, "", "BREAKFAST")
-  press(game, "  ", "6:00")
+  press(game, "   ", "6:00")
   game
 }
 
@@ -193,7 +193,7 @@ test "without --week, nothing is saved" with scenarios {
   scenarios.run(main.main, autostart: false, () => {
     before = main_host().edit_disk((edit disk) => disk.changes_tried)
     game = start_command("--seed 14", has_terminal: true)
-    press(game, " qq", "6:02")
+    press(game, "  qq", "6:02")
     expect not screen(game).contains("Reserve")
     expect main_host().edit_disk((edit disk) => disk.changes_tried) == before
   })

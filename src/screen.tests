@@ -310,7 +310,7 @@ fn Screen.pond_middle(self) -> Cell {
 const step_rules: List<Text> = [
   "A cow steps ahead, left or right, to the tallest grass.",
   "These count 1 to 4. In a tie she goes ahead, or else left.",
-  "Bare ground counts 0.",
+  "Bare ground counts 0. A tie goes ahead, or else to her own left.",
   "This cow faces up, and this one down.",
   "This cow faces left, and this one right.",
   "She never steps into the pond, the fence or another cow.",
@@ -398,21 +398,18 @@ test "the guide gives every rule that steps are worked out by" {
 }
 
 test "the guide shows a guard, and says when it drives me off" {
-  var app = App.new(1)
-  app.guide = :morning_rules
-  screen = Screen.of(app)
+  screen = guide_pages(App.new(1))[0]
   guide = List.filled_by(24, row => screen.text_at(0, row, 80)).join(" ").words().list().join(" ")
   expect guide.contains("[D] One that takes any bird's place guards for 15 minutes.")
   expect guide.contains("It drives you off if you end your move beside it, diagonals included.")
-  expect guide.starts_with("BREAKFAST") and guide.ends_with("Press any key to go to the pasture.")
+  expect guide.starts_with("BREAKFAST")
+    and guide.ends_with("Press any key for how a cow chooses her step.")
 }
 
 test "the guide shows a sighting, as dim as it is on the field" {
-  var app = App.new(1)
-  app.guide = :morning_rules
-  screen = Screen.of(app)
-  expect screen.line(17) == "(d>  You last saw a rival here. It shows for up to 10 minutes."
-  expect screen.rows[17][12].char == 'd' and screen.rows[17][12].style.dim
+  screen = guide_pages(App.new(1))[0]
+  expect screen.line(15) == "(d>  You last saw a rival here. It shows for up to 10 minutes."
+  expect screen.rows[15][12].char == 'd' and screen.rows[15][12].style.dim
 }
 
 // Returns the card of each cow whose step could be worked out, or "turns around" if she did.

@@ -76,21 +76,28 @@ pub fn show(edit app: App) {
   })
 }
 
+table page_after(page: GuidePage, is_week: Bool) -> GuidePage? {
+  :morning_rules | _    => :cow_rules
+  :cow_rules     | true => :week_rules
+  _              | _    => none
+}
+
 // Esc only closes the guide, so that backing out of it can't throw a morning away.
 fn show_guide(edit app: App, page: GuidePage) {
-  has_more = page is :morning_rules and app.week is not none
+  next = page_after(page, app.week is not none)
   ui.intercept_keys(event => {
     :key(key, :plain) = event else return false
-    app.guide = if has_more and key is not :escape { :week_rules } else { none }
+    app.guide = if key is :escape { none } else { next }
     true
   })
 
   match page {
     :morning_rules => pages.guide()
+    :cow_rules => pages.cow_guide()
     :week_rules => pages.week_guide()
   }
 
-  pages.guide_prompt(has_more)
+  pages.guide_prompt(next)
 }
 
 fn show_play(edit app: App) {

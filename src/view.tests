@@ -102,11 +102,14 @@ test "n and r start a morning, but only once this one is over" {
   expect type_keys(edit app, "s".repeat(179) + key).contains("6:00") and app.seed == seed
 }
 
-test "the guide fits the screen, and the key that closes it isn't a move" {
+test "both pages of the guide fit the screen, and the keys that turn them aren't moves" {
   var app = App.new(1)
   guide = type_keys(edit app, "?")
   expect guide.contains("BREAKFAST") and guide.contains("any key") and not guide.contains("…")
   expect guide.contains("You miss a landing") and guide.contains("for 15 minutes")
+  second = type_keys(edit app, each("s", "\r"))
+  expect second.starts_with("WORKING OUT") and not second.contains("…")
+  expect second.trim().ends_with("Press any key to go to the pasture.")
   expect type_keys(edit app, each("s", "\r", "\x1b")).contains("6:00")
 }
 
@@ -199,7 +202,7 @@ test "Caps Lock makes no difference, in a morning or after it" {
 }
 
 test "Esc quits a morning or its results, but only closes the guide" {
-  (keys, quits) = each(("", true), ("s".repeat(180), true), ("?", false))
+  (keys, quits) = each(("", true), ("s".repeat(180), true), ("?", false), ("? ", false))
   var app = App.new(1), session = ui.Session.new((80, 24))
   session.send_keys(keys)
   session.send_event(:key(:escape, :plain))
@@ -207,25 +210,27 @@ test "Esc quits a morning or its results, but only closes the guide" {
   expect session.has_quit() == quits and app.guide is none
 }
 
-test "in a week, the guide has a second page, and neither of its keys is a move" {
+test "in a week, the guide has a third page, and none of its keys is a move" {
   var app = App.new_week(1), alone = App.new(1)
-  first = type_keys(edit app, "?").lines().map(line => "{line}")
-  expect first[..23] == type_keys(edit alone, "?").lines().map(line => "{line}")[..23]
-  expect first[23].trim() == "Press any key for the rules of the week."
+  expect type_keys(edit app, "?") == type_keys(edit alone, "?")
+  second = type_keys(edit app, " ")
+  expect second.trim().ends_with("Press any key for the rules of the week.")
+  expect second.replace("for the rules of the week", "to go to the pasture")
+    == type_keys(edit alone, " ")
 
-  second = type_keys(edit app, each("s", "\r", "?"))
-  expect not second.contains("…") and second.trim().ends_with("any key to go to the pasture.")
+  third = type_keys(edit app, each("s", "\r", "?"))
+  expect not third.contains("…") and third.trim().ends_with("any key to go to the pasture.")
   for words in ["7 mornings", "start with 80", "loses 35", "costs 15", "t   Stay", "n   Fly"] {
-    expect second.contains(words)
+    expect third.contains(words)
   }
 
   expect type_keys(edit app, "s").contains("6:00")
   expect type_keys(edit app, "?").contains("BREAKFAST")
 }
 
-test "Esc closes a week's guide from either page" {
+test "Esc closes a week's guide from any page" {
   var app = App.new_week(1), session = ui.Session.new((80, 24))
-  session.send_keys(each("?", "? "))
+  session.send_keys(each("?", "? ", "?  "))
   session.send_event(:key(:escape, :plain))
   _ = session.render((edit provider) => with ui.View = edit provider { show(edit app) })
   expect not session.has_quit() and app.guide is none

@@ -44,6 +44,8 @@ fn play_a_morning(program: exec.Command) {
   var screen = tui.Pane.new(80, 24, 0)
   wait_for(child, edit screen, "any key")
   type_keys(child, "\r")
+  wait_for(child, edit screen, "go to the pasture")
+  type_keys(child, "\r")
   wait_for(child, edit screen, "6:00")
   type_keys(child, "s")
   wait_for(child, edit screen, "6:01")
@@ -106,6 +108,8 @@ fn minutes_played(child: exec.Child, edit screen: tui.Pane) -> Int {
 fn play_a_week(command: exec.Command) {
   first = start(command)
   var opening = tui.Pane.new(80, 24, 0)
+  wait_for(first, edit opening, "any key")
+  type_keys(first, " ")
   wait_for(first, edit opening, "rules of the week")
   type_keys(first, "  ")
   wait_for(first, edit opening, "6:00")
