@@ -269,6 +269,16 @@ test "a cow's card has her own thirst and company, and what her last four steps 
   expect said == Set.of(["grazing", "drinks", "thirsty", "parched", "lonely", "lost"])
 }
 
+test "Clover's card keeps her newest count when all four are long" {
+  (waits, clock, row) =
+    each((18, "6:19", "stirs 4 4 12 11"), (22, "6:23", "4 12 11 16"), (26, "6:27", "12 11 16 18"))
+  screen = Screen.of(after_keys(4586, "2" + "s".repeat(waits)))
+  expect (screen.clock(), screen.text_at(16, 21, 16)) == (clock, row.pad_end(16))
+  if waits == 26 {
+    expect screen.line(21).starts_with("stirs 5 4 0 9   12 11 16 18     stirs 6 2 1 0 ")
+  }
+}
+
 // The cells ahead of her, to her left and to her right, as far as they're inside the fence.
 fn choices(cow: herd.Cow) -> List<Cell> {
   (dx, dy) = (cow.head.x - cow.back.x, cow.head.y - cow.back.y)
