@@ -13,6 +13,11 @@ pub fn with_morning(take app: App, take staged: Morning) -> App {
   app
 }
 
+pub fn with_stirred(take app: App, counts: List<outlook.Stirred>) -> App {
+  app.outlook = outlook.with_stirred(app.outlook, counts)
+  app
+}
+
 // The same game, at nine o'clock on a morning in which the player caught that many.
 pub fn after_catching(take app: App, count: Size) -> App {
   for _ in 0..179 { app.play(:wait) }

@@ -1,6 +1,12 @@
 import ./grid { Direction }
 import ./morning { Move }
 
+// The same outlook, but with those counts on every cow's record.
+pub fn with_stirred(take outlook: Outlook, counts: List<Stirred>) -> Outlook {
+  outlook.stirred = List.filled(herd.size, counts)
+  outlook
+}
+
 test "grass is known only once it's been near, and is remembered as it was" {
   var morning = Morning.new(1)
   var outlook = Outlook.new(morning), seen = Map<Cell, Height>(), was_stale = false

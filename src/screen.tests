@@ -39,8 +39,13 @@ fn Screen.style(self, cell: Cell) -> Style { @rows[1 + cell.y][2 + 3 * cell.x].s
 
 fn Screen.is_red(self, cell: Cell) -> Bool { @style(cell).background == :numbered(124) }
 
-// One of the three lines of a cow's card.
-fn Screen.card(self, id: Size, line: Size) -> Text { @text_at(16 * id, 19 + line, 16).trim() }
+// One of the three lines of a cow's card. Any test that reads one checks that it doesn't touch the
+// next card.
+fn Screen.card(self, id: Size, line: Size) -> Text {
+  text = @text_at(16 * id, 19 + line, 16)
+  expect text.ends_with(" ")
+  text.trim()
+}
 
 // Plays a morning well enough to be raided, with a ride at the end of every half hour. Shows
 // `check` each minute's screen, with the game before and after the next move.
@@ -267,6 +272,18 @@ test "a cow's card has her own thirst and company, and what her last four steps 
   }
 
   expect said == Set.of(["grazing", "drinks", "thirsty", "parched", "lonely", "lost"])
+}
+
+test "every card shows its counts whole whatever their lengths, and says stirs if there's room" {
+  set_time_limit(120s)
+  var counts = List<Size?>()
+  for _ in 0..each(0..=4) { counts.push(each<Size?>(none, 9, 10, 999)) }
+  words = counts.map(count => if count is some(n) { "{n}" } else { "?" })
+  has_room = 5 + words.sum(word => 1 + word.size) <= 15
+  screen = Screen.of(app.with_stirred(App.new(1), counts))
+  for id in 0..5 {
+    expect screen.card(id, 2) == (if has_room { ["stirs"] + words } else { words }).join(" ")
+  }
 }
 
 test "Clover's card keeps her newest count when all four are long" {
