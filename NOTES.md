@@ -32,13 +32,15 @@ SPEC.md is a brief, so these were decided here.
 10. Overnight, no grasshopper appears or vanishes, and a hidden one stays where it is, unseen.
 11. My reserve is always 80, plus my catches on finished mornings, less 35 for each of those and 15 for each flight.
 12. A sighting never follows a rival that I can't see. It's always on a cell where I saw that rival in the last 10 minutes.
-13. The same keys give the same morning as they did before there were sightings, and a week that's already saved goes on, with the sightings that it would have had.
+13. The same keys give the same morning as they always have, and a week that's already saved goes on, with the sightings that it would have had.
+14. A card shows each of its counts whole, and never touches the next card.
 
 ## Other rules
 - In each minute you move, then the rivals from smallest to biggest, then grasshoppers land, and then the cows step in the order of their numbers. So one cow's step can block another's, or change who's lonely.
 - A cow is thirsty 70 minutes after drinking, and parched after 100. Either way, she stops for 6 minutes to drink once she reaches the shore. Other cows can be in her way for a long time.
 - She's lonely at 6 cells from the nearest cow, and lost at 10, measured as README.md says. In a tie between companions, the next in number after 5 is 1.
 - She grazes a cell bare, and stays 2 minutes on bare ground, 3 on short grass and 4 on tall. A parched cow stays only 2. One that's boxed in turns around, which takes 2 minutes, and stirs nothing.
+- Her card lists her last four counts, oldest first, with `?` for a step that was out of sight. It leaves out the word `stirs` if the row would be over 15 columns.
 - Grass doesn't grow back within a morning, and grasshoppers don't breed. Most start in a few patches that have nothing to do with the grass. On a pasture's first morning, at least 100 start where a cow will step in time for them to land.
 - A leap ends 1 to 3 cells beyond the hoof and up to 1 to the side, at random. The longest take two minutes. If that's all fence or water, it ends 1 or 2 cells to the side.
 - A bird catches all that land on its cell. Birds can wade in the pond.

@@ -85,7 +85,7 @@ These hold for every seed and every run of moves. They're about the game's rules
 `stet prove` lists one assumption, that a cow's minute returns when a claim plays it with no birds or insects there. The game plays that same minute itself.
 
 ## What's only tested
-- The screen. At each minute of several whole mornings, tests compare every cell and every card with the pasture, so a hidden grasshopper or an unseen rival that showed would be noticed. They also foretell cows' steps from the screen alone, by rules that they look for in the guide.
+- The screen. At each minute of several whole mornings, tests compare every cell and every card with the pasture, so a hidden grasshopper or an unseen rival that showed would be noticed. They also foretell cows' steps from the screen alone, by rules that they look for in the guide, and try cards with counts of every length up to three digits.
 - That sightings are drawn, dim and in the right pose, under cows and landing marks, and in just the results that don't show the grasshoppers. Tests work them out afresh from the last 10 minutes, at each minute of those mornings.
 - That guards are drawn and counted down, and that a rival that wants your place gives a warning. At each minute of 20 mornings, tests try every move, and check that any that gets you driven off with no warning ends beside a guard's tile. They also check that the screen is the same whether or not unseen rivals are guarding.
 - That no two tiles look alike without color, and that none is lost in its background with only 16 colors.

@@ -7,6 +7,7 @@ import ./flock { Refusal }
 import ./grid
 import ./herd
 import ./morning { Move }
+import ./outlook { Stirred }
 import ./pages
 import ./rival { Rival }
 import ./week
@@ -193,13 +194,19 @@ fn cow_card(app: App, id: herd.Id) {
   cow = app.morning.herd.cows[id]
   thirst = if cow.is_drinking { "drinks" } else { cow.thirst().word }
   moods = [thirst, app.morning.herd.company(id).word].filter(word => not word.is_empty())
-  counts = app.outlook.stirred[id].map(count => if count is some(n) { "{n}" } else { "?" })
   style = Style { color: :numbered(field.coats[id]), bold: cow.steps_in == 1 }
   ui.column(width: :fixed(card_columns), () => {
     ui.label("{id + 1} {names[id]} {"•".repeat(cow.steps_in)}", style: style)
     ui.label(if moods.is_empty() { "grazing" } else { moods.join(" ") }, style: faint)
-    ui.label("stirs {counts.join(" ")}", style: faint)
+    ui.label(stirs_row(app.outlook.stirred[id]), style: faint)
   })
+}
+
+// The word gives way to the counts, so that the card's last column stays blank.
+fn stirs_row(stirred: [Stirred]) -> Text {
+  counts = stirred.map(count => if count is some(n) { "{n}" } else { "?" }).join(" ")
+  row = "stirs {counts}"
+  if row.size < card_columns { row } else { counts }
 }
 
 fn news(app: App) -> Text {
