@@ -694,6 +694,32 @@ test "only a warning or a drawn guard gets me driven off, however I move among t
   }
 }
 
+fn my_catches(game: App) -> Size {
+  game.morning.events.count(event => event is :caught(caught) and caught.bird == :you)
+}
+
+test "when I've only been driven off, I'm drawn standing, and catch the next landing" {
+  game = after_keys(360, "qzessaxdaxqc")
+  screen = Screen.of(game)
+  expect screen.clock() == "6:12" and screen.news().starts_with("Duke drives you off!")
+  expect tile_from_me(game, 0, 0) == "(@>" and my_catches(typed(game, "q")) == 1
+}
+
+test "when a hoof has nudged me, I'm drawn flapping, and miss the next landing" {
+  game = after_keys(63, "wwew")
+  screen = Screen.of(game)
+  expect screen.clock() == "6:04" and screen.news() == "Clover nearly treads on you!"
+  expect tile_from_me(game, 0, 0) == `\@/` and tile_from_me(game, 1, 0).has('*')
+  expect my_catches(typed(game, "d")) == 0
+}
+
+test "when I've been both driven off and nudged, I'm drawn flapping" {
+  game = after_keys(97, "qqzaaqaqaeddcdwxddxxzaaawedqczsza")
+  screen = Screen.of(game)
+  expect screen.clock() == "6:33" and tile_from_me(game, 0, 0) == `\@/`
+  expect screen.news().contains("drives you off!") and screen.news().contains("treads on you!")
+}
+
 test "I can see a guard at the far end of the longest way down from a cow" {
   riding = app.showing(morning.riding_a_line_of_cows(guard: Cell { x: 12, y: 9 }))
   expect end_of_move(riding, :walk(:east)) == Cell { x: 11, y: 8 }
