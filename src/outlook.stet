@@ -83,6 +83,9 @@ spec fn remembered(before: Sighting?, bird: Bird, morning: Morning) -> Sighting?
 
 // Guarding comes first, since it's the pose that the player has to keep clear of.
 pub fn pose_of(morning: Morning, bird: Bird) -> Pose {
+  // The player flaps just when they'll miss the next landing.
+  claim if bird is :you { (result is :flapping) == morning.flock.egret(:you).is_flustered }
+
   is_guard = morning.rivals.any(rival => rival.bird == bird and rival.is_guarding())
   if is_guard { :guarding } else { pose_apart_from_guarding(morning, bird) }
 }

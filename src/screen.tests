@@ -86,9 +86,9 @@ fn posed(app: App, bird: Bird, letter: Str) -> Text {
   var tile = "({letter}>"
   for event in app.morning.events {
     if event is :caught(caught) and caught.bird == bird { tile = "({letter}<" }
-    if event is :driven_off(victim, _) | :nearly_trodden(victim, _) and victim == bird {
-      return "\\{letter}/"
-    }
+    was_nudged = event is :nearly_trodden(victim, _) and victim == bird
+    was_driven = event is :driven_off(victim, _) and victim == bird
+    if was_nudged or (was_driven and bird is not :you) { return "\\{letter}/" }
   }
 
   tile
@@ -696,6 +696,51 @@ test "only a warning or a drawn guard gets me driven off, however I move among t
 
 fn my_catches(game: App) -> Size {
   game.morning.events.count(event => event is :caught(caught) and caught.bird == :you)
+}
+
+// Tries every move that ends on a `*`, and returns what the guide says of each one's landing.
+fn check_landings(screen: Screen, game: App) -> List<Text> {
+  var outcomes = List<Text>()
+  for move in every_move() {
+    var next = copy game
+    next.play(move)
+    if next.refusal is not none { continue }
+    end = end_of_move(game, move) else continue
+    if not screen.tile(end).has('*') { continue }
+    outcome = if screen.tile(game.morning.cell_of(:you)).ends_with("@/") {
+      "nudged"
+    } else if game.morning.flock.egret(:you).perch is :riding(_) {
+      "got down"
+    } else if next.morning.events.any(event => event is :driven_off(:you, _)) {
+      "driven off"
+    } else {
+      "caught"
+    }
+
+    expect (my_catches(next) > 0) == (outcome == "caught")
+    outcomes.push(outcome)
+  }
+
+  outcomes
+}
+
+test "I miss a landing just when the screen and the guide say that I will" {
+  set_time_limit(120s)
+  var outcomes = Set<Text>()
+  for seed in 0..10 {
+    each_minute(u32(seed), (screen, game, _) => outcomes.extend(check_landings(screen, game)))
+  }
+
+  expect outcomes == Set.of(["nudged", "got down", "driven off", "caught"])
+}
+
+test "the guide says which landing I miss after a nudge, a drive and getting down" {
+  expect guide_words().contains(
+    each(
+      "A hoof has nudged you, so you miss what lands on your next move.",
+      "If you get down or are driven off, you miss what lands on that same move, but can catch on the next.",
+    )
+  )
 }
 
 test "when I've only been driven off, I'm drawn standing, and catch the next landing" {
