@@ -44,7 +44,7 @@ SPEC.md is a brief, so these were decided here.
 - Grass doesn't grow back within a morning, and grasshoppers don't breed. Most start in a few patches that have nothing to do with the grass. On a pasture's first morning, at least 100 start where a cow will step in time for them to land.
 - A leap ends 1 to 3 cells beyond the hoof and up to 1 to the side, at random. The longest take two minutes. If that's all fence or water, it ends 1 or 2 cells to the side.
 - A bird catches all that land on its cell. Birds can wade in the pond.
-- Rivals miss a landing after being driven off or nudged, just as you do.
+- Rivals miss a landing after being driven off or nudged, just as you do. A rival flaps after either, but you're drawn as `\@/` just when a hoof has nudged you in the last minute.
 - You see 4 cells from the ground and 11 from a back. Cattle and the pond show from anywhere, and grass that's out of sight shows as you last saw it. A rival shows where it is only while it's in sight, and a leap if it starts or ends in sight.
 - A rival that's out of sight leaves a sighting where you last saw it, on the 10 screens after that one. It goes sooner, and for good, once you see that rival or that cell. Only what's on a screen counts as seen, and not what you pass within a minute.
 - A sighting has the rival's small letter and its color, dim on old grass's background, even in the pond. A cow or a landing mark takes its whole cell, while its minutes run on. The news doesn't mention it, and results that show the grasshoppers have none.

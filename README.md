@@ -23,7 +23,7 @@ A cow steps ahead, left or right, to the tallest grass. From short to tall, that
 
 Grass counts 1 to 4, and bare ground 0. If she's thirsty, add 1 to a step toward the pond and take 1 off any other, or 8 if she's parched. "Toward the pond" means toward its middle cell. Do the same for the nearest cow, with 1 if she's lonely and 3 if she's lost. She measures from her head, to the pond's middle or another cow's head, in cells across plus cells up or down, and a step is toward one if it makes that less. Of two cows that are equally near, she turns to the next in number after her own. If steps tie, she goes ahead, or else to her left. She never steps into the pond, the fence or another cow, and turns around if all three ways are blocked.
 
-Wait two cells beyond where you think her hoof will fall. A `*` marks where a grasshopper will land after your next move, and a `+` the move after that. You miss one landing if you've just got down from a cow, been driven off or been nudged by a hoof.
+Wait two cells beyond where you think her hoof will fall. A `*` marks where a grasshopper will land after your next move, and a `+` the move after that. When a hoof has nudged you, you're drawn as `\@/`, and miss what lands on your next move. If you get down from a cow or are driven off, you miss what lands on that same move, but can catch on the next.
 
 When a rival wants your place, move on to another cow, or ride until it loses interest. Once it has taken anyone's place, it guards for 15 minutes, and is drawn as `[S]`, `[P]` or `[D]`, on magenta. A guard drives you off if you end your move beside it, diagonals included, unless you're riding. One that's going for any bird's place, even yours, may pass you by. The news counts down the minutes of the nearest guard in sight.
 

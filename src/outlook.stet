@@ -84,15 +84,20 @@ spec fn remembered(before: Sighting?, bird: Bird, morning: Morning) -> Sighting?
 // Guarding comes first, since it's the pose that the player has to keep clear of.
 pub fn pose_of(morning: Morning, bird: Bird) -> Pose {
   // The player flaps just when they'll miss the next landing.
-  claim if bird is :you { (result is :flapping) == morning.flock.egret(:you).is_flustered }
+  claim if bird is :you {
+    (result is :flapping) == morning.flock.egret(:you).is_flustered
+  }
 
   is_guard = morning.rivals.any(rival => rival.bird == bird and rival.is_guarding())
   if is_guard { :guarding } else { pose_apart_from_guarding(morning, bird) }
 }
 
 fn pose_apart_from_guarding(morning: Morning, bird: Bird) -> Pose {
+  if morning.flock.egret(bird).is_flustered { return :flapping }
+
+  // The landing that a drive costs is already over, so the player isn't shown as missing one.
   was_driven = morning.events.any(event => event is :driven_off(victim, _) and victim == bird)
-  if was_driven or morning.flock.egret(bird).is_flustered { return :flapping }
+  if was_driven and bird is not :you { return :flapping }
   has_eaten = morning.events.any(event => event is :caught(caught) and caught.bird == bird)
   if has_eaten { :swallowing } else { :standing }
 }

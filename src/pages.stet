@@ -43,8 +43,10 @@ pub fn guide() {
   entry([field.landing_tile(0)], "This one leapt high, so you have two moves.")
   entry(
     [field.bird_tile(:you, :flapping)],
-    "You miss a landing if you've just been shoved, or got down.",
+    "A hoof has nudged you, so you miss what lands on your next move.",
   )
+  entry([], "If you get down or are driven off, you miss what lands on that")
+  entry([], "same move, but can catch on the next.")
   entry([field.grass_tile(0)], "Worked ground runs out. Follow a cow who's stirring plenty.")
   entry(
     [field.bird_tile(:duke, :standing)],

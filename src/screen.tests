@@ -435,8 +435,8 @@ test "the guide shows a guard, and says when it drives me off" {
 
 test "the guide shows a sighting, as dim as it is on the field" {
   screen = guide_pages(App.new(1))[0]
-  expect screen.line(15) == "(d>  You last saw a rival here. It shows for up to 10 minutes."
-  expect screen.rows[15][12].char == 'd' and screen.rows[15][12].style.dim
+  expect screen.line(17) == "(d>  You last saw a rival here. It shows for up to 10 minutes."
+  expect screen.rows[17][12].char == 'd' and screen.rows[17][12].style.dim
 }
 
 // Returns the card of each cow whose step could be worked out, or "turns around" if she did.

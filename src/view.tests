@@ -106,7 +106,7 @@ test "both pages of the guide fit the screen, and the keys that turn them aren't
   var app = App.new(1)
   guide = type_keys(edit app, "?")
   expect guide.contains("BREAKFAST") and guide.contains("any key") and not guide.contains("…")
-  expect guide.contains("You miss a landing") and guide.contains("for 15 minutes")
+  expect guide.contains("you miss what lands") and guide.contains("for 15 minutes")
   second = type_keys(edit app, each("s", "\r"))
   expect second.starts_with("WORKING OUT") and not second.contains("…")
   expect second.trim().ends_with("Press any key to go to the pasture.")
