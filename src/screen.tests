@@ -492,6 +492,14 @@ test "the grass that the nearest cow is choosing from is underlined, and old gra
   })
 }
 
+test "on Hazel, her choices are underlined, though Bess's head is as near" {
+  game = after_keys(8073, "qzax5s")
+  (screen, you) = (Screen.of(game), game.morning.cell_of(:you))
+  expect screen.clock() == "6:06" and game.morning.flock.egret(:you).perch == :riding(4)
+  underlined = grid.cells.filter(cell => screen.style(cell).underline)
+  expect underlined.map(cell => offset(you, cell)) == [(1, -1), (2, 0), (1, 1)]
+}
+
 fn typed(take game: App, keys: Str) -> App {
   var session = ui.Session.new((80, 24))
   session.send_keys(keys)
