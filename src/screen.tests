@@ -473,12 +473,18 @@ test "the screen is enough to work out steps in a morning that's drawn at random
   expect not check_steps(seed, 30).is_empty()
 }
 
-test "the grass that the nearest cow is choosing from is underlined, and old grass is dim" {
+// The cow that I'm on, or else the one whose head is nearest.
+fn my_cow(app: App) -> herd.Cow {
+  (you, cows) = (app.morning.cell_of(:you), app.morning.herd.cows)
+  nearest = cows.min_by(cow => cow.head.squared_distance(you)) else panic("there's no cow")
+  cows.first_where(cow => cow.back == you) else nearest
+}
+
+test "the grass that my cow is choosing from is underlined, and old grass is dim" {
   set_time_limit(120s)
   var seen = Set<Cell>()
-  each_minute(each(0, 1), (screen, app, _) => {
-    you = app.morning.cell_of(:you)
-    nearest = app.morning.herd.cows.min_by(cow => cow.head.squared_distance(you)) else return
+  each_minute(each(0, 1), minutes_riding: each(4, 30), (screen, app, _) => {
+    cow = my_cow(app)
     for cell in grid.cells {
       is_near = is_in_sight(app, cell)
       if is_near { seen.add(cell) }
@@ -486,10 +492,28 @@ test "the grass that the nearest cow is choosing from is underlined, and old gra
         continue
       }
 
-      expect screen.style(cell).underline == (is_near and choices(nearest).has(cell))
+      expect screen.style(cell).underline == (is_near and choices(cow).has(cell))
       expect screen.style(cell).dim == (seen.has(cell) and not is_near)
     }
   })
+}
+
+test "whichever cow I ride, only her choices are underlined" (seed: u32, id: herd.Id) {
+  set_time_limit(120s)
+  var game = after_keys(seed, "2{id + 1}")
+  while not game.morning.is_over() {
+    (screen, hers) = (Screen.of(game), choices(game.morning.herd.cows[id]))
+    expect grid.cells.filter(cell => screen.style(cell).underline and not hers.has(cell)) == []
+    game.play(:wait)
+  }
+}
+
+test "the guide shows underlined grass, and says whose it is" {
+  page = guide_pages(App.new(1))[1]
+  expect page.line(2).starts_with("Y   Underlined grass") and page.rows[2][12].style.underline
+  expect guide_words().contains(
+    "Underlined grass is what your cow is choosing from, or if you're on the ground, the cow with the nearest head in a straight line."
+  )
 }
 
 test "on Hazel, her choices are underlined, though Bess's head is as near" {
