@@ -46,6 +46,7 @@ SPEC.md is a brief, so these were decided here.
 - A bird catches all that land on its cell. Birds can wade in the pond.
 - Rivals miss a landing after being driven off or nudged, just as you do. A rival flaps after either, but you're drawn as `\@/` just when a hoof has nudged you in the last minute.
 - You see 4 cells from the ground and 11 from a back. Cattle and the pond show from anywhere, and grass that's out of sight shows as you last saw it. A rival shows where it is only while it's in sight, and a leap if it starts or ends in sight.
+- Only grass that's in sight is underlined. If you're on the ground and two heads are equally near, it's that of the cow with the lower number.
 - A rival that's out of sight leaves a sighting where you last saw it, on the 10 screens after that one. It goes sooner, and for good, once you see that rival or that cell. Only what's on a screen counts as seen, and not what you pass within a minute.
 - A sighting has the rival's small letter and its color, dim on old grass's background, even in the pond. A cow or a landing mark takes its whole cell, while its minutes run on. The news doesn't mention it, and results that show the grasshoppers have none.
 - A rival sees catches within 6 cells, and remembers them for 15 minutes. It comes for a smaller bird, even another rival, that it saw catch 4 more in one spot than it caught itself. The spot is within 4 cells of that bird's latest catch that it saw.

@@ -19,7 +19,7 @@ Each move takes a minute, and nothing happens until you make one.
 | `?` | Show the guide, during a morning |
 | Esc | Quit |
 
-A cow steps ahead, left or right, to the tallest grass. From short to tall, that's `.`, `v`, `Y` and `\|/`, and she leaves it bare, as `_`. Her card below the field counts down to her next step, says if thirst or loneliness will sway her, and lists how many grasshoppers her last steps stirred.
+A cow steps ahead, left or right, to the tallest grass. From short to tall, that's `.`, `v`, `Y` and `\|/`, and she leaves it bare, as `_`. Her card below the field counts down to her next step, says if thirst or loneliness will sway her, and lists how many grasshoppers her last steps stirred. The underlined grass is what one cow is choosing from. That's your own cow while you ride, and on the ground it's the one whose head is nearest to you in a straight line.
 
 Grass counts 1 to 4, and bare ground 0. If she's thirsty, add 1 to a step toward the pond and take 1 off any other, or 8 if she's parched. "Toward the pond" means toward its middle cell. Do the same for the nearest cow, with 1 if she's lonely and 3 if she's lost. She measures from her head, to the pond's middle or another cow's head, in cells across plus cells up or down, and a step is toward one if it makes that less. Of two cows that are equally near, she turns to the next in number after her own. If steps tie, she goes ahead, or else to her left. She never steps into the pond, the fence or another cow, and turns around if all three ways are blocked.
 

@@ -39,6 +39,13 @@ pub table grass_tile(height: Height) -> Run {
   4 => tile(`\|/`, :numbered(156), :rgb(28, 138, 34))
 }
 
+pub fn choice_tile(grass: Run) -> Run {
+  Run {
+    ..grass,
+    style: Style { ..grass.style, color: :numbered(231), bold: true, underline: true },
+  }
+}
+
 // A cow's face is on the side that she's heading for.
 table face(heading: Heading) -> Str {
   :north => `\"/`
@@ -121,9 +128,7 @@ fn ground_tile(morning: Morning, outlook: Outlook, cell: Cell) -> Run {
 fn draw_choices(edit frame: Frame, morning: Morning, outlook: Outlook, cow: Cow) {
   for step in cow.steps() {
     if not outlook.sees(step.cell) or morning.pasture.is_water(step.cell) { continue }
-    var grass = ground_tile(morning, outlook, step.cell)
-    grass.style = Style { ..grass.style, color: :numbered(231), bold: true, underline: true }
-    put(edit frame, step.cell, grass)
+    put(edit frame, step.cell, choice_tile(ground_tile(morning, outlook, step.cell)))
   }
 }
 
@@ -155,8 +160,12 @@ pub fn draw_without_landings(edit frame: Frame, morning: Morning, outlook: Outlo
     put(edit frame, seen.cell, sighting_tile(bird, seen.pose))
   }
 
-  nearest = morning.herd.nearest_to(morning.cell_of(:you))
-  draw_choices(edit frame, morning, outlook, morning.herd.cows[nearest])
+  watched = match morning.flock.egret(:you).perch {
+    :riding(id) => id
+    :ground(cell) => morning.herd.nearest_to(cell)
+  }
+
+  draw_choices(edit frame, morning, outlook, morning.herd.cows[watched])
   for id, cow in morning.herd.cows {
     put(edit frame, cow.back, back_tile(id, cow.heading))
     put(edit frame, cow.head, head_tile(id, cow.heading, cow.steps_in == 1))

@@ -70,6 +70,11 @@ pub fn guide() {
 pub fn cow_guide() {
   ui.label("WORKING OUT A COW'S STEP", style: bold)
   ui.label("At her last dot she takes the step that counts most, by its grass and her card.")
+  entry(
+    [field.choice_tile(field.grass_tile(3))],
+    "Underlined grass is what your cow is choosing from, or if you're",
+  )
+  entry([], "on the ground, the cow with the nearest head in a straight line.")
   entry(faces(:north, :south), "This cow faces up, and this one down.")
   entry(faces(:west, :east), "This cow faces left, and this one right.")
   entry([field.grass_tile(0)], "Bare ground counts 0. A tie goes ahead, or else to her own left.")
