@@ -48,7 +48,7 @@ test "the three cells that the nearest cow may step on are underlined" {
 }
 
 // A tile as it reaches a terminal that has only these colors.
-fn as_sent(tile: Run, palette: ColorSupport) -> Run {
+pub fn as_sent(tile: Run, palette: ColorSupport) -> Run {
   var terminal = tui.Pane.new(columns, 1, 0)
   _ = terminal.push(tui.format_runs([tile], palette).bytes)
   Run { text: tile.text, style: terminal.row(0).first()?.style else Style {} }

@@ -4,6 +4,7 @@ import extra/term_ui as ui
 import extra/tui { Style }
 import ./app { App }
 import ./balance
+import ./field
 import ./flock { Bird }
 import ./grid { Cell, Heading }
 import ./herd
@@ -226,6 +227,36 @@ test "a cow's dots count down to her step, and her head is red just for the last
       if moves { _ = due.swap_remove(id) } else { due[id] = dots - 1 }
     }
   })
+}
+
+fn is_red_in_16_colors(color: tui.Color) -> Bool {
+  sent = field.as_sent(tui.Run { text: " ", style: Style { background: color } }, :ansi16)
+  sent.style.background is :red | :numbered(1) | :numbered(9)
+}
+
+// The column and row of each character that has a red or bright red background with 16 colors.
+fn Screen.red_spots(self) -> Set<(Int, Int)> {
+  var backgrounds = List<tui.Color>(), spots = Set<(Int, Int)>()
+  for spot in @rows.flat_map(row => row) { backgrounds.push_unique(spot.style.background) }
+  reds = backgrounds.filter(color => is_red_in_16_colors(color))
+  for row, line in @rows {
+    for column, spot in line {
+      if reds.has(spot.style.background) { spots.add((column, row)) }
+    }
+  }
+
+  spots
+}
+
+fn head_spots(cows: [herd.Cow]) -> Set<(Int, Int)> {
+  Set.of(cows.flat_map(cow => List.filled_by(3, i => (1 + 3 * cow.head.x + i, 1 + cow.head.y))))
+}
+
+test "with 16 colors, only the heads of Dot, Fern and Hazel are red before they step" {
+  game = after_keys(65, "2")
+  screen = Screen.of(game)
+  expect screen.clock() == "6:01" and screen.red_spots() == head_spots(game.morning.herd.cows[2..])
+  expect Screen.of(typed(game, "s")).red_spots().is_empty()
 }
 
 fn measure(from: Cell, to: Cell) -> Int { (to.x - from.x).abs() + (to.y - from.y).abs() }
