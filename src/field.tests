@@ -125,3 +125,13 @@ test "a guard has a background that nothing else has, whatever the colors" {
   alike = others.filter(other => as_sent(other, palette).style.background == guard.background)
   expect guard.color != guard.background and alike.map(other => other.text) == []
 }
+
+test "no coat has the background of a step's warning or of the ground, whatever the colors" {
+  palette = each(ColorSupport.ansi16, ColorSupport.ansi256, ColorSupport.true_color)
+  coat = as_sent(back_tile(each(0..herd.size), :east), palette).style.background
+  var others: List<Run> = [unseen, water, head_tile(0, :east, true)]
+  for height in 0..=4 { others.push(grass_tile(height)) }
+
+  alike = others.filter(other => as_sent(other, palette).style.background == coat)
+  expect alike.map(other => other.text) == []
+}

@@ -252,6 +252,23 @@ fn head_spots(cows: [herd.Cow]) -> Set<(Int, Int)> {
   Set.of(cows.flat_map(cow => List.filled_by(3, i => (1 + 3 * cow.head.x + i, 1 + cow.head.y))))
 }
 
+test "with 16 colors, nothing is ever red but the head of a cow that's about to step" (seed: u32) {
+  set_time_limit(120s)
+  each_minute(seed, (screen, app, next) => {
+    stepping = app.morning.herd.cows.filter(cow => cow.steps_in == 1)
+
+    // A landing mark takes the first column of a head.
+    heads =
+      head_spots(stepping).filter(((column, row)) => screen.rows[row][column].char is not '*' | '+')
+    expect screen.red_spots() == heads
+    if next.morning.is_over() { expect Screen.of(next).red_spots().is_empty() }
+  })
+}
+
+test "with 16 colors, no cow's card is red" {
+  expect not is_red_in_16_colors(Screen.of(App.new(1)).rows[19][16 * each(0..5)].style.color)
+}
+
 test "with 16 colors, only the heads of Dot, Fern and Hazel are red before they step" {
   game = after_keys(65, "2")
   screen = Screen.of(game)
