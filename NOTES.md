@@ -40,6 +40,7 @@ SPEC.md is a brief, so these were decided here.
 - A cow is thirsty 70 minutes after drinking, and parched after 100. Either way, she stops for 6 minutes to drink once she reaches the shore. Other cows can be in her way for a long time.
 - She's lonely at 6 cells from the nearest cow, and lost at 10, measured as README.md says. In a tie between companions, the next in number after 5 is 1.
 - She grazes a cell bare, and stays 2 minutes on bare ground, 3 on short grass and 4 on tall. A parched cow stays only 2. One that's boxed in turns around, which takes 2 minutes, and stirs nothing.
+- Only the head of a cow that's about to step has a red background. Even with 16 colors, no coat is red or bright red.
 - Her card lists her last four counts, oldest first, with `?` for a step that was out of sight. It leaves out the word `stirs` if the row would be over 15 columns.
 - Grass doesn't grow back within a morning, and grasshoppers don't breed. Most start in a few patches that have nothing to do with the grass. On a pasture's first morning, at least 100 start where a cow will step in time for them to land.
 - A leap ends 1 to 3 cells beyond the hoof and up to 1 to the side, at random. The longest take two minutes. If that's all fence or water, it ends 1 or 2 cells to the side.

@@ -88,7 +88,7 @@ These hold for every seed and every run of moves. They're about the game's rules
 - The screen. At each minute of several whole mornings, tests compare every cell and every card with the pasture, so a hidden grasshopper or an unseen rival that showed would be noticed. They also foretell cows' steps from the screen alone, by rules that they look for in the guide, and try cards with counts of every length up to three digits.
 - That sightings are drawn, dim and in the right pose, under cows and landing marks, and in just the results that don't show the grasshoppers. Tests work them out afresh from the last 10 minutes, at each minute of those mornings.
 - That guards are drawn and counted down, and that a rival that wants your place gives a warning. At each minute of 20 mornings, tests try every move, and check that any that gets you driven off with no warning ends beside a guard's tile. They also check that the screen is the same whether or not unseen rivals are guarding.
-- That no two tiles look alike without color, and that none is lost in its background with only 16 colors.
+- That no two tiles look alike without color, and that with only 16 colors none is lost in its background, and only the head of a cow that's about to step has a red one.
 - The keys, the messages, the guide and the results. That includes that a refused move keeps its warning, and that the results between a week's mornings are the same whatever is left in the grass or the air.
 - Saving. A week that's picked up is compared with the one that was saved, down to its dice and its sightings. Files that earlier versions saved are opened too. A simulated machine kills the program, cuts the power and fails the disk during saves, and a script plays a whole week on the built program, killing it each morning.
 - That a flight leads to the next seed's pasture as it starts, that staying passes just one night, and that you remember no grass or stirs after a night.

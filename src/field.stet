@@ -13,8 +13,15 @@ const cell_columns = 3
 // There's a column of fence on each side.
 pub const columns = grid.width * cell_columns + 2
 
-// The color of each cow's coat.
-pub const coats: [u8; herd.size] = [180, 173, 223, 138, 179]
+// The color of each cow's coat. With 16 colors these are bright yellow or white, where warmer
+// shades would turn red, which warns of a step.
+pub const coats: [Color; herd.size] = [
+  :rgb(215, 180, 135),
+  :rgb(212, 150, 80),
+  :rgb(255, 220, 175),
+  :rgb(164, 142, 142),
+  :numbered(179),
+]
 
 const ink = Color.numbered(16)
 const yellow = Color.numbered(226)
@@ -62,7 +69,7 @@ pub fn back_tile(id: herd.Id, heading: Heading) -> Run {
     :north | :south => "({id + 1})"
   }
 
-  tile(text, ink, :numbered(coats[id]))
+  tile(text, ink, coats[id])
 }
 
 pub fn head_tile(id: herd.Id, heading: Heading, is_about_to_step: Bool) -> Run {
@@ -70,7 +77,7 @@ pub fn head_tile(id: herd.Id, heading: Heading, is_about_to_step: Bool) -> Run {
     return tile(face(heading), :numbered(231), :numbered(124), bold: true)
   }
 
-  tile(face(heading), ink, :numbered(coats[id]), bold: true)
+  tile(face(heading), ink, coats[id], bold: true)
 }
 
 table plumage(bird: Bird) -> Color {

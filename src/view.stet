@@ -194,7 +194,7 @@ fn cow_card(app: App, id: herd.Id) {
   cow = app.morning.herd.cows[id]
   thirst = if cow.is_drinking { "drinks" } else { cow.thirst().word }
   moods = [thirst, app.morning.herd.company(id).word].filter(word => not word.is_empty())
-  style = Style { color: :numbered(field.coats[id]), bold: cow.steps_in == 1 }
+  style = Style { color: field.coats[id], bold: cow.steps_in == 1 }
   ui.column(width: :fixed(card_columns), () => {
     ui.label("{id + 1} {names[id]} {"•".repeat(cow.steps_in)}", style: style)
     ui.label(if moods.is_empty() { "grazing" } else { moods.join(" ") }, style: faint)
