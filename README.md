@@ -69,6 +69,7 @@ These hold for every seed and every run of moves. They're about the game's rules
 **Your moves and your sight**
 - A move takes a minute, and one that's refused changes nothing in the pasture. You can wait at any time until nine o'clock.
 - Until then, a step on the ground is refused only by the fence or an animal, and a ride only if the cow is out of sight.
+- You end a minute flustered just when a hoof has nudged you in it, and your pose is flapping just then. That the pose is drawn as `\@/` is only tested.
 - You see 4 cells from the ground and 11 from a back. After each move, you know the grass in sight as it is, and the rest as you knew it before. You see just the leaps that start or end in sight.
 - The guard that's chosen for the news is the nearest in sight, or in a tie the smallest. There's one just when a guard is in sight.
 - A rival leaves a sighting just when it goes out of sight along with the cell where you last saw it. The sighting is on that cell, and never moves or changes.
@@ -86,6 +87,7 @@ These hold for every seed and every run of moves. They're about the game's rules
 
 ## What's only tested
 - The screen. At each minute of several whole mornings, tests compare every cell and every card with the pasture, so a hidden grasshopper or an unseen rival that showed would be noticed. They also foretell cows' steps from the screen alone, by rules that they look for in the guide, and try cards with counts of every length up to three digits.
+- Whose grass is underlined, and that you miss a landing just when the screen and the guide say so. At each minute of 10 mornings, tests try every move that ends on a `*`.
 - That sightings are drawn, dim and in the right pose, under cows and landing marks, and in just the results that don't show the grasshoppers. Tests work them out afresh from the last 10 minutes, at each minute of those mornings.
 - That guards are drawn and counted down, and that a rival that wants your place gives a warning. At each minute of 20 mornings, tests try every move, and check that any that gets you driven off with no warning ends beside a guard's tile. They also check that the screen is the same whether or not unseen rivals are guarding.
 - That no two tiles look alike without color, and that with only 16 colors none is lost in its background, and only the head of a cow that's about to step has a red one.

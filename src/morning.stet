@@ -274,6 +274,11 @@ pub fn Morning.play(edit self, move: Move) {
       or was_underfoot((old @flock).egret(:you), old @herd, @herd)
   }
 
+  // The player ends a minute flustered just when a hoof has nudged them in it.
+  claim if succeeds {
+    @flock.egret(:you).is_flustered == @events.any(event => event is :nearly_trodden(:you, _))
+  }
+
   // A catch that's reported really happened.
   claim if succeeds {
     every event in @events {
@@ -411,6 +416,10 @@ fn Morning.move_cows(edit self) {
 
   claim @flock.egret(:you) == (old @flock).egret(:you)
     or @events.any(event => event is :nearly_trodden(:you, _))
+  claim if @events.any(event => event is :nearly_trodden(:you, _)) {
+    @flock.egret(:you).is_flustered or (old @events).any(event => event is :nearly_trodden(:you, _))
+  }
+
   claim every event in old @events { @events.has(event) }
 
   // Only a hoof moves a grasshopper, even one that has just landed.
