@@ -88,8 +88,8 @@ pub fn cow_guide() {
     "any other. Parched does the same with {Thirst.parched.pull}. Toward the pond means",
     "toward its middle cell.",
     "Lonely does the same with {Company.lonely.pull}, and lost with {Company.lost.pull}, toward the nearest",
-    "cow, or in a tie the next in number after her own.",
-    "After 5 comes 1.",
+    "cow. Of those that are equally near, she goes by the next in",
+    "number after her own. After 5 comes 1.",
     "",
     "She measures from her head, to the pond's middle or another",
     "cow's head, in cells across plus cells up or down. A step toward",

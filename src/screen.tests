@@ -393,8 +393,8 @@ const step_rules: List<Text> = [
   "Thirsty adds 1 to a step toward the pond, and takes as much off any other.",
   "Parched does the same with 8.",
   "Toward the pond means toward its middle cell.",
-  "Lonely does the same with 1, and lost with 3, toward the nearest cow,",
-  "or in a tie the next in number after her own. After 5 comes 1.",
+  "Lonely does the same with 1, and lost with 3, toward the nearest cow.",
+  "Of those that are equally near, she goes by the next in number after her own. After 5 comes 1.",
   "She measures from her head, to the pond's middle or another cow's head,",
   "in cells across plus cells up or down. A step toward it makes that less.",
   "Cows step in the order of their numbers",
