@@ -174,6 +174,19 @@ test "a save that fails stops the game, and leaves the file as it was" with scen
   })
 }
 
+test "a save replaces whatever has been put in the file while the week is open" with scenarios {
+  scenarios.run(main.main, autostart: false, () => {
+    game = start_week(14)
+    press(game, "q", "6:01")
+    write_file("week", "hello")
+    press(game, "q", "6:02")
+    before = screen(game)
+    game.type_text("\x1b")
+    expect game.wait_for_exit(10s) == 0
+    expect screen(resume_week()) == before
+  })
+}
+
 test "two copies that play one file leave a whole week of one of them" with scenarios {
   scenarios.run(main.main, autostart: false, () => {
     (first, second) = (start_week(14), resume_week())

@@ -1148,3 +1148,57 @@ test "results that show the grasshoppers have no sightings" {
   expect Bird.all.any(bird => game.outlook.sighting_of(bird) is not none)
   expect drawn_sightings(game) == []
 }
+
+test "the fence or a cow refuses a step, which takes no time" {
+  (seed, keys, refused, clock, news) = each(
+    (11, "eeee", "e", "6:04", "The fence is in the way."),
+    (1, "www", "w", "6:03", "A cow is in the way."),
+  )
+  game = after_keys(u32(seed), keys)
+  screen = Screen.of(typed(game, refused))
+  expect Screen.of(game).clock() == clock and (screen.clock(), screen.news()) == (clock, news)
+}
+
+test "on the ground, a tie between two heads underlines the choices of the lower number" {
+  game = after_keys(1, "a")
+  (screen, you) = (Screen.of(game), game.morning.cell_of(:you))
+  [bess, _, _, _, hazel] = game.morning.herd.cows
+  expect offset(you, bess.head) == (-3, -2) and offset(you, hazel.head) == (-3, 2)
+  underlined = grid.cells.filter(cell => screen.style(cell).underline)
+  expect underlined.map(cell => offset(you, cell)) == [(-3, -3), (-4, -2), (-3, -1)]
+}
+
+test "a rival that's been driven off is drawn flapping for one minute" {
+  game = after_keys(135, "2" + "s".repeat(18))
+  expect Screen.of(game).clock() == "6:19" and game.morning.events.has(:driven_off(:pike, :duke))
+  expect tile_from_me(game, 3, 8) == `\P/` and tile_from_me(typed(game, "s"), 2, 7) == "(P>"
+}
+
+test "a guard that's going for my own place may pass me by" {
+  before = after_keys(3559, "qqqqazcdqcdzezdedsqcdsacdzcqxxc3qqaccddx")
+  screen = Screen.of(before)
+  expect (screen.clock(), screen.news()) == ("6:35", "Pike wants your place.")
+  expect tile_from_me(before, 2, -2) == "[P]"
+
+  after = typed(before, "e")
+  expect offset(before.morning.cell_of(:you), after.morning.cell_of(:you)) == (1, -1)
+  expect Screen.of(after).clock() == "6:36" and tile_from_me(after, 1, -2) == "[P]"
+  expect Screen.of(after).news() == "Pike guards for 1 minute."
+}
+
+test "a second guard may drive me back to the cell that I stepped to" {
+  before = after_keys(11815, "qqzaaqswssssssddssdsqqqq")
+  after = typed(before, "a")
+  expect after.morning.events.filter(event => event is :driven_off(:you, _))
+    == [:driven_off(:you, :pike), :driven_off(:you, :duke)]
+  expect after.morning.cell_of(:you) == before.morning.cell_of(:you).next(:west)
+  screen = Screen.of(after)
+  expect screen.clock() == "6:25"
+    and screen.news() == "Duke drives you off! Pike guards for 14 minutes."
+}
+
+test "? does nothing between a week's mornings, and shows the first page in the next" {
+  results = week_after(43, "-")
+  expect Screen.of(typed(results, "?")) == Screen.of(results)
+  expect Screen.of(typed(results, "?t?")).line(0) == "BREAKFAST AMONG THE HOOVES"
+}

@@ -120,6 +120,25 @@ test "no time passes in a window that's too small to show the pasture" (columns:
   expect app.morning.minute == if columns >= 80 and rows >= 24 { 1 } else { 0 }
 }
 
+test "a window that's too small says so, and the morning is as it was once there's room" {
+  var app = App.new(1), session = ui.Session.new((80, 24))
+  _ = type_keys(edit app, "ss")
+  while app.flight_frame is not none { app.advance_flight() }
+  before = session.render((edit provider) => with ui.View = edit provider { show(edit app) })
+
+  session.resize(each((79, 24), (80, 23)))
+  session.send_keys("sss")
+  small = session.render((edit provider) => with ui.View = edit provider { show(edit app) })
+  lines = small.text().trim().lines()
+  expect lines.size == 2
+    and lines.join(" ")
+      == "The pasture needs 80 columns and 24 rows. Enlarge the window, or press Esc to quit."
+
+  session.resize((80, 24))
+  after = session.render((edit provider) => with ui.View = edit provider { show(edit app) })
+  expect after.runs() == before.runs() and after.text().starts_with("6:02")
+}
+
 test "grasshoppers are seen to fly to their marks, and then the screen is still" {
   var app = App.new(1), session = ui.Session.new((80, 24))
   while app.flight_frame is none { app.play(:wait) }
