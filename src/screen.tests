@@ -1,6 +1,5 @@
 // Reads the whole screen as a player would, at each minute of whole mornings. The symbols and
 // numbers here are copied from README.md and NOTES.md, so don't replace them with the game's own.
-import extra/term_ui as ui
 import extra/tui { Style }
 import ./app { App }
 import ./balance
@@ -9,61 +8,15 @@ import ./flock { Bird }
 import ./grid { Cell, Heading }
 import ./herd
 import ./morning
-import ./view
+import ./screen/playing { each_minute, end_of_move, every_move }
+import ./screen/reader {
+  Screen, after_keys, guide_pages, guide_words, offset, tile_from_me, typed, week_after,
+}
 
 const grass: [Str; 5] = [" _ ", " . ", " v ", " Y ", `\|/`]
 const unseen = "   "
 
-data Spot { char: Char, style: Style }
-
-type Screen { rows: List<List<Spot>> }
-
-fn Screen.of(take app: App) -> Screen {
-  while app.flight_frame is not none { app.advance_flight() }
-  var session = ui.Session.new((80, 24))
-  frame = session.render((edit provider) => with ui.View = edit provider { view.show(edit app) })
-  Screen {
-    rows: frame.runs().map(row => row.flat_map(run => run.text.char_list()
-      .map(char => Spot { char, style: run.style }))),
-  }
-}
-
-fn Screen.text_at(self, column: Size, row: Size, size: Size) -> Text {
-  var text = ""
-  for at in column..column + size { text.push_char(@rows[row].get(at)?.char else ' ') }
-  text
-}
-
-fn Screen.tile(self, cell: Cell) -> Text { @text_at(1 + 3 * cell.x, 1 + cell.y, 3) }
-
-fn Screen.style(self, cell: Cell) -> Style { @rows[1 + cell.y][2 + 3 * cell.x].style }
-
 fn Screen.is_red(self, cell: Cell) -> Bool { @style(cell).background == :numbered(124) }
-
-// One of the three lines of a cow's card. Any test that reads one checks that it doesn't touch the
-// next card.
-fn Screen.card(self, id: Size, line: Size) -> Text {
-  text = @text_at(16 * id, 19 + line, 16)
-  expect text.ends_with(" ")
-  text.trim()
-}
-
-// Plays a morning well enough to be raided, with a ride at the end of every half hour. Shows
-// `check` each minute's screen, with the game before and after the next move.
-fn each_minute(seed: u32, minutes_riding: Size = 4, check: fn(Screen, App, App)) {
-  var app = App.new(seed)
-  while not app.morning.is_over() {
-    before = copy app
-    minute = app.morning.minute
-    if minute % 30 >= 30 - minutes_riding {
-      app.play(:ride(app.morning.herd.nearest_to(app.morning.cell_of(:you))))
-    }
-
-    if app.morning.minute == minute { app.play(balance.choose(app, :choose_cows)) }
-    if app.morning.minute == minute { app.play(:wait) }
-    check(Screen.of(before), before, app)
-  }
-}
 
 fn is_in_sight(app: App, cell: Cell) -> Bool {
   is_riding = app.morning.flock.egret(:you).perch is :riding(_)
@@ -428,27 +381,6 @@ fn foretell(screen: Screen, id: Size) -> Cell? {
   open.max_by(((_, count)) => count).map(((cell, _)) => cell) else screen.cows()[id].back
 }
 
-// Each page of the guide, as `?` and then Space show them.
-fn guide_pages(game: App) -> List<Screen> {
-  var pages = List<Screen>(), reading = typed(game, "?")
-  while reading.guide is not none {
-    pages.push(Screen.of(reading))
-    reading = typed(reading, " ")
-  }
-
-  pages
-}
-
-// All that a morning's guide says, without the tiles in its margin.
-fn guide_words() -> Text {
-  lines =
-    guide_pages(App.new(1)).flat_map(page => List.filled_by(24, row => page.text_at(16, row, 64)))
-  lines.join(" ").words().list().join(" ")
-}
-
-// How far right and down the second cell is from the first.
-fn offset(from: Cell, to: Cell) -> (Int, Int) { (to.x - from.x, to.y - from.y) }
-
 test "a parched cow goes by the pond's middle cell, and the guide says so" {
   game = after_keys(405, "qqqsqsqcccxszds2cdz2ssd2weeassx3zxxscx1")
   (screen, dot) = (Screen.of(game), game.morning.herd.cows[2])
@@ -570,26 +502,6 @@ test "on Hazel, her choices are underlined, though Bess's head is as near" {
   expect screen.clock() == "6:06" and game.morning.flock.egret(:you).perch == :riding(4)
   underlined = grid.cells.filter(cell => screen.style(cell).underline)
   expect underlined.map(cell => offset(you, cell)) == [(1, -1), (2, 0), (1, 1)]
-}
-
-fn typed(take game: App, keys: Str) -> App {
-  var session = ui.Session.new((80, 24))
-  session.send_keys(keys)
-  _ = session.render((edit provider) => with ui.View = edit provider { view.show(edit game) })
-  game
-}
-
-// The game once these keys have been typed, with the guide closed.
-fn after_keys(seed: u32, keys: Str) -> App { typed(App.new(seed), keys) }
-
-fn Screen.clock(self) -> Text { @text_at(0, 0, 4) }
-
-fn Screen.news(self) -> Text { @text_at(0, 22, 80).trim() }
-
-// The tile of each rival that's drawn, from the smallest to the biggest.
-fn Screen.rivals(self) -> List<Text> {
-  tiles = grid.cells.map(cell => @tile(cell))
-  ["S", "P", "D"].flat_map(letter => tiles.filter(tile => tile.contains(letter)))
 }
 
 test "a rival is drawn as a guard on the screen where it takes my place, and the next 14" {
@@ -714,24 +626,6 @@ test "with no warning, a refused move shows only its reason, and the guard stays
   app.play(:walk(way))
   screen = Screen.of(app)
   expect screen.news() == "Duke is bigger than you, and won't budge." and screen.tile(duke) == "[D]"
-}
-
-// Where I stand once I've moved, and before any rival has. It's none if I'm on a cow's back.
-fn end_of_move(app: App, move: morning.Move) -> Cell? {
-  var birds = copy app.morning.flock
-  match move {
-    :wait => {}
-    :walk(way) => birds.walk(:you, way, app.morning.herd) catch _ { panic("it was allowed") }
-    :ride(_) => return none
-  }
-
-  if birds.egret(:you).perch is :ground(cell) { cell } else { none }
-}
-
-fn every_move() -> List<morning.Move> {
-  walks: List<morning.Move> = grid.Direction.all.map(way => :walk(way))
-  rides: List<morning.Move> = [:ride(0), :ride(1), :ride(2), :ride(3), :ride(4)]
-  [morning.Move.wait] + walks + rides
 }
 
 // Tries every move from this screen, and returns how many get me driven off with no warning.
@@ -899,16 +793,6 @@ test "morning 1268 has the swarm that's hatched again, since its first is stirre
     == "The field shows where the other 408 of 502 grasshoppers are."
 }
 
-// A week once these keys have been typed, where each dash sits out a morning.
-fn week_after(seed: u32, keys: Str) -> App {
-  typed(App.new_week(seed), keys.replace("-", "s".repeat(180)))
-}
-
-fn Screen.line(self, row: Size) -> Text { @text_at(0, row, 80).trim() }
-
-// The five lines below the field.
-fn Screen.foot(self) -> List<Text> { List.filled_by(5, row => @line(19 + row)) }
-
 fn Screen.has_heading(self, clock: Str, day: Int, reserve: Int) -> Bool {
   @clock() == clock and @line(0).ends_with("  Day {day} of 7  Reserve {reserve}")
 }
@@ -1053,11 +937,6 @@ fn drawn_sightings(game: App) -> List<(Text, Int, Int)> {
   grid.cells
     .map(cell => (screen.tile(cell), cell.x - you.x, cell.y - you.y))
     .filter(((tile, _, _)) => tile.has('s') or tile.has('p') or tile.has('d'))
-}
-
-fn tile_from_me(game: App, right: grid.Offset, down: grid.Offset) -> Text {
-  Screen.of(game)
-    .tile(game.morning.cell_of(:you).shifted(right, down) else panic("it's fenced off"))
 }
 
 fn old_grass(game: App) -> Cell {
