@@ -8,152 +8,16 @@ import ./flock { Bird }
 import ./grid { Cell, Heading }
 import ./herd
 import ./morning
+import ./screen/model {
+  animal_tile, choices, companion, cow_tiles, grass, ground_tile, is_in_sight, measure, sightings,
+  unseen,
+}
 import ./screen/playing { each_minute, end_of_move, every_move }
 import ./screen/reader {
   Screen, after_keys, guide_pages, guide_words, offset, tile_from_me, typed, week_after,
 }
 
-const grass: [Str; 5] = [" _ ", " . ", " v ", " Y ", `\|/`]
-const unseen = "   "
-
 fn Screen.is_red(self, cell: Cell) -> Bool { @style(cell).background == :numbered(124) }
-
-fn is_in_sight(app: App, cell: Cell) -> Bool {
-  is_riding = app.morning.flock.egret(:you).perch is :riding(_)
-  F64(cell.squared_distance(app.morning.cell_of(:you))).sqrt() < if is_riding { 11.5 } else { 4.5 }
-}
-
-table cow_tiles(heading: Heading, number: Int) -> (Str, Text) {
-  :north | _ => (`\"/`, "({number})")
-  :south | _ => (`\o/`, "({number})")
-  :east  | _ => ("}:)", "~{number} ")
-  :west  | _ => ("(:\{", " {number}~")
-}
-
-fn bird_tile(app: App, bird: Bird) -> Text {
-  letter = ["@", "S", "P", "D"][Int(bird)]
-  is_guard = app.morning.rivals.any(rival => rival.bird == bird and rival.guards_for > 0)
-  if is_guard { "[{letter}]" } else { posed(app, bird, letter) }
-}
-
-fn posed(app: App, bird: Bird, letter: Str) -> Text {
-  var tile = "({letter}>"
-  for event in app.morning.events {
-    if event is :caught(caught) and caught.bird == bird { tile = "({letter}<" }
-    was_nudged = event is :nearly_trodden(victim, _) and victim == bird
-    was_driven = event is :driven_off(victim, _) and victim == bird
-    if was_nudged or (was_driven and bird is not :you) { return "\\{letter}/" }
-  }
-
-  tile
-}
-
-fn animal_tile(app: App, cell: Cell) -> Text? {
-  for bird in Bird.all {
-    if app.morning.cell_of(bird) == cell and is_in_sight(app, cell) { return bird_tile(app, bird) }
-  }
-
-  for id, cow in app.morning.herd.cows {
-    if cow.head == cell { return cow_tiles(cow.heading, id + 1).0 }
-    if cow.back == cell { return cow_tiles(cow.heading, id + 1).1 }
-  }
-
-  none
-}
-
-fn ground_tile(app: App, remembered: Map<Cell, Int>, cell: Cell) -> Text {
-  if app.morning.pasture.is_water(cell) {
-    " ~ "
-  } else if remembered.get(cell) is some(height) {
-    grass[height]
-  } else {
-    unseen
-  }
-}
-
-// Works out the sightings afresh from the game at each minute so far, the last of which is now.
-fn sightings(so_far: [App]) -> Map<Cell, Text> {
-  recent = so_far.last_items(11)
-  var tiles = Map<Cell, Text>()
-  for (bird, letter) in [(Bird.sedge, "s"), (Bird.pike, "p"), (Bird.duke, "d")] {
-    last =
-      recent.find_last_where(then => is_in_sight(then, then.morning.cell_of(bird))) else continue
-    cell = recent[last].morning.cell_of(bird)
-    since = recent[last + 1..]
-    if since.is_empty() or since.any(then => is_in_sight(then, cell)) { continue }
-    expect not tiles.has(cell)
-    tiles[cell] = posed(recent[last], bird, letter)
-  }
-
-  tiles
-}
-
-// Goes by what the next move does to each leap in sight, and not by what the leap says of itself.
-fn landing_marks(app: App, next: App) -> Map<Cell, Str> {
-  var landings = Map<Cell, Int>()
-  for i, hopper in app.morning.swarm.hoppers {
-    :leaping(leap) = hopper else continue
-    if not is_in_sight(app, leap.from) and not is_in_sight(app, leap.to) { continue }
-    is_still_up = next.morning.swarm.hoppers[i] is :leaping(later) and later.from == leap.from
-    landings.get_or_insert(leap.to, 0) += if is_still_up { 0 } else { 1 }
-  }
-
-  Map.of_pairs(landings.map((cell, count) => (cell, [" + ", " * ", "* *", "***"][min(count, 3)])))
-}
-
-// Returns the tiles that were drawn.
-fn check_field(seed: u32) -> Set<Text> {
-  var remembered = Map<Cell, Int>(), drawn = Set<Text>(), so_far = List<App>()
-  each_minute(seed, (screen, app, next) => {
-    so_far.push(app)
-    (marks, sighted) = (landing_marks(app, next), sightings(so_far))
-    for cell in grid.cells {
-      if is_in_sight(app, cell) { remembered[cell] = app.morning.pasture.height_at(cell) }
-      expected: Text = match (animal_tile(app, cell), marks.get(cell)) {
-        (some(animal), some(mark)) => "{mark.trim()[..1]}{animal[1..]}"
-        (some(animal), none) => animal
-        (none, some(mark)) => mark
-        (none, none) => sighted.get(cell) else ground_tile(app, remembered, cell)
-      }
-
-      expect (app.morning.minute, cell, screen.tile(cell)) == (app.morning.minute, cell, expected)
-      if sighted.get(cell) == expected { expect screen.style(cell).dim }
-      drawn.add(expected)
-    }
-  })
-
-  drawn
-}
-
-test "every cell shows its grass, its animal or sighting, and what's about to land on it" {
-  set_time_limit(120s)
-  var drawn = Set<Text>()
-  for seed in 0..6 { drawn.add_all(check_field(u32(seed))) }
-
-  // These mornings have to reach the rarer tiles too.
-  expect [
-    " + ",
-    " * ",
-    "* *",
-    "***",
-    "*@>",
-    "+@>",
-    "(@<",
-    `\@/`,
-    "(D<",
-    "[S]",
-    "[P]",
-    "[D]",
-    "*D]",
-    "(s>",
-    "(p>",
-    "(d>",
-    "(d<",
-    `\s/`,
-  ].all(tile => drawn.has(tile))
-}
-
-test "every cell is right in a morning that's drawn at random" (seed: u32) { _ = check_field(seed) }
 
 test "the heading has the time and what I've eaten" {
   var eaten = 0
@@ -229,14 +93,6 @@ test "with 16 colors, only the heads of Dot, Fern and Hazel are red before they 
   expect Screen.of(typed(game, "s")).red_spots().is_empty()
 }
 
-fn measure(from: Cell, to: Cell) -> Int { (to.x - from.x).abs() + (to.y - from.y).abs() }
-
-// The head of the nearest other cow. In a tie, it's the next in number.
-fn companion(cows: [herd.Cow], id: Size) -> Cell {
-  heads = cows.map(cow => cow.head)
-  (heads[id + 1..] + heads[..id]).min_by(head => measure(heads[id], head)) else panic("she's alone")
-}
-
 fn moods(app: App, id: Size) -> Text {
   cow = app.morning.herd.cows[id]
   paces = measure(cow.head, companion(app.morning.herd.cows, id))
@@ -295,12 +151,6 @@ test "Clover's card keeps her newest count when all four are long" {
   if waits == 26 {
     expect screen.line(21).starts_with("stirs 5 4 0 9   12 11 16 18     stirs 6 2 1 0 ")
   }
-}
-
-// The cells ahead of her, to her left and to her right, as far as they're inside the fence.
-fn choices(cow: herd.Cow) -> List<Cell> {
-  (dx, dy) = (cow.head.x - cow.back.x, cow.head.y - cow.back.y)
-  [(dx, dy), (dy, -dx), (-dy, dx)].filter_map(((across, down)) => cow.head.shifted(across, down))
 }
 
 // Each cow as she's drawn, in the order of their numbers. A landing mark may hide a tile's first
@@ -1045,12 +895,6 @@ test "on the ground, a tie between two heads underlines the choices of the lower
   expect offset(you, bess.head) == (-3, -2) and offset(you, hazel.head) == (-3, 2)
   underlined = grid.cells.filter(cell => screen.style(cell).underline)
   expect underlined.map(cell => offset(you, cell)) == [(-3, -3), (-4, -2), (-3, -1)]
-}
-
-test "a rival that's been driven off is drawn flapping for one minute" {
-  game = after_keys(135, "2" + "s".repeat(18))
-  expect Screen.of(game).clock() == "6:19" and game.morning.events.has(:driven_off(:pike, :duke))
-  expect tile_from_me(game, 3, 8) == `\P/` and tile_from_me(typed(game, "s"), 2, 7) == "(P>"
 }
 
 test "a guard that's going for my own place may pass me by" {
