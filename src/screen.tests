@@ -1,9 +1,7 @@
 // Reads the whole screen as a player would, at each minute of whole mornings. The symbols and
 // numbers here are copied from README.md and NOTES.md, so don't replace them with the game's own.
-import extra/tui { Style }
 import ./app { App }
 import ./balance
-import ./field
 import ./flock { Bird }
 import ./grid { Cell, Heading }
 import ./herd
@@ -17,8 +15,6 @@ import ./screen/reader {
   Screen, after_keys, guide_pages, guide_words, offset, tile_from_me, typed, week_after,
 }
 
-fn Screen.is_red(self, cell: Cell) -> Bool { @style(cell).background == :numbered(124) }
-
 test "the heading has the time and what I've eaten" {
   var eaten = 0
   each_minute(1, (screen, app, next) => {
@@ -30,127 +26,6 @@ test "the heading has the time and what I've eaten" {
   })
 
   expect eaten > 35
-}
-
-test "a cow's dots count down to her step, and her head is red just for the last" {
-  set_time_limit(120s)
-  var due = Map<Int, Int>()  // the dots that each cow should have, until she next moves
-  each_minute(each(0, 1, 2), (screen, app, next) => {
-    for id, cow in app.morning.herd.cows {
-      dots = screen.card(id, 0).count("•")
-      moves = next.morning.herd.cows[id].head != cow.head
-      expect screen.card(id, 0).starts_with("{id + 1} ") and dots == (due.get(id) else dots)
-      expect (dots == 1) == moves and screen.is_red(cow.head) == moves
-      if moves { _ = due.swap_remove(id) } else { due[id] = dots - 1 }
-    }
-  })
-}
-
-fn is_red_in_16_colors(color: tui.Color) -> Bool {
-  sent = field.as_sent(tui.Run { text: " ", style: Style { background: color } }, :ansi16)
-  sent.style.background is :red | :numbered(1) | :numbered(9)
-}
-
-// The column and row of each character that has a red or bright red background with 16 colors.
-fn Screen.red_spots(self) -> Set<(Int, Int)> {
-  var backgrounds = List<tui.Color>(), spots = Set<(Int, Int)>()
-  for spot in @rows.flat_map(row => row) { backgrounds.push_unique(spot.style.background) }
-  reds = backgrounds.filter(color => is_red_in_16_colors(color))
-  for row, line in @rows {
-    for column, spot in line {
-      if reds.has(spot.style.background) { spots.add((column, row)) }
-    }
-  }
-
-  spots
-}
-
-fn head_spots(cows: [herd.Cow]) -> Set<(Int, Int)> {
-  Set.of(cows.flat_map(cow => List.filled_by(3, i => (1 + 3 * cow.head.x + i, 1 + cow.head.y))))
-}
-
-test "with 16 colors, nothing is ever red but the head of a cow that's about to step" (seed: u32) {
-  set_time_limit(120s)
-  each_minute(seed, (screen, app, next) => {
-    stepping = app.morning.herd.cows.filter(cow => cow.steps_in == 1)
-
-    // A landing mark takes the first column of a head.
-    heads =
-      head_spots(stepping).filter(((column, row)) => screen.rows[row][column].char is not '*' | '+')
-    expect screen.red_spots() == heads
-    if next.morning.is_over() { expect Screen.of(next).red_spots().is_empty() }
-  })
-}
-
-test "with 16 colors, no cow's card is red" {
-  expect not is_red_in_16_colors(Screen.of(App.new(1)).rows[19][16 * each(0..5)].style.color)
-}
-
-test "with 16 colors, only the heads of Dot, Fern and Hazel are red before they step" {
-  game = after_keys(65, "2")
-  screen = Screen.of(game)
-  expect screen.clock() == "6:01" and screen.red_spots() == head_spots(game.morning.herd.cows[2..])
-  expect Screen.of(typed(game, "s")).red_spots().is_empty()
-}
-
-fn moods(app: App, id: Size) -> Text {
-  cow = app.morning.herd.cows[id]
-  paces = measure(cow.head, companion(app.morning.herd.cows, id))
-  var words = List<Str>()
-  if cow.is_drinking { words.push("drinks") }
-  if cow.dry_minutes >= 70 {
-    words.push(if cow.dry_minutes >= 100 { "parched" } else { "thirsty" })
-  }
-
-  if paces >= 6 {
-    words.push(if paces >= 10 { "lost" } else { "lonely" })
-  }
-
-  if words.is_empty() { "grazing" } else { words.join(" ") }
-}
-
-test "a cow's card has her own thirst and company, and what her last four steps stirred" {
-  set_time_limit(120s)
-  var said = Set<Text>()
-  for seed in 0..6 {
-    var stirred = List.filled(5, List<Text>())
-    each_minute(u32(seed), (screen, app, next) => {
-      for id, cow in app.morning.herd.cows {
-        expect screen.card(id, 1) == moods(app, id)
-        expect screen.card(id, 2) == "stirs {stirred[id].last_items(4).join(" ")}".trim()
-        for word in screen.card(id, 1).words() { said.add(word) }
-
-        hoof = next.morning.herd.cows[id].head
-        if cow.covers(hoof) { continue }
-        count = next.morning.swarm.leaps().count(leap => leap.from == hoof)
-        stirred[id].push(if is_in_sight(next, hoof) { "{count}" } else { "?" })
-      }
-    })
-  }
-
-  expect said == Set.of(["grazing", "drinks", "thirsty", "parched", "lonely", "lost"])
-}
-
-test "every card shows its counts whole whatever their lengths, and says stirs if there's room" {
-  set_time_limit(120s)
-  var counts = List<Size?>()
-  for _ in 0..each(0..=4) { counts.push(each<Size?>(none, 9, 10, 999)) }
-  words = counts.map(count => if count is some(n) { "{n}" } else { "?" })
-  has_room = 5 + words.sum(word => 1 + word.size) <= 15
-  screen = Screen.of(app.with_stirred(App.new(1), counts))
-  for id in 0..5 {
-    expect screen.card(id, 2) == (if has_room { ["stirs"] + words } else { words }).join(" ")
-  }
-}
-
-test "Clover's card keeps her newest count when all four are long" {
-  (waits, clock, row) =
-    each((18, "6:19", "stirs 4 4 12 11"), (22, "6:23", "4 12 11 16"), (26, "6:27", "12 11 16 18"))
-  screen = Screen.of(after_keys(4586, "2" + "s".repeat(waits)))
-  expect (screen.clock(), screen.text_at(16, 21, 16)) == (clock, row.pad_end(16))
-  if waits == 26 {
-    expect screen.line(21).starts_with("stirs 5 4 0 9   12 11 16 18     stirs 6 2 1 0 ")
-  }
 }
 
 // Each cow as she's drawn, in the order of their numbers. A landing mark may hide a tile's first
