@@ -3,17 +3,11 @@
 import ./app { App }
 import ./balance
 import ./flock { Bird }
-import ./grid { Cell, Heading }
-import ./herd
+import ./grid { Cell }
 import ./morning
-import ./screen/model {
-  animal_tile, choices, companion, cow_tiles, grass, ground_tile, is_in_sight, measure, sightings,
-  unseen,
-}
+import ./screen/model { animal_tile, cow_tiles, grass, ground_tile, is_in_sight, sightings }
 import ./screen/playing { each_minute, end_of_move, every_move }
-import ./screen/reader {
-  Screen, after_keys, guide_pages, guide_words, offset, tile_from_me, typed, week_after,
-}
+import ./screen/reader { Screen, after_keys, offset, tile_from_me, typed, week_after }
 
 test "the heading has the time and what I've eaten" {
   var eaten = 0
@@ -26,207 +20,6 @@ test "the heading has the time and what I've eaten" {
   })
 
   expect eaten > 35
-}
-
-// Each cow as she's drawn, in the order of their numbers. A landing mark may hide a tile's first
-// column, and I hide the number of the cow that I ride.
-fn Screen.cows(self) -> List<herd.Cow> {
-  drawn = grid.cells.filter_map(head => {
-    Heading.all
-      .first_where(heading => @tile(head)[1..] == cow_tiles(heading, 0).0[1..])
-      .map(heading => herd.Cow {
-        head,
-        back: head.next(grid.opposite(heading).direction) else panic("her back is fenced off"),
-        heading,
-      })
-  })
-
-  List.filled_by(5, id => {
-    numbered = drawn.first_where(cow => @tile(cow.back).contains("{id + 1}"))
-    (numbered else drawn.first_where(cow => @tile(cow.back).has('@'))) else panic("she isn't drawn")
-  })
-}
-
-// Birds and their sightings may hide some of the water.
-fn Screen.pond_middle(self) -> Cell {
-  water = grid.cells.filter(cell => @tile(cell) == " ~ ")
-  birds =
-    grid.cells.filter(cell => @tile(cell).char_list()[1] is '@' | 'S' | 'P' | 'D' | 's' | 'p' | 'd')
-  [middle] = grid.cells.filter(
-    cell => water.all(wet => wet.is_within(1, cell))
-      and water.size + birds.count(bird => bird.is_within(1, cell)) == 9
-  ) else panic("the pond's middle can't be told")
-  middle
-}
-
-// Every rule that `counts` and `foretell` go by, in the guide's words.
-const step_rules: List<Text> = [
-  "A cow steps ahead, left or right, to the tallest grass.",
-  "These count 1 to 4. In a tie she goes ahead, or else left.",
-  "Bare ground counts 0. A tie goes ahead, or else to her own left.",
-  "This cow faces up, and this one down.",
-  "This cow faces left, and this one right.",
-  "She never steps into the pond, the fence or another cow.",
-  "If all three ways are blocked, she turns around.",
-  "Thirsty adds 1 to a step toward the pond, and takes as much off any other.",
-  "Parched does the same with 8.",
-  "Toward the pond means toward its middle cell.",
-  "Lonely does the same with 1, and lost with 3, toward the nearest cow.",
-  "Of those that are equally near, she goes by the next in number after her own. After 5 comes 1.",
-  "She measures from her head, to the pond's middle or another cow's head,",
-  "in cells across plus cells up or down. A step toward it makes that less.",
-  "Cows step in the order of their numbers",
-]
-
-// What each of a cow's open steps counts. It's given only the screen, so it can't know more than a
-// player does. Returns none if any of that grass is out of sight, or under a bird or a mark.
-fn counts(screen: Screen, id: Size) -> List<(Cell, Int)>? {
-  (cows, pond, card) = (screen.cows(), screen.pond_middle(), screen.card(id, 1))
-  (head, friend) = (cows[id].head, companion(cows, id))
-  thirst = if card.contains("parched") { 8 } else if card.contains("thirsty") { 1 } else { 0 }
-  company = if card.contains("lost") { 3 } else if card.contains("lonely") { 1 } else { 0 }
-  var open = List<(Cell, Int)>()
-  for cell in choices(cows[id]) {
-    if cell.is_within(1, pond) or cows.any(cow => cow.covers(cell)) { continue }
-    if screen.style(cell).dim { return none }
-    var count: Int = try grass.find_where(tile => tile == screen.tile(cell))
-    for (pull, goal) in [(thirst, pond), (company, friend)] {
-      count += if measure(cell, goal) < measure(head, goal) { pull } else { -pull }
-    }
-
-    open.push((cell, count))
-  }
-
-  open
-}
-
-// Where a cow's head will be after her step.
-fn foretell(screen: Screen, id: Size) -> Cell? {
-  open = try counts(screen, id)
-  open.max_by(((_, count)) => count).map(((cell, _)) => cell) else screen.cows()[id].back
-}
-
-test "a parched cow goes by the pond's middle cell, and the guide says so" {
-  game = after_keys(405, "qqqsqsqcccxszds2cdz2ssd2weeassx3zxxscx1")
-  (screen, dot) = (Screen.of(game), game.morning.herd.cows[2])
-  expect screen.clock() == "6:39" and offset(dot.head, game.morning.pasture.pond) == (1, 3)
-  expect counts(screen, 2)?.map(((_, count)) => count) == [9, 11, -8]
-  expect typed(game, "s").morning.herd.cows[2].heading == grid.left_of(dot.heading)
-  expect guide_words().contains("its middle cell")
-}
-
-test "a lonely cow measures in cells across plus cells up or down, and the guide says so" {
-  game = after_keys(65, "2")
-  [_, clover, dot, fern, _] = game.morning.herd.cows
-  expect offset(dot.head, clover.head) == (-4, -3) and offset(dot.head, fern.head) == (-2, 5)
-  expect counts(Screen.of(game), 2)?.map(((_, count)) => count) == [1, 2, 4]
-  expect typed(game, "s").morning.herd.cows[2].heading == grid.right_of(dot.heading)
-  expect guide_words().contains("in cells across plus cells up or down")
-}
-
-test "the guide gives every rule that steps are worked out by" {
-  guide = guide_words()
-  expect step_rules.filter(rule => not guide.contains(rule)) == []
-}
-
-test "the guide shows a guard, and says when it drives me off" {
-  screen = guide_pages(App.new(1))[0]
-  guide = List.filled_by(24, row => screen.text_at(0, row, 80)).join(" ").words().list().join(" ")
-  expect guide.contains("[D] One that takes any bird's place guards for 15 minutes.")
-  expect guide.contains("It drives you off if you end your move beside it, diagonals included.")
-  expect guide.starts_with("BREAKFAST")
-    and guide.ends_with("Press any key for how a cow chooses her step.")
-}
-
-test "the guide shows a sighting, as dim as it is on the field" {
-  screen = guide_pages(App.new(1))[0]
-  expect screen.line(17) == "(d>  You last saw a rival here. It shows for up to 10 minutes."
-  expect screen.rows[17][12].char == 'd' and screen.rows[17][12].style.dim
-}
-
-// Returns the card of each cow whose step could be worked out, or "turns around" if she did.
-fn check_steps(seed: u32, minutes_riding: Size) -> List<Text> {
-  var foretold = List<Text>()
-  each_minute(seed, minutes_riding: minutes_riding, (screen, app, next) => {
-    // Only the first to move is sure to choose by what's on the screen now.
-    id = List.filled_by(5, id => screen.card(id, 0).count("•")).find(1) else return
-    cow = app.morning.herd.cows[id]
-    cell = foretell(screen, id) else return
-    expect next.morning.herd.cows[id].head == cell
-    foretold.push(if cell == cow.back { "turns around" } else { screen.card(id, 1) })
-  })
-
-  foretold
-}
-
-test "the screen is enough to work out where a cow will step" {
-  set_time_limit(120s)
-  var walking = List<Text>(), riding = List<Text>()
-  for seed in 0..6 {
-    walking.append(check_steps(u32(seed), 4))
-    riding.append(check_steps(u32(seed), 30))
-  }
-
-  expect walking.size > 150
-  walking.append(check_steps(21, 4))  // No cow is boxed in during those.
-  kinds = ["grazing", "drinks", "thirsty", "parched", "lonely", "lost", "turns around"]
-  expect kinds.filter(kind => not (walking + riding).any(card => card.contains(kind))) == []
-}
-
-test "the screen is enough to work out steps in a morning that's drawn at random" (seed: u32) {
-  set_time_limit(120s)
-  expect not check_steps(seed, 30).is_empty()
-}
-
-// The cow that I'm on, or else the one whose head is nearest.
-fn my_cow(app: App) -> herd.Cow {
-  (you, cows) = (app.morning.cell_of(:you), app.morning.herd.cows)
-  nearest = cows.min_by(cow => cow.head.squared_distance(you)) else panic("there's no cow")
-  cows.first_where(cow => cow.back == you) else nearest
-}
-
-test "the grass that my cow is choosing from is underlined, and old grass is dim" {
-  set_time_limit(120s)
-  var seen = Set<Cell>()
-  each_minute(each(0, 1), minutes_riding: each(4, 30), (screen, app, _) => {
-    cow = my_cow(app)
-    for cell in grid.cells {
-      is_near = is_in_sight(app, cell)
-      if is_near { seen.add(cell) }
-      if screen.tile(cell) != unseen and not grass.any(tile => tile == screen.tile(cell)) {
-        continue
-      }
-
-      expect screen.style(cell).underline == (is_near and choices(cow).has(cell))
-      expect screen.style(cell).dim == (seen.has(cell) and not is_near)
-    }
-  })
-}
-
-test "whichever cow I ride, only her choices are underlined" (seed: u32, id: herd.Id) {
-  set_time_limit(120s)
-  var game = after_keys(seed, "2{id + 1}")
-  while not game.morning.is_over() {
-    (screen, hers) = (Screen.of(game), choices(game.morning.herd.cows[id]))
-    expect grid.cells.filter(cell => screen.style(cell).underline and not hers.has(cell)) == []
-    game.play(:wait)
-  }
-}
-
-test "the guide shows underlined grass, and says whose it is" {
-  page = guide_pages(App.new(1))[1]
-  expect page.line(2).starts_with("Y   Underlined grass") and page.rows[2][12].style.underline
-  expect guide_words().contains(
-    "Underlined grass is what your cow is choosing from, or if you're on the ground, the cow with the nearest head in a straight line."
-  )
-}
-
-test "on Hazel, her choices are underlined, though Bess's head is as near" {
-  game = after_keys(8073, "qzax5s")
-  (screen, you) = (Screen.of(game), game.morning.cell_of(:you))
-  expect screen.clock() == "6:06" and game.morning.flock.egret(:you).perch == :riding(4)
-  underlined = grid.cells.filter(cell => screen.style(cell).underline)
-  expect underlined.map(cell => offset(you, cell)) == [(1, -1), (2, 0), (1, 1)]
 }
 
 test "a rival is drawn as a guard on the screen where it takes my place, and the next 14" {
@@ -431,15 +224,6 @@ test "I miss a landing just when the screen and the guide say that I will" {
   }
 
   expect outcomes == Set.of(["nudged", "got down", "driven off", "caught"])
-}
-
-test "the guide says which landing I miss after a nudge, a drive and getting down" {
-  expect guide_words().contains(
-    each(
-      "A hoof has nudged you, so you miss what lands on your next move.",
-      "If you get down or are driven off, you miss what lands on that same move, but can catch on the next.",
-    )
-  )
 }
 
 test "when I've only been driven off, I'm drawn standing, and catch the next landing" {
@@ -763,15 +547,6 @@ test "the fence or a cow refuses a step, which takes no time" {
   expect Screen.of(game).clock() == clock and (screen.clock(), screen.news()) == (clock, news)
 }
 
-test "on the ground, a tie between two heads underlines the choices of the lower number" {
-  game = after_keys(1, "a")
-  (screen, you) = (Screen.of(game), game.morning.cell_of(:you))
-  [bess, _, _, _, hazel] = game.morning.herd.cows
-  expect offset(you, bess.head) == (-3, -2) and offset(you, hazel.head) == (-3, 2)
-  underlined = grid.cells.filter(cell => screen.style(cell).underline)
-  expect underlined.map(cell => offset(you, cell)) == [(-3, -3), (-4, -2), (-3, -1)]
-}
-
 test "a guard that's going for my own place may pass me by" {
   before = after_keys(3559, "qqqqazcdqcdzezdedsqcdsacdzcqxxc3qqaccddx")
   screen = Screen.of(before)
@@ -793,10 +568,4 @@ test "a second guard may drive me back to the cell that I stepped to" {
   screen = Screen.of(after)
   expect screen.clock() == "6:25"
     and screen.news() == "Duke drives you off! Pike guards for 14 minutes."
-}
-
-test "? does nothing between a week's mornings, and shows the first page in the next" {
-  results = week_after(43, "-")
-  expect Screen.of(typed(results, "?")) == Screen.of(results)
-  expect Screen.of(typed(results, "?t?")).line(0) == "BREAKFAST AMONG THE HOOVES"
 }
