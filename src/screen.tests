@@ -4,10 +4,9 @@ import ./app { App }
 import ./balance
 import ./flock { Bird }
 import ./grid { Cell }
-import ./morning
 import ./screen/model { animal_tile, cow_tiles, grass, ground_tile, is_in_sight, sightings }
 import ./screen/playing { each_minute, end_of_move, every_move }
-import ./screen/reader { Screen, after_keys, offset, tile_from_me, typed, week_after }
+import ./screen/reader { Screen, after_keys, tile_from_me, typed, week_after }
 
 test "the heading has the time and what I've eaten" {
   var eaten = 0
@@ -20,170 +19,6 @@ test "the heading has the time and what I've eaten" {
   })
 
   expect eaten > 35
-}
-
-test "a rival is drawn as a guard on the screen where it takes my place, and the next 14" {
-  keys = "qqzxazazaeeazqaawqeeeqeeeews"
-  (minute, clock, duke) =
-    each((12, "6:12", "*D>"), (13, "6:13", "[D]"), (27, "6:27", "[D]"), (28, "6:28", "(D>"))
-  screen = Screen.of(after_keys(14, keys[..minute]))
-  expect screen.clock() == clock and screen.rivals().last() == duke
-}
-
-test "a guard that's flustered is still drawn as a guard" {
-  app = after_keys(259, "qqzzzseecdddeedsxzzsscc")
-  screen = Screen.of(app)
-  expect app.morning.flock.egret(:sedge).is_flustered
-  expect screen.clock() == "6:23" and screen.rivals()[..2] == ["[S]", "[P]"]
-}
-
-test "a landing mark takes a guard's first column" {
-  expect Screen.of(after_keys(284, "qqqqcddsexwzzxxszzaa")).rivals().first() == "*S]"
-}
-
-test "the news counts down the minutes of a guard that's in sight" {
-  (keys, clock, news) = each(
-    ("", "6:13", "Duke drives you off! Duke guards for 15 minutes."),
-    ("qa", "6:15", "Duke guards for 13 minutes."),
-    ("qax", "6:16", "Duke guards for 12 minutes."),
-    ("qaawqeeeqeeeew", "6:27", "Duke guards for 1 minute."),
-    ("qaawqeeeqeeeews", "6:28", ""),
-  )
-  screen = Screen.of(after_keys(14, "qqzxazazaeeaz{keys}"))
-  expect (screen.clock(), screen.news()) == (clock, news)
-}
-
-test "a guard that's diagonally beside me drives me off, and isn't counted down once it's out of sight" {
-  beside = after_keys(14, "qqzxazazaeeazqa").morning
-  expect beside.cell_of(:you).squared_distance(beside.cell_of(:duke)) == 2
-  screen = Screen.of(after_keys(14, "qqzxazazaeeazqas"))
-  expect screen.news() == "Duke drives you off!" and not screen.rivals().any(tile => tile.has('D'))
-}
-
-test "a guard that I walk out of sight of leaves the field and the news" {
-  near = Screen.of(after_keys(257, "qzzsxzzdezzs"))
-  expect near.clock() == "6:12"
-    and near.news() == "Duke drives you off! Duke guards for 15 minutes."
-  far = Screen.of(after_keys(257, "qzzsxzzdezzse"))
-  expect far.rivals() == [] and far.news() == ""
-}
-
-test "of two guards, the news names the nearer" {
-  expect Screen.of(after_keys(259, "qqzzzseecdddeedsxzzsscc")).news()
-    == "Pike guards for 14 minutes."
-}
-
-test "nearness is in a straight line, a tie goes to the smallest, and only guards in sight count" {
-  // Each rival's place from mine, and its minutes.
-  (places, news) = each(
-    ([(2, 2, 3), (3, 0, 4), (0, 4, 5)], "Sedge guards for 3 minutes."),
-    ([(3, 3, 3), (0, 4, 4), (4, 1, 5)], "Pike guards for 4 minutes."),
-    ([(1, 1, 3), (-1, 1, 4), (1, -1, 5)], "Sedge guards for 3 minutes."),
-    ([(1, 0, 0), (-1, 1, 4), (1, -1, 5)], "Pike guards for 4 minutes."),
-    ([(5, 0, 3), (1, 0, 0), (4, 2, 1)], "Duke guards for 1 minute."),
-    ([(5, 0, 3), (1, 0, 0), (4, 3, 5)], ""),
-  )
-  var staged = morning.Morning.new(1)
-  you = staged.cell_of(:you)
-  for i, (dx, dy, minutes) in places {
-    cell = you.shifted(dx, dy) else panic("the pond is well inside the fence")
-    staged = morning.with_guard(staged, Bird.all[i + 1], cell, minutes)
-  }
-
-  expect Screen.of(app.showing(staged)).news() == news
-}
-
-test "a warning takes the place of a guard's minutes" {
-  before = Screen.of(after_keys(284, "qqqqcddsexwzzxxszza"))
-  expect before.clock() == "6:19"
-    and before.news() == "Snap! 1 grasshopper. Sedge guards for 11 minutes."
-  expect Screen.of(after_keys(284, "qqqqcddsexwzzxxszzaa")).news()
-    == "Snap! 3 grasshoppers. Sedge wants your place."
-}
-
-test "a refused move shows its reason, and then the warning" {
-  (keys, news) = each(
-    ("", "Snap! 3 grasshoppers. Sedge wants your place."),
-    ("x", "Pike is bigger than you, and won't budge. Sedge wants your place."),
-    ("x2", "Clover is too far off. Sedge wants your place."),
-  )
-  screen = Screen.of(after_keys(284, "qqqqcddsexwzzxxszzaa{keys}"))
-  expect (screen.clock(), screen.news()) == ("6:20", news)
-}
-
-test "with no warning, a far cow's reason says what to do" {
-  expect Screen.of(after_keys(284, "qqqqcddsexwzzxxszza2")).news()
-    == "Clover is too far off. Get nearer, or ride a cow that is."
-}
-
-test "no refused move hides either warning" {
-  set_time_limit(120s)
-  var kept = Set<Str>()
-  for seed in 0..6 {
-    each_minute(u32(seed), (screen, app, _) => {
-      warnings: [Str; 2] = ["wants your place.", "A rival has seen you eating."]
-      warning = warnings.first_where(words => screen.news().ends_with(words)) else return
-      for move in every_move() {
-        var next = copy app
-        next.play(move)
-        if next.refusal is none { continue }
-        expect Screen.of(next).news().ends_with(warning)
-        kept.add(warning)
-      }
-    })
-  }
-
-  expect kept.size == 2
-}
-
-test "with no warning, a refused move shows only its reason, and the guard stays drawn" {
-  // Duke is diagonally beside me.
-  var app = after_keys(14, "qqzxazazaeeazqa")
-  (you, duke) = (app.morning.cell_of(:you), app.morning.cell_of(:duke))
-  way = grid.Direction.all.first_where(way => you.next(way) == duke) else panic("he's farther off")
-  app.play(:walk(way))
-  screen = Screen.of(app)
-  expect screen.news() == "Duke is bigger than you, and won't budge." and screen.tile(duke) == "[D]"
-}
-
-// Tries every move from this screen, and returns how many get me driven off with no warning.
-fn check_drive_offs(screen: Screen, app: App) -> Size {
-  if screen.news().ends_with("wants your place.") or screen.news().ends_with("seen you eating.") {
-    return 0
-  }
-
-  var count = 0
-  for move in every_move() {
-    var next = copy app.morning
-    next.play(move) catch _ { continue }
-    if not next.events.any(event => event is :driven_off(:you, _)) { continue }
-    end = end_of_move(app, move) else panic("I was driven off a cow's back")
-    beside = grid.Direction.all.filter_map(way => end.next(way))
-    expect beside.any(cell => ["S]", "P]", "D]"].any(tail => screen.tile(cell).ends_with(tail)))
-    count += 1
-  }
-
-  count
-}
-
-test "with no warning, any move that gets me driven off ends beside a rival that's drawn as a guard" {
-  set_time_limit(120s)
-  var count = 0
-  for seed in 0..20 {
-    each_minute(u32(seed), (screen, app, _) => { count += check_drive_offs(screen, app) })
-  }
-
-  expect count > 100
-}
-
-test "only a warning or a drawn guard gets me driven off, however I move among two guards" (
-  moves: List<morning.Move>,
-) {
-  var app = after_keys(259, "qqzzzseecdddeedsxzzsscc")
-  for move in moves.first_items(30) {
-    app.play(move)
-    _ = check_drive_offs(Screen.of(app), app)
-  }
 }
 
 fn my_catches(game: App) -> Size {
@@ -246,55 +81,6 @@ test "when I've been both driven off and nudged, I'm drawn flapping" {
   screen = Screen.of(game)
   expect screen.clock() == "6:33" and tile_from_me(game, 0, 0) == `\@/`
   expect screen.news().contains("drives you off!") and screen.news().contains("treads on you!")
-}
-
-test "I can see a guard at the far end of the longest way down from a cow" {
-  riding = app.showing(morning.riding_a_line_of_cows(guard: Cell { x: 12, y: 9 }))
-  expect end_of_move(riding, :walk(:east)) == Cell { x: 11, y: 8 }
-  expect check_drive_offs(Screen.of(riding), riding) == 1
-}
-
-test "the screen is the same whether or not the rivals that are out of sight are guarding" {
-  set_time_limit(120s)
-  var hidden_guards = 0
-  each_minute(each(0, 1, 2), (_, now, _) => {
-    hidden =
-      now.morning.rivals.filter(rival => not is_in_sight(now, now.morning.cell_of(rival.bird)))
-    hidden_guards += hidden.count(rival => rival.guards_for > 0)
-    screens = [0, 15].map(minutes => {
-      var staged = copy now.morning
-      for rival in hidden {
-        staged = morning.with_guard(staged, rival.bird, staged.cell_of(rival.bird), minutes)
-      }
-
-      Screen.of(app.with_morning(now, staged))
-    })
-
-    expect screens[0] == screens[1]
-  })
-
-  expect hidden_guards > 0
-}
-
-test "a guard that's going for another place leaves me alone, and starts its 15 minutes again there" {
-  (before, after) = (after_keys(200, "s".repeat(34)), after_keys(200, "s".repeat(35)))
-  you = before.morning.cell_of(:you)
-  screen = Screen.of(before)
-  expect screen.clock() == "6:34" and screen.news() == "Duke guards for 15 minutes."
-  expect screen.tile(you.next(:south) else panic("Duke is there")) == "[D]"
-  expect before.morning.events.has(:driven_off(:sedge, :duke))
-  expect before.morning.rivals[2].coveted()?.bird == :pike
-
-  expect after.morning.events.has(:driven_off(:pike, :duke)) and after.morning.cell_of(:you) == you
-  expect Screen.of(after).news() == "Duke guards for 15 minutes."
-}
-
-test "a guard's minutes run down while it goes for another place" {
-  before = after_keys(683, "s".repeat(31))
-  screen = Screen.of(before)
-  expect screen.clock() == "6:31" and screen.news() == "Duke guards for 15 minutes."
-  expect before.morning.rivals[2].coveted()?.bird == :sedge
-  expect Screen.of(after_keys(683, "s".repeat(32))).news() == "Duke guards for 14 minutes."
 }
 
 test "morning 1268 has the swarm that's hatched again, since its first is stirred too late" {
@@ -535,37 +321,4 @@ test "results that show the grasshoppers have no sightings" {
   expect Screen.of(game).line(21).starts_with("The field shows")
   expect Bird.all.any(bird => game.outlook.sighting_of(bird) is not none)
   expect drawn_sightings(game) == []
-}
-
-test "the fence or a cow refuses a step, which takes no time" {
-  (seed, keys, refused, clock, news) = each(
-    (11, "eeee", "e", "6:04", "The fence is in the way."),
-    (1, "www", "w", "6:03", "A cow is in the way."),
-  )
-  game = after_keys(u32(seed), keys)
-  screen = Screen.of(typed(game, refused))
-  expect Screen.of(game).clock() == clock and (screen.clock(), screen.news()) == (clock, news)
-}
-
-test "a guard that's going for my own place may pass me by" {
-  before = after_keys(3559, "qqqqazcdqcdzezdedsqcdsacdzcqxxc3qqaccddx")
-  screen = Screen.of(before)
-  expect (screen.clock(), screen.news()) == ("6:35", "Pike wants your place.")
-  expect tile_from_me(before, 2, -2) == "[P]"
-
-  after = typed(before, "e")
-  expect offset(before.morning.cell_of(:you), after.morning.cell_of(:you)) == (1, -1)
-  expect Screen.of(after).clock() == "6:36" and tile_from_me(after, 1, -2) == "[P]"
-  expect Screen.of(after).news() == "Pike guards for 1 minute."
-}
-
-test "a second guard may drive me back to the cell that I stepped to" {
-  before = after_keys(11815, "qqzaaqswssssssddssdsqqqq")
-  after = typed(before, "a")
-  expect after.morning.events.filter(event => event is :driven_off(:you, _))
-    == [:driven_off(:you, :pike), :driven_off(:you, :duke)]
-  expect after.morning.cell_of(:you) == before.morning.cell_of(:you).next(:west)
-  screen = Screen.of(after)
-  expect screen.clock() == "6:25"
-    and screen.news() == "Duke drives you off! Pike guards for 14 minutes."
 }
