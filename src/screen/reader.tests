@@ -65,6 +65,10 @@ pub fn Screen.text(self) -> Text {
 
 pub fn Screen.clock(self) -> Text { @text_at(0, 0, 4) }
 
+pub fn Screen.has_heading(self, clock: Str, day: Int, reserve: Int) -> Bool {
+  @clock() == clock and @line(0).ends_with("  Day {day} of 7  Reserve {reserve}")
+}
+
 pub fn Screen.tile(self, cell: Cell) -> Text { @text_at(1 + 3 * cell.x, 1 + cell.y, 3) }
 
 pub fn Screen.style(self, cell: Cell) -> Style { @rows[1 + cell.y][2 + 3 * cell.x].style }
