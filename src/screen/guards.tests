@@ -131,10 +131,20 @@ test "with no warning, any move that gets me driven off ends beside a rival that
 test "only a warning or a drawn guard gets me driven off, however I move among two guards" (
   moves: List<morning.Move>,
 ) {
-  var app = after_keys(259, "qqzzzseecdddeedsxzzsscc")
-  for move in moves.first_items(30) {
-    app.play(move)
-    _ = check_drive_offs(Screen.of(app), app)
+  set_time_limit(120s)
+
+  // From afar, the drawn moves may never come near a guard. So they're also made from a cell where
+  // one move gets me driven off.
+  afar = after_keys(259, "qqzzzseecdddeedsxzzsscc")
+  near = typed(afar, "ec")
+  expect Screen.of(near).rivals() == ["[S]", "[P]"] and check_drive_offs(Screen.of(near), near) == 1
+
+  for start in [afar, near] {
+    var app = copy start
+    for move in moves.first_items(30) {
+      app.play(move)
+      _ = check_drive_offs(Screen.of(app), app)
+    }
   }
 }
 
