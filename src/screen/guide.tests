@@ -1,7 +1,7 @@
 // What the guide says, and the keys that open it and turn its pages.
 import ../app { App }
 import ./model { grass }
-import ./reader { Screen, guide_pages, guide_words, typed, week_after }
+import ./reader { Screen, Window, escape, guide_pages, guide_words, typed, week_after }
 import ./steps { step_rules }
 
 test "the guide shows a guard, and says when it drives me off" {
@@ -45,4 +45,40 @@ test "? does nothing between a week's mornings, and shows the first page in the 
   results = week_after(43, "-")
   expect Screen.of(typed(results, "?")) == Screen.of(results)
   expect Screen.of(typed(results, "?t?")).line(0) == "BREAKFAST AMONG THE HOOVES"
+}
+
+test "both pages of the guide fit the screen, and the keys that turn them aren't moves" {
+  var window = Window(App.new(1))
+  guide = window.press("?").text()
+  expect guide.contains("BREAKFAST") and guide.contains("any key") and not guide.contains("…")
+  expect guide.contains("you miss what lands") and guide.contains("for 15 minutes")
+  second = window.press(each("s", "\r")).text()
+  expect second.starts_with("WORKING OUT") and not second.contains("…")
+  expect second.trim().ends_with("Press any key to go to the pasture.")
+  expect window.press(each("s", "\r", escape)).clock() == "6:00"
+}
+
+test "in a week, the guide has a third page, and none of its keys is a move" {
+  var in_week = Window(App.new_week(1)), alone = Window(App.new(1))
+  expect in_week.press("?") == alone.press("?")
+  second = in_week.press(" ").text()
+  expect second.trim().ends_with("Press any key for the rules of the week.")
+  expect second.replace("for the rules of the week", "to go to the pasture")
+    == alone.press(" ").text()
+
+  third = in_week.press(each("s", "\r", "?")).text()
+  expect not third.contains("…") and third.trim().ends_with("any key to go to the pasture.")
+  for words in ["7 mornings", "start with 80", "loses 35", "costs 15", "t   Stay", "n   Fly"] {
+    expect third.contains(words)
+  }
+
+  expect in_week.press("s").clock() == "6:00"
+  expect in_week.press("?").text().contains("BREAKFAST")
+}
+
+test "Esc closes a week's guide from any page" {
+  var window = Window(App.new_week(1))
+  _ = window.press(each("?", "? ", "?  "))
+  _ = window.press(escape)
+  expect not window.session.has_quit() and window.game.guide is none
 }

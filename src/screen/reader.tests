@@ -6,6 +6,9 @@ import ../app { App }
 import ../grid { Cell }
 import ../view
 
+// Send it by itself, since a terminal reads Esc and then a letter as Alt with that letter.
+pub const escape = "\x1b"
+
 pub data Spot { char: Char, style: Style }
 
 pub data Screen { rows: List<List<Spot>> }
