@@ -18,9 +18,19 @@ pub fn with_stirred(take app: App, counts: List<outlook.Stirred>) -> App {
   app
 }
 
+// The same game once the player has waited that many minutes. A whole morning is 180.
+pub fn after_waiting(take app: App, minutes: Size) -> App {
+  for _ in 0..minutes {
+    app.play(:wait)
+    expect app.refusal is none
+  }
+
+  app
+}
+
 // The same game, at nine o'clock on a morning in which the player caught that many.
 pub fn after_catching(take app: App, count: Size) -> App {
-  for _ in 0..179 { app.play(:wait) }
+  app = after_waiting(app, 179)
   app.morning = morning.with_swarm(app.morning, swarm.all_eaten(:you, count))
   app.play(:wait)
   app
@@ -31,10 +41,6 @@ pub fn with_none_left(take app: App) -> App {
   app.morning = morning.with_swarm(app.morning, swarm.only_eaten(app.morning.swarm))
   app.outlook.look(app.morning)
   app
-}
-
-fn App.sit_out(edit self) {
-  for _ in 0..180 { @play(:wait) }
 }
 
 test "the reserve follows the catches that are reported, through a whole week" (
@@ -68,7 +74,7 @@ test "a choice does nothing in a morning, after the week, or with no week" {
   var app = if is_week { App.new_week(43) } else { App.new(43) }
   for _ in 0..mornings {
     app.choose(:stay)
-    app.sit_out()
+    app = after_waiting(app, 180)
   }
 
   before = copy app
@@ -77,10 +83,9 @@ test "a choice does nothing in a morning, after the week, or with no week" {
 }
 
 test "after a flight, the grass grows back to the new pasture's heights" {
-  var app = App.new_week(700)
-  app.sit_out()
+  var app = after_waiting(App.new_week(700), 180)
   app.choose(:fly)
-  app.sit_out()
+  app = after_waiting(app, 180)
   (dusk, first) = (copy app.morning.pasture, Morning.new(701).pasture)
   app.choose(:stay)
   expect grid.cells.all(
@@ -92,7 +97,7 @@ test "after a flight, the grass grows back to the new pasture's heights" {
 test "after a night I remember no grass, and no stirs" {
   var app = App.new_week(43)
   app.play(:ride(1))
-  app.sit_out()
+  app = after_waiting(app, 179)
   app.choose(:stay)
   expect grid.cells.all(cell => (app.outlook.height_at(cell) is not none) == app.outlook.sees(cell))
   expect app.outlook.stirred.all(counts => counts.is_empty()) and app.outlook.leaps.is_empty()
@@ -100,8 +105,7 @@ test "after a night I remember no grass, and no stirs" {
 }
 
 test "a flight from the last seed goes to the first" {
-  var app = App.new_week(u32.max_value())
-  app.sit_out()
+  var app = after_waiting(App.new_week(u32.max_value()), 180)
   app.choose(:fly)
   expect app.seed == 0 and app.morning.swarm == Morning.new(0).swarm
 }
@@ -123,7 +127,7 @@ test "a week is picked up exactly as it was, whatever I try around a night or a 
   set_time_limit(120s)
   var app = App.new_week(seed)
   check_resumes(app)
-  for _ in 0..177 { app.play(:wait) }
+  app = after_waiting(app, 177)
   for action in actions.first_items(12) {
     app.act(action)
     check_resumes(app)
@@ -145,10 +149,9 @@ test "a week is picked up exactly as it was, at each dawn and each nine o'clock"
 }
 
 test "a refused flight is still refused when the week is picked up" {
-  var app = App.new_week(43)
-  app.sit_out()
+  var app = after_waiting(App.new_week(43), 180)
   app.choose(:stay)
-  app.sit_out()
+  app = after_waiting(app, 180)
   app.choose(:fly)
   expect app.refusal == :too_weak
   check_resumes(app)

@@ -1,6 +1,6 @@
 import colors { ColorSupport }
 import extra/tui
-import ./app { App }
+import ./app { App, after_waiting }
 import ./balance
 
 fn drawn(app: App) -> Frame {
@@ -86,8 +86,7 @@ test "all that's drawn in a morning stands out from its background, whatever the
 }
 
 test "without color, ground that's been grazed bare doesn't look like ground that I've never seen" {
-  var app = App.new(1)
-  for _ in 0..10 { app.play(:wait) }
+  app = after_waiting(App.new(1), 10)
   picture = tiles(drawn(app))
   bare = grid.cells.find_where(
     cell => app.outlook.height_at(cell) == 0

@@ -1,4 +1,5 @@
 import extra/tui { Frame }
+import ./app { App, after_waiting }
 import ./field
 import ./herd { Cow }
 import ./outlook { Outlook }
@@ -209,8 +210,7 @@ test "rivals are moved by what's eaten, and not by what's hidden" (seed: u32) {
 }
 
 test "the morning ends after three hours" {
-  var morning = Morning.new(1)
-  for _ in 0..180 { morning.play(:wait) }
+  var morning = after_waiting(App.new(1), 180).morning
   expect morning.is_over()
   expect morning.play(:wait) fails :too_late
 }
@@ -401,15 +401,10 @@ test "a rival remembers a catch, and stays with its cow after one, for 15 played
   expect minutes_of(morning, now => now.rivals[0].cow == 0) == 15
 }
 
-fn sat_out(take morning: Morning) -> Morning {
-  while not morning.is_over() { morning.play(:wait) }
-  morning
-}
-
 test "overnight, each cell keeps the grasshoppers that were in it or on their way to it" (
   seed: u32,
 ) {
-  dusk = sat_out(Morning.new(seed))
+  dusk = after_waiting(App.new(seed), 180).morning
   var dawn = copy dusk
   dawn.pass_night()
   expect grid.cells.all(cell => dawn.swarm.left_at(cell) == dusk.swarm.left_at(cell))
@@ -430,7 +425,7 @@ test "a grasshopper that's in the air at nine isn't caught by the bird that's un
 
 test "grass grows by 1 a night, up to its height on the first dawn and not the last" {
   first = Morning.new(43).pasture
-  var morning = sat_out(Morning.new(43))
+  var morning = after_waiting(App.new(43), 180).morning
   grazed = copy morning.pasture
   for nights in 1..=5 {
     morning.pass_night()

@@ -1,4 +1,5 @@
 // The keys and the window. What each part of the screen shows is tested in screen/.
+import ./app { after_waiting }
 import ./balance
 import ./screen/reader { Screen, Window, after_keys, escape }
 
@@ -177,8 +178,7 @@ test "the news has each kind of thing that happened to me, and fits in one line"
 test "S waits, as the guide says" { expect Screen.of(after_keys(1, "S")).clock() == "6:01" }
 
 test "Caps Lock makes no difference, in a morning or after it" {
-  var start = App.new(1)
-  for _ in 0..each(0, 180) { start.play(:wait) }
+  start = after_waiting(App.new(1), each(0, 180))
   differing = "abcdefghijklmnopqrstuvwxyz".char_list().filter(letter => {
     var small = Window(start), capital = Window(start)
     small.press("{letter}") != capital.press("{letter}".upper_ascii())

@@ -50,8 +50,7 @@ test "while a week goes on, the field stays as I saw it at nine, without landing
 }
 
 test "those results are the same whatever is left in the grass or the air" (seed: u32) {
-  var game = App.new_week(seed)
-  for _ in 0..180 { game.play(:wait) }
+  game = app.after_waiting(App.new_week(seed), 180)
   expect Screen.of(app.with_none_left(game)) == Screen.of(game)
 }
 
