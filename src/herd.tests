@@ -3,7 +3,7 @@ const ahead = Cell { x: 11, y: 8 }
 const left = Cell { x: 10, y: 7 }
 const right = Cell { x: 10, y: 9 }
 
-fn facing_east(x: grid.Column, y: grid.Row) -> Cow {
+pub fn facing_east(x: grid.Column, y: grid.Row) -> Cow {
   Cow { head: Cell { x, y }, back: Cell { x: x - 1, y }, heading: :east }
 }
 

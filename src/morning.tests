@@ -1,7 +1,7 @@
 import extra/tui { Frame }
 import ./app { App, after_waiting }
 import ./field
-import ./herd { Cow }
+import ./herd { Cow, facing_east }
 import ./outlook { Outlook }
 
 // A morning in which cow 0 is about to step east from (10, 8), and the other animals are dozing.
@@ -12,14 +12,7 @@ fn staged(you: Cell) -> Morning {
   var morning = Morning.new(1)
   morning.pasture = Pasture.level(2, Cell { x: 20, y: 14 })
   for id, edit cow in morning.herd.cows {
-    y = if id == 0 { 8 } else { 9 + id }
-    head = Cell { x: 10, y }
-    cow = Cow {
-      head,
-      back: Cell { x: 9, y },
-      heading: :east,
-      steps_in: if id == 0 { 1 } else { 99 },
-    }
+    cow = if id == 0 { facing_east(10, 8) } else { Cow { ..facing_east(10, 9 + id), steps_in: 99 } }
   }
 
   morning.swarm = Swarm.hiding_at([])
@@ -57,14 +50,7 @@ pub fn is_same(a: Morning, b: Morning) -> Bool {
 // guarding.
 pub fn riding_a_line_of_cows(guard: Cell) -> Morning {
   var morning = staged(Cell { x: 1, y: 7 })
-  for id, edit cow in morning.herd.cows {
-    cow = Cow {
-      head: Cell { x: 2 * id + 2, y: 8 },
-      back: Cell { x: 2 * id + 1, y: 8 },
-      heading: :east,
-      steps_in: 99,
-    }
-  }
+  for id, edit cow in morning.herd.cows { cow = Cow { ..facing_east(2 * id + 2, 8), steps_in: 99 } }
 
   morning.flock.egrets[0] = Egret { perch: :riding(0) }
   morning.rivals = [Rival.new(:duke, 0)]
@@ -111,12 +97,7 @@ test "of two cows that want one cell, the one with the lower number gets it" {
   wanted = Cell { x: 11, y: 3 }
   var morning = staged(Cell { x: 0, y: 0 })
   morning.pasture.plant(wanted, 4)
-  morning.herd.cows[first] = Cow {
-    head: Cell { x: 10, y: 3 },
-    back: Cell { x: 9, y: 3 },
-    heading: :east,
-  }
-
+  morning.herd.cows[first] = facing_east(10, 3)
   morning.herd.cows[second] = Cow {
     head: Cell { x: 12, y: 3 },
     back: Cell { x: 13, y: 3 },
@@ -172,13 +153,7 @@ test "a rider gets down past the cow's head, too late for what's landing" {
 
 test "a rider can't get down past a head that's against the fence" {
   var morning = staged(Cell { x: 23, y: 4 })
-  morning.herd.cows[0] = Cow {
-    head: Cell { x: 25, y: 4 },
-    back: Cell { x: 24, y: 4 },
-    heading: :east,
-    steps_in: 9,
-  }
-
+  morning.herd.cows[0] = Cow { ..facing_east(25, 4), steps_in: 9 }
   morning.play(:ride(0))
   expect morning.play(:walk(:east)) fails :fenced
   expect morning.flock.egret(:you).perch == :riding(0)
@@ -301,13 +276,20 @@ test "a grasshopper lands before a hoof comes down on its cell" {
   expect away.swarm.leaps().map(leap => leap.from) == [hoof]
 }
 
-test "a rival that drives me off my mark eats what I was waiting for" {
+// Duke is beside me, and has just seen me eat four. The cows are all dozing.
+fn about_to_be_raided() -> Morning {
   you = Cell { x: 18, y: 4 }
   var morning = staged(you), duke = Rival.new(:duke, 0)
+  morning.herd.cows[0].steps_in = 99
   duke.watch(List.filled(4, Catch { bird: :you, cell: you }), you, 0)
   morning.rivals = [duke]
   morning.flock.place(:duke, Cell { x: 19, y: 4 })
-  morning.swarm = landing_on(you)
+  morning
+}
+
+test "a rival that drives me off my mark eats what I was waiting for" {
+  var morning = about_to_be_raided()
+  morning.swarm = landing_on(morning.cell_of(:you))
   morning.play(:wait)
   expect morning.events.has(:driven_off(:you, :duke)) and morning.swarm.hoppers == [:eaten(:duke)]
 }
@@ -345,17 +327,6 @@ test "grasshoppers that are stirred too late to land don't count toward the two 
 test "the herd stirs two feasts' worth in each of the first mornings" {
   set_time_limit(120s)
   expect List.filled_by(400, seed => u32(seed)).filter(seed => stirred_in_time(seed) < 100) == []
-}
-
-// Duke is beside me, and has just seen me eat four. The cows are all dozing.
-fn about_to_be_raided() -> Morning {
-  you = Cell { x: 18, y: 4 }
-  var morning = staged(you), duke = Rival.new(:duke, 0)
-  morning.herd.cows[0].steps_in = 99
-  duke.watch(List.filled(4, Catch { bird: :you, cell: you }), you, 0)
-  morning.rivals = [duke]
-  morning.flock.place(:duke, Cell { x: 19, y: 4 })
-  morning
 }
 
 // Whether I'm driven off if I wait for a minute beside Duke.

@@ -1,10 +1,14 @@
+import ./herd { facing_east }
+
 // Cow 0 faces east from (10, 8), and the others are in a corner.
 const cattle = Herd {
-  cows: [grazing(10, 8), grazing(1, 0), grazing(1, 1), grazing(1, 2), grazing(1, 3)],
-}
-
-fn grazing(x: grid.Column, y: grid.Row) -> Cow {
-  Cow { head: Cell { x, y }, back: Cell { x: x - 1, y }, heading: :east }
+  cows: [
+    facing_east(10, 8),
+    facing_east(1, 0),
+    facing_east(1, 1),
+    facing_east(1, 2),
+    facing_east(1, 3),
+  ],
 }
 
 fn at(x: grid.Column, y: grid.Row) -> Cell { Cell { x, y } }
