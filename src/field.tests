@@ -2,20 +2,36 @@ import colors { ColorSupport }
 import extra/tui
 import ./app { App, after_waiting }
 import ./balance
+import ./screen/reader { Screen }
 
-fn drawn(app: App) -> Frame {
+const palettes: [ColorSupport; 3] = [:ansi16, :ansi256, :true_color]
+const rivals: [Bird; 3] = [:sedge, :pike, :duke]
+
+// This differs from any other head only in its colors.
+const step_warning = head_tile(0, :east, true)
+
+fn ground_tiles() -> List<Run> {
+  [unseen, water] + List.filled_by(5, height => grass_tile(height))
+}
+
+// One of each thing on the field that has to be told apart without color.
+fn distinct_tiles() -> List<Run> {
+  var all = ground_tiles()
+  for count in 0..=3 { all.push(landing_tile(count)) }
+  for heading in Heading.all { all.push(head_tile(0, heading, false)) }
+  for id in 0..herd.size {
+    for heading in [Heading.east, Heading.west, Heading.north] { all.push(back_tile(id, heading)) }
+  }
+
+  for bird in Bird.all { all.append(Pose.all.map(pose => bird_tile(bird, pose))) }
+  for bird in rivals { all.append(Pose.all.map(pose => sighting_tile(bird, pose))) }
+  all
+}
+
+pub fn drawn(app: App) -> Frame {
   var frame = Frame.new((columns, grid.height))
   draw(edit frame, app.morning, app.outlook)
   frame
-}
-
-// Returns the three characters that are drawn for each cell, in reading order.
-fn tiles(frame: Frame) -> List<Text> {
-  frame.text().lines().flat_map(line => {
-    line.char_list()[1..columns - 1]
-      .chunks(cell_columns)
-      .map(chars => chars.map(c => "{c}").join(""))
-  })
 }
 
 test "marks show only where a leap is ending, and rivals only where they're in sight" (
@@ -26,8 +42,9 @@ test "marks show only where a leap is ending, and rivals only where they're in s
   for move in moves.first_items(40) {
     app.play(move)
     leaps = app.morning.swarm.leaps()
-    for i, text in tiles(drawn(app)) {
-      cell = grid.cells[i]
+    screen = Screen.of(app)
+    for cell in grid.cells {
+      text = screen.tile(cell)
       is_landing = leaps.any(
         leap => leap.to == cell and (app.outlook.sees(leap.from) or app.outlook.sees(cell))
       )
@@ -60,8 +77,8 @@ test "middling grass isn't green on green in 16 colors" {
 }
 
 test "a sighting stands out from its background, whatever the colors" {
-  palette = each(ColorSupport.ansi16, ColorSupport.ansi256, ColorSupport.true_color)
-  style = as_sent(sighting_tile(each(Bird.sedge, Bird.pike, Bird.duke), :standing), palette).style
+  palette = each(palettes)
+  style = as_sent(sighting_tile(each(rivals), :standing), palette).style
   expect style.dim and style.color != style.background
 }
 
@@ -78,7 +95,7 @@ test "all that's drawn in a morning stands out from its background, whatever the
     }
   }
 
-  for palette in [ColorSupport.ansi16, ColorSupport.ansi256, ColorSupport.true_color] {
+  for palette in palettes {
     sent = samples.map(sample => as_sent(sample, palette))
     invisible = sent.filter(run => run.style.color == run.style.background)
     expect (palette, invisible.map(run => run.text)) == (palette, [])
@@ -87,50 +104,34 @@ test "all that's drawn in a morning stands out from its background, whatever the
 
 test "without color, ground that's been grazed bare doesn't look like ground that I've never seen" {
   app = after_waiting(App.new(1), 10)
-  picture = tiles(drawn(app))
-  bare = grid.cells.find_where(
+  screen = Screen.of(app)
+  bare = grid.cells.first_where(
     cell => app.outlook.height_at(cell) == 0
       and not app.morning.pasture.is_water(cell)
       and app.morning.flock.is_free(cell, app.morning.herd)
   ) else panic("no cow has left a bare cell")
-  expect app.outlook.height_at(grid.cells[0]) is none and picture[bare] != picture[0]
+  expect app.outlook.height_at(grid.cells[0]) is none
+    and screen.tile(bare) != screen.tile(grid.cells[0])
 }
 
 test "no two things on the field look alike without color" {
-  var all: List<Run> = [unseen, water]
-  for height in 0..=4 { all.push(grass_tile(height)) }
-  for count in 0..=3 { all.push(landing_tile(count)) }
-  for heading in Heading.all { all.push(head_tile(0, heading, false)) }
-  for id in 0..herd.size {
-    for heading in [Heading.east, Heading.west, Heading.north] { all.push(back_tile(id, heading)) }
-  }
-
-  for bird in Bird.all { all.append(Pose.all.map(pose => bird_tile(bird, pose))) }
-  for bird in Bird.all[1..] { all.append(Pose.all.map(pose => sighting_tile(bird, pose))) }
-  texts = all.map(tile => tile.text)
+  texts = distinct_tiles().map(tile => tile.text)
   expect texts.filter(text => texts.count(other => other == text) > 1) == []
 }
 
 test "a guard has a background that nothing else has, whatever the colors" {
-  palette = each(ColorSupport.ansi16, ColorSupport.ansi256, ColorSupport.true_color)
-  guard = as_sent(bird_tile(each(Bird.sedge, Bird.pike, Bird.duke), :guarding), palette).style
-  var others: List<Run> = [unseen, water, head_tile(0, :east, true)]
-  for height in 0..=4 { others.push(grass_tile(height)) }
-  for count in 0..=3 { others.push(landing_tile(count)) }
-  for id in 0..herd.size { others.push(back_tile(id, :east)) }
-  for bird in Bird.all { others.push(bird_tile(bird, :standing)) }
-  for bird in Bird.all[1..] { others.push(sighting_tile(bird, :standing)) }
-
+  palette = each(palettes)
+  guard = as_sent(bird_tile(each(rivals), :guarding), palette).style
+  guards = Bird.all.map(bird => bird_tile(bird, :guarding).text)
+  others = distinct_tiles().filter(tile => not guards.has(tile.text)) + [step_warning]
   alike = others.filter(other => as_sent(other, palette).style.background == guard.background)
   expect guard.color != guard.background and alike.map(other => other.text) == []
 }
 
 test "no coat has the background of a step's warning or of the ground, whatever the colors" {
-  palette = each(ColorSupport.ansi16, ColorSupport.ansi256, ColorSupport.true_color)
+  palette = each(palettes)
   coat = as_sent(back_tile(each(0..herd.size), :east), palette).style.background
-  var others: List<Run> = [unseen, water, head_tile(0, :east, true)]
-  for height in 0..=4 { others.push(grass_tile(height)) }
-
+  others = ground_tiles() + [step_warning]
   alike = others.filter(other => as_sent(other, palette).style.background == coat)
   expect alike.map(other => other.text) == []
 }

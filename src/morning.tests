@@ -1,8 +1,6 @@
-import extra/tui { Frame }
 import ./app { App, after_waiting }
 import ./field
 import ./herd { Cow, facing_east }
-import ./outlook { Outlook }
 
 // A morning in which cow 0 is about to step east from (10, 8), and the other animals are dozing.
 fn staged(you: Cell) -> Morning {
@@ -203,12 +201,11 @@ test "the cattle take no notice of birds or grasshoppers" (seed: u32, moves: Lis
 test "a mark doesn't give away a rival that's standing on it out of sight" {
   mark = Cell { x: 2, y: 2 }
   pictures = [mark, Cell { x: 25, y: 0 }].map(sedge => {
-    var morning = staged(Cell { x: 0, y: 8 }), frame = Frame.new((field.columns, grid.height))
+    var morning = staged(Cell { x: 0, y: 8 })
     morning.flock.place(:sedge, sedge)
     morning.swarm =
       swarm.in_the_air([swarm.Leap { from: Cell { x: 2, y: 5 }, to: mark, is_high: true }])
-    field.draw(edit frame, morning, Outlook.new(morning))
-    frame.text()
+    field.drawn(app.showing(morning)).text()
   })
 
   expect pictures[0] == pictures[1] and pictures[0].contains(" + ")
@@ -216,11 +213,10 @@ test "a mark doesn't give away a rival that's standing on it out of sight" {
 
 test "a field that's full of hidden grasshoppers looks just like an empty one" (seed: u32) {
   pictures = [grid.cells, List<Cell>()].map(homes => {
-    var morning = Morning.new(seed), frame = Frame.new((field.columns, grid.height))
+    var morning = Morning.new(seed)
     morning.play(:ride(1))
     morning.swarm = Swarm.hiding_at(homes)
-    field.draw(edit frame, morning, Outlook.new(morning))
-    frame.runs()
+    field.drawn(app.showing(morning)).runs()
   })
 
   expect pictures[0] == pictures[1]
