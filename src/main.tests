@@ -2,6 +2,7 @@
 import sockets { FakeSignals }
 import system { FakeEnv, FakeLog, FakeStdin, FakeStdout }
 import unix { FakeTerminal }
+import ./screen/reader { escape }
 
 with Env = FakeEnv.new(),
   Log = FakeLog.new(),
@@ -10,11 +11,14 @@ with Env = FakeEnv.new(),
   Stdout, Console = FakeStdout.new(),
   Terminal = FakeTerminal.new()
 
+// The game opens at its guide, which Esc closes however many pages it has.
+fn close_guide() { Stdin.after(1s, escape) }
+
 test "Esc quits, and the terminal is put back" {
   // If the Esc were lost, the program would rightly keep running.
   run_as_written()
-  Stdin.after(1s, "\r\r")
-  Stdin.after(2s, "\x1b")
+  close_guide()
+  Stdin.after(2s, escape)
   expect main() == 0 and Terminal.mode is :normal
   expect Stdout.out.contains("BREAKFAST") and Stdout.out.contains("Bess")
 }
@@ -40,7 +44,8 @@ test "it says so if there's no terminal" {
 test "--seed chooses the morning" {
   run_as_written()
   Env.arguments = ["--seed", "4321"]
-  Stdin.after(1s, "s".repeat(182))
-  Stdin.after(2s, "\x1b")
+  close_guide()
+  Stdin.after(2s, "s".repeat(180))
+  Stdin.after(3s, escape)
   expect main() == 0 and Stdout.out.contains("4321")
 }

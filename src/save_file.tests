@@ -7,6 +7,7 @@ import server/scenarios {
 }
 import ./diary { Action }
 import ./main
+import ./screen/reader { escape }
 
 fn screen(game: HostProcess) -> Text {
   var pane = tui.Pane.new(80, 24, 0)
@@ -21,11 +22,16 @@ fn press(game: HostProcess, keys: Str, expected: Str) {
   wait(1s)
 }
 
+// A new game opens at its guide, which Esc closes however many pages it has.
+fn close_guide(game: HostProcess) {
+  press(game, "", "BREAKFAST")
+  press(game, escape, "6:00")
+}
+
 // Starts a new week in the file "week", and closes the guide.
 fn start_week(seed: u32) -> HostProcess {
   game = start_command("--week week --seed {seed}", has_terminal: true)
-  press(game, "", "BREAKFAST")
-  press(game, "   ", "6:00")
+  close_guide(game)
   game
 }
 
@@ -44,7 +50,7 @@ test "a week goes on from the same screen, however it was stopped" with scenario
     before = screen(first)
     expect before.starts_with("6:13") and before.contains("Day 1 of 7  Reserve 80")
     match each("Esc", "Ctrl-C", "kill", "hangup", "power") {
-      "Esc" => first.type_text("\x1b")
+      "Esc" => first.type_text(escape)
       "Ctrl-C" => first.type_text("\x03")
       "kill" => first.signal(:kill)
       "hangup" => first.signal(:hup)
@@ -181,7 +187,7 @@ test "a save replaces whatever has been put in the file while the week is open" 
     write_file("week", "hello")
     press(game, "q", "6:02")
     before = screen(game)
-    game.type_text("\x1b")
+    game.type_text(escape)
     expect game.wait_for_exit(10s) == 0
     expect screen(resume_week()) == before
   })
@@ -206,7 +212,8 @@ test "without --week, nothing is saved" with scenarios {
   scenarios.run(main.main, autostart: false, () => {
     before = main_host().edit_disk((edit disk) => disk.changes_tried)
     game = start_command("--seed 14", has_terminal: true)
-    press(game, "  qq", "6:02")
+    close_guide(game)
+    press(game, "qq", "6:02")
     expect not screen(game).contains("Reserve")
     expect main_host().edit_disk((edit disk) => disk.changes_tried) == before
   })
