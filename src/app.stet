@@ -7,7 +7,7 @@ import ./swarm { Leap }
 import ./week { Choice, Week }
 
 // How many frames it takes to show a grasshopper crossing from the hoof to its mark.
-pub const flight_frames = 5
+pub const leap_frames = 5
 
 pub type GuidePage = morning_rules | cow_rules | week_rules
 
@@ -16,8 +16,8 @@ pub type App {
   pub readonly morning: Morning,
   pub readonly outlook: Outlook,
   pub readonly week: Week? = none,
-  pub readonly refusal: Refusal? = none,    // why the last key did nothing
-  pub readonly flight_frame: Size? = none,  // This is only for show, and never holds up a key.
+  pub readonly refusal: Refusal? = none,  // why the last key did nothing
+  pub readonly leap_frame: Size? = none,  // This is only for show, and never holds up a key.
   pub guide: GuidePage? = none,
 }
   // Today's catch is in the reserve just when it's nine o'clock.
@@ -83,7 +83,7 @@ pub fn App.play(edit self, move: Move) {
   }
 
   @outlook.look(@morning)
-  @flight_frame = if @fresh_leaps().is_empty() { none } else { 0 }
+  @leap_frame = if @fresh_leaps().is_empty() { none } else { 0 }
 }
 
 // Does nothing unless a week is waiting for this choice.
@@ -137,7 +137,7 @@ pub fn App.resume(diary: Diary) -> App? {
   var app = App.new_week(diary.seed)
   for action in diary.actions { app.act(action) }
   if diary.refused is some(action) { app.act(action) }
-  app.flight_frame = none
+  app.leap_frame = none
   if app.week?.diary == diary { app } else { none }
 }
 
@@ -155,9 +155,9 @@ pub fn App.fresh_leaps(self) -> List<Leap> {
   )
 }
 
-pub fn App.advance_flight(edit self) {
-  frame = @flight_frame else return
-  @flight_frame = if frame + 1 < flight_frames { frame + 1 } else { none }
+pub fn App.advance_leaps(edit self) {
+  frame = @leap_frame else return
+  @leap_frame = if frame + 1 < leap_frames { frame + 1 } else { none }
 }
 
 // Starts the same morning again, or the same week.

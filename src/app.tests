@@ -101,7 +101,7 @@ test "after a night I remember no grass, and no stirs" {
   app.choose(:stay)
   expect grid.cells.all(cell => (app.outlook.height_at(cell) is not none) == app.outlook.sees(cell))
   expect app.outlook.stirred.all(counts => counts.is_empty()) and app.outlook.leaps.is_empty()
-  expect app.refusal is none and app.flight_frame is none
+  expect app.refusal is none and app.leap_frame is none
 }
 
 test "a flight from the last seed goes to the first" {
@@ -117,7 +117,7 @@ fn check_resumes(app: App) {
   resumed = App.resume(diary) else panic("it can't be resumed")
   expect (resumed.seed, resumed.week, resumed.refusal) == (app.seed, app.week, app.refusal)
   expect morning.is_same(resumed.morning, app.morning) and resumed.outlook == app.outlook
-  expect resumed.flight_frame is none and resumed.guide is none
+  expect resumed.leap_frame is none and resumed.guide is none
 }
 
 test "a week is picked up exactly as it was, whatever I try around a night or a flight" (

@@ -187,7 +187,7 @@ pub fn draw_without_landings(edit frame: Frame, morning: Morning, outlook: Outlo
 }
 
 // Draws each grasshopper `done` parts in `whole` of the way along its leap.
-pub fn draw_flights(edit frame: Frame, leaps: [Leap], done: Size, whole: Size) {
+pub fn draw_leaps(edit frame: Frame, leaps: [Leap], done: Size, whole: Size) {
   require whole > 0
 
   for leap in leaps {

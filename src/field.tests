@@ -87,7 +87,7 @@ test "all that's drawn in a morning stands out from its background, whatever the
   while not app.morning.is_over() {
     app.play(balance.choose(app, :choose_cows))
     var playing = drawn(app), results = Frame.new((columns, grid.height))
-    draw_flights(edit playing, app.fresh_leaps(), 1, 2)
+    draw_leaps(edit playing, app.fresh_leaps(), 1, 2)
     reveal_all(edit results, app.morning)
     for run in (playing.runs() + results.runs()).flat_map(row => row) {
       if run.text.is_blank() or samples.any(sample => sample.style == run.style) { continue }

@@ -112,8 +112,10 @@ pub fn Morning.cell_of(self, bird: Bird) -> Cell { @flock.cell_of(bird, @herd) }
 
 pub fn Morning.is_over(self) -> Bool { @minute >= minutes }
 
-// Getting down from a cow is left out.
-spec fn is_fair(move: Move, birds: Flock, cattle: Herd) -> Bool {
+// Whether nothing but the clock may refuse the move: it's a wait, a step from the ground onto a
+// free cell, or a ride on a cow that's in sight. Getting down from a cow is never promised, since
+// that depends on what's beyond her.
+spec fn must_be_accepted(move: Move, birds: Flock, cattle: Herd) -> Bool {
   match move {
     :wait => true
     :walk(way) => birds.egret(:you).perch is :ground(here)
@@ -186,9 +188,9 @@ pub fn Morning.play(edit self, move: Move) {
   claim if fails { identical(self, old self) }
   claim @first_grass == old @first_grass
 
-  // A move takes a minute. A fair one is accepted until three hours are up.
+  // A move takes a minute. One that nothing is in the way of is accepted until three hours are up.
   claim if succeeds { @minute == old @minute + 1 and @minute <= 180 }
-  claim if old @minute < 180 and is_fair(move, old @flock, old @herd) { succeeds }
+  claim if old @minute < 180 and must_be_accepted(move, old @flock, old @herd) { succeeds }
 
   // No grasshopper appears or vanishes, and one that's eaten stays eaten by the same bird.
   claim @swarm.hoppers.size == old @swarm.hoppers.size

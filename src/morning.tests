@@ -235,7 +235,7 @@ test "a rival sees my catch from its own place, and not from another bird's" {
   morning.swarm = landing_on(you)
   morning.play(:wait)
   for rival in morning.rivals {
-    seen = rival.memory.map(sighting => sighting.caught)
+    seen = rival.memory.map(it => it.caught)
     expect seen == if rival.bird == near { [Catch { bird: :you, cell: you }] } else { [] }
   }
 }

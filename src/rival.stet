@@ -14,12 +14,13 @@ const driving_distance = 3
 const patience = 15  // how many minutes without a catch make a rival try another cow
 const lead = 3       // how far ahead of its cow a rival tries to stand
 
-pub data Sighting { caught: Catch, minute: Size }
+// A catch that a rival saw and remembers, and when it was made.
+pub data SeenCatch { caught: Catch, minute: Size }
 
 pub type Rival {
   pub readonly bird: Bird,
-  pub readonly cow: herd.Id,                 // the one that it follows
-  pub readonly memory: List<Sighting> = [],  // oldest first
+  pub readonly cow: herd.Id,                  // the one that it follows
+  pub readonly memory: List<SeenCatch> = [],  // oldest first
   hungry_minutes: Size = 0,
 
   // For how many more moves it keeps smaller birds off a place that it took.
@@ -30,11 +31,11 @@ pub fn Rival.new(bird: Bird, cow: herd.Id) -> Rival { Rival { bird, cow } }
 
 pub fn Rival.is_guarding(self) -> Bool { @guards_for > 0 }
 
-pub spec fn Rival.memory_after(self, catches: [Catch], eye: Cell, minute: Size) -> [Sighting] {
+pub spec fn Rival.memory_after(self, catches: [Catch], eye: Cell, minute: Size) -> [SeenCatch] {
   @memory.filter(seen => minute - seen.minute < 15)
     + catches
       .filter(caught => caught.cell.is_within(6, eye))
-      .map(caught => Sighting { caught, minute })
+      .map(caught => SeenCatch { caught, minute })
 }
 
 // Takes in a minute's catches, as seen from `eye`.
@@ -52,7 +53,7 @@ pub fn Rival.watch(edit self, catches: [Catch], eye: Cell, minute: Size) {
 
   @memory.retain(seen => minute - seen.minute < memory_minutes)
   for caught in catches {
-    if caught.cell.is_within(sight, eye) { @memory.push(Sighting { caught, minute }) }
+    if caught.cell.is_within(sight, eye) { @memory.push(SeenCatch { caught, minute }) }
   }
 
   has_eaten = catches.any(caught => caught.bird == @bird)

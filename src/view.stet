@@ -1,7 +1,7 @@
 // What the screen shows, and what each key does.
 import extra/term_ui as ui
 import extra/tui { Frame, Key, Style }
-import ./app { App, GuidePage, flight_frames }
+import ./app { App, GuidePage, leap_frames }
 import ./field
 import ./flock { Refusal }
 import ./grid
@@ -14,7 +14,7 @@ import ./week
 
 const faint = Style { dim: true }
 const dawn_hour = 6
-const flight_frame_time = 50ms
+const leap_frame_time = 50ms
 const screen_rows = 24
 const card_columns = 16
 const short_bar_columns = 20  // This leaves room in the heading for the day and the reserve.
@@ -110,12 +110,12 @@ fn show_play(edit app: App) {
   })
 
   if ui.is_pressed(:char('?')) { app.guide = :morning_rules }
-  if app.flight_frame is not none and ui.every("flight", flight_frame_time) { app.advance_flight() }
+  if app.leap_frame is not none and ui.every("leap", leap_frame_time) { app.advance_leaps() }
 
   field_canvas((edit frame) => {
     field.draw(edit frame, app.morning, app.outlook)
-    if app.flight_frame is some(done) {
-      field.draw_flights(edit frame, app.fresh_leaps(), done, flight_frames)
+    if app.leap_frame is some(done) {
+      field.draw_leaps(edit frame, app.fresh_leaps(), done, leap_frames)
     }
   })
 

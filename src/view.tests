@@ -112,14 +112,14 @@ test "a window that's too small says so, and the morning is as it was once there
   expect window.press("") == before and before.clock() == "6:02"
 }
 
-test "grasshoppers are seen to fly to their marks, and then the screen is still" {
+test "grasshoppers are seen to leap to their marks, and then the screen is still" {
   var window = Window(App.new(1))
-  while window.game.flight_frame is none { window.game.play(:wait) }
+  while window.game.leap_frame is none { window.game.play(:wait) }
   minute = window.game.morning.minute
   var screens = List<Text>()
-  for _ in 0..=flight_frames {
+  for _ in 0..=leap_frames {
     screens.push(window.press("").text())
-    window.session.advance(flight_frame_time)
+    window.session.advance(leap_frame_time)
   }
 
   expect screens.map(screen => screen.has('^')) == [true, true, true, true, true, false]

@@ -48,7 +48,7 @@ pub fn week_after(seed: u32, keys: Str) -> App {
 
 // The screen once it's still, with no grasshopper on its way across.
 pub fn Screen.of(take game: App) -> Screen {
-  while game.flight_frame is not none { game.advance_flight() }
+  while game.leap_frame is not none { game.advance_leaps() }
   var window = Window(game)
   window.press("")
 }
