@@ -1,8 +1,9 @@
 // The state of the interface around a morning, which may be one of a week.
 import ./diary { Action, Diary }
-import ./flock { Bird, Refusal }
+import ./flock { Bird }
 import ./morning { Morning, Move }
 import ./outlook { Outlook, Sighting }
+import ./refusal { Refusal }
 import ./swarm { Leap }
 import ./week { Choice, Week }
 

@@ -1,6 +1,7 @@
 // Where the egrets stand. They can wade, so only the fence and other animals are in their way.
 import ./grid { Cell, Direction }
 import ./herd { Herd }
+import ./refusal { Refusal }
 
 // From the smallest to the biggest.
 pub table Bird | title: Str {
@@ -18,15 +19,6 @@ pub data Egret {
   perch: Perch,
   is_flustered: Bool = false,  // A flustered egret misses whatever lands next.
 }
-
-// Why a move can't be made. Trying one takes no time.
-pub type Refusal =
-  | fenced
-  | cow_in_the_way
-  | bird_in_the_way(Bird)
-  | too_far(herd.Id)
-  | too_late
-  | too_weak  // to fly to another pasture
 
 pub data Flock { egrets: [Egret; size] }
 

@@ -4,6 +4,7 @@ import ./flock { Bird, Egret, Flock }
 import ./grid { Cell, Direction }
 import ./herd { Cow, Herd, Step }
 import ./pasture { Pasture }
+import ./refusal { Refusal }
 import ./rival { Rival }
 import ./swarm { Catch, Hopper, Leap, Swarm }
 
@@ -183,7 +184,7 @@ spec fn could_see(egret: Egret, caught: Catch) -> Bool {
   if egret.perch is :ground(eye) and not egret.is_flustered { caught.cell.is_within(6, eye) }
 }
 
-// Fails with a `flock.Refusal` if the move can't be made.
+// Fails with a `Refusal` if the move can't be made.
 pub fn Morning.play(edit self, move: Move) {
   claim if fails { identical(self, old self) }
   claim @first_grass == old @first_grass
@@ -298,7 +299,7 @@ pub fn Morning.play(edit self, move: Move) {
     }
   }
 
-  if @is_over() { fail flock.Refusal.too_late }
+  if @is_over() { fail Refusal.too_late }
   match move {
     :wait => {}
     :walk(direction) => @flock.walk(:you, direction, @herd)

@@ -3,12 +3,12 @@ import extra/term_ui as ui
 import extra/tui { Frame, Key, Style }
 import ./app { App, GuidePage, leap_frames }
 import ./field
-import ./flock { Refusal }
 import ./grid
 import ./herd
 import ./morning { Move }
 import ./outlook { Stirred }
 import ./pages
+import ./refusal { Refusal }
 import ./rival { Rival }
 import ./week
 

@@ -1,6 +1,7 @@
 // The keys and the window. What each part of the screen shows is tested in screen/.
 import ./app { after_waiting }
 import ./balance
+import ./flock
 import ./screen/reader { Screen, Window, after_keys, escape }
 
 test "the screen shows the time, the egret and the keys" {

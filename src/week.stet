@@ -1,6 +1,6 @@
 // The count of a week's days, and the reserve that has to last through them.
 import ./diary { Diary }
-import ./flock { Refusal }
+import ./refusal { Refusal }
 
 pub const days = 7
 pub const first_reserve = 80
