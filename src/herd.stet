@@ -5,6 +5,7 @@ import ./grid { Cell, Heading }
 import ./pasture { Height, Pasture }
 
 pub const size = 5
+pub const names: [Str; size] = ["Bess", "Clover", "Dot", "Fern", "Hazel"]
 
 pub type Id = Int where 0 <= it < size
 

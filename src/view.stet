@@ -2,11 +2,11 @@
 import extra/term_ui as ui
 import extra/tui { Frame, Key, Style }
 import ./app { App, GuidePage, leap_frames }
+import ./cards
 import ./field
 import ./grid
 import ./herd
 import ./morning { Move }
-import ./outlook { Stirred }
 import ./pages
 import ./refusal { Refusal }
 import ./rival { Rival }
@@ -16,9 +16,8 @@ const faint = Style { dim: true }
 const dawn_hour = 6
 const leap_frame_time = 50ms
 const screen_rows = 24
-const card_columns = 16
+const bar_columns = 35
 const short_bar_columns = 20  // This leaves room in the heading for the day and the reserve.
-const names: [Str; herd.size] = ["Bess", "Clover", "Dot", "Fern", "Hazel"]
 
 // The letters make a square around S. The other keys make one on a number pad.
 table move_for(key: Key) -> Move? {
@@ -50,7 +49,7 @@ table excuse(refusal: Refusal) -> Text {
   :cow_in_the_way        => "A cow is in the way."
   :bird_in_the_way(bird) => "{bird.title} is bigger than you, and won't budge."
   :too_late              => "The morning is over."
-  :too_far(id)           => "{names[id]} is too far off."
+  :too_far(id)           => "{herd.names[id]} is too far off."
   :too_weak              => "Your reserve is too low to fly. You need {week.flight_cost}."
 }
 
@@ -119,10 +118,7 @@ fn show_play(edit app: App) {
     }
   })
 
-  ui.row(() => {
-    for id in 0..herd.size { cow_card(app, id) }
-  })
-
+  cards.show(app)
   ui.label(news(app))
   ui.label("qwe/a d/zxc or arrows walk   s wait   1-5 ride   ? guide   Esc quit", style: faint)
 }
@@ -174,7 +170,7 @@ fn field_canvas(draw: fn(edit Frame)) {
 fn heading(app: App) {
   eaten = app.morning.swarm.eaten_by(:you)
   belly = min(eaten, morning.full_belly)
-  bar = if app.week is none { morning.full_belly } else { short_bar_columns }
+  bar = if app.week is none { bar_columns } else { short_bar_columns }
   filled = belly * bar / morning.full_belly
   ui.row(gap: 2, () => {
     ui.label("{clock(app.morning.minute)} of {clock(morning.minutes)}", style: Style { bold: true })
@@ -187,26 +183,6 @@ fn heading(app: App) {
       })
     }
   })
-}
-
-// Says when a cow will step, what besides the grass will sway her, and what she stirred lately.
-fn cow_card(app: App, id: herd.Id) {
-  cow = app.morning.herd.cows[id]
-  thirst = if cow.is_drinking { "drinks" } else { cow.thirst().word }
-  moods = [thirst, app.morning.herd.company(id).word].filter(word => not word.is_empty())
-  style = Style { color: field.coats[id], bold: cow.steps_in == 1 }
-  ui.column(width: :fixed(card_columns), () => {
-    ui.label("{id + 1} {names[id]} {"•".repeat(cow.steps_in)}", style: style)
-    ui.label(if moods.is_empty() { "grazing" } else { moods.join(" ") }, style: faint)
-    ui.label(stirs_row(app.outlook.stirred[id]), style: faint)
-  })
-}
-
-// The word gives way to the counts, so that the card's last column stays blank.
-fn stirs_row(stirred: [Stirred]) -> Text {
-  counts = stirred.map(count => if count is some(n) { "{n}" } else { "?" }).join(" ")
-  row = "stirs {counts}"
-  if row.size < card_columns { row } else { counts }
 }
 
 fn news(app: App) -> Text {
@@ -234,7 +210,7 @@ fn report(events: [morning.Event], threat: Text?) -> Text {
   }
 
   if events.last_where(event => event is :nearly_trodden(:you, _)) is some(:nearly_trodden(_, id)) {
-    sentences.push("{names[id]} nearly treads on you!")
+    sentences.push("{herd.names[id]} nearly treads on you!")
   }
 
   if threat is some(sentence) { sentences.push(sentence) }

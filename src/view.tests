@@ -50,16 +50,6 @@ test "a move that's refused doesn't add to any cow's record" {
   }
 }
 
-test "each cow is on the field, and has a card below it" {
-  app = App.new(1)
-  lines = Screen.of(app).text().lines().map(line => "{line}")
-  for id, cow in app.morning.herd.cows {
-    expect lines[1 + cow.back.y].char_list()[cow.back.x * 3 + 2] == "{id + 1}".char_list()[0]
-    expect lines[1 + grid.height].contains("{id + 1} {names[id]} {"•".repeat(cow.steps_in)} ")
-      or lines[1 + grid.height].ends_with("{id + 1} {names[id]} {"•".repeat(cow.steps_in)}")
-  }
-}
-
 test "a cow's number flies the egret to her back" {
   id = each(0..herd.size)
   expect after_keys(1, "2{id + 1}").morning.flock.egret(:you).perch == :riding(id)

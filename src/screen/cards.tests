@@ -5,6 +5,16 @@ import ./model { companion, is_in_sight, measure }
 import ./playing { each_minute }
 import ./reader { Screen, after_keys }
 
+test "each cow is on the field, and has a card below it" {
+  game = App.new(1)
+  screen = Screen.of(game)
+  for id, name in ["Bess", "Clover", "Dot", "Fern", "Hazel"] {
+    cow = game.morning.herd.cows[id]
+    expect screen.tile(cow.back)[1..2] == "{id + 1}"
+    expect screen.card(id, 0) == "{id + 1} {name} {"•".repeat(cow.steps_in)}"
+  }
+}
+
 fn Screen.is_red(self, cell: Cell) -> Bool { @style(cell).background == :numbered(124) }
 
 test "a cow's dots count down to her step, and her head is red just for the last" {
