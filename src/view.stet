@@ -1,15 +1,13 @@
-// What the screen shows, and what each key does.
+// How the screen is laid out, and what each key does.
 import extra/term_ui as ui
 import extra/tui { Frame, Key, Style }
 import ./app { App, GuidePage, leap_frames }
 import ./cards
 import ./field
 import ./grid
-import ./herd
 import ./morning { Move }
+import ./news
 import ./pages
-import ./refusal { Refusal }
-import ./rival { Rival }
 import ./week
 
 const faint = Style { dim: true }
@@ -42,15 +40,6 @@ table move_for(key: Key) -> Move? {
 fn key_of(event: tui.Event) -> Key? {
   :key(key, :plain) = event else return none
   if key is :char(letter) { :char(letter.lower_ascii()) } else { key }
-}
-
-table excuse(refusal: Refusal) -> Text {
-  :fenced                => "The fence is in the way."
-  :cow_in_the_way        => "A cow is in the way."
-  :bird_in_the_way(bird) => "{bird.title} is bigger than you, and won't budge."
-  :too_late              => "The morning is over."
-  :too_far(id)           => "{herd.names[id]} is too far off."
-  :too_weak              => "Your reserve is too low to fly. You need {week.flight_cost}."
 }
 
 // This runs again after every key or timer, so change the state only inside a handler.
@@ -119,7 +108,7 @@ fn show_play(edit app: App) {
   })
 
   cards.show(app)
-  ui.label(news(app))
+  ui.label(news.line(app))
   ui.label("qwe/a d/zxc or arrows walk   s wait   1-5 ride   ? guide   Esc quit", style: faint)
 }
 
@@ -137,7 +126,7 @@ fn show_choices(edit app: App, reserve: Int) {
 
   field_canvas((edit frame) => field.draw_without_landings(edit frame, app.morning, app.outlook))
   pages.day_results(app.morning, reserve)
-  ui.label(if app.refusal is some(refusal) { excuse(refusal) } else { "" })
+  ui.label(if app.refusal is some(refusal) { news.reason(refusal) } else { "" })
   ui.label("t stay here   n fly on   Esc quit", style: faint)
 }
 
@@ -183,86 +172,6 @@ fn heading(app: App) {
       })
     }
   })
-}
-
-fn news(app: App) -> Text {
-  refusal = app.refusal else return report(app.morning.events, warning(app) else guard_notice(app))
-  if warning(app) is some(sentence) {
-    "{excuse(refusal)} {sentence}"
-  } else if refusal is :too_far(_) {
-    "{excuse(refusal)} Get nearer, or ride a cow that is."
-  } else {
-    excuse(refusal)
-  }
-}
-
-// Says what happened to the player in a minute, in one line. There's room for only the last rival
-// and the last cow that moved the player.
-fn report(events: [morning.Event], threat: Text?) -> Text {
-  catches = events.count(event => event is :caught(caught) and caught.bird == :you)
-  var sentences = List<Text>()
-  if catches > 0 {
-    sentences.push("Snap! {catches.with_noun("grasshopper", "grasshoppers")}.")
-  }
-
-  if events.last_where(event => event is :driven_off(:you, _)) is some(:driven_off(_, rival)) {
-    sentences.push("{rival.title} drives you off!")
-  }
-
-  if events.last_where(event => event is :nearly_trodden(:you, _)) is some(:nearly_trodden(_, id)) {
-    sentences.push("{herd.names[id]} nearly treads on you!")
-  }
-
-  if threat is some(sentence) { sentences.push(sentence) }
-  sentences.join(" ")
-}
-
-// A rival that's coming for the player is named only if it's in sight.
-fn warning(app: App) -> Text? {
-  raiders = app.morning.rivals.filter(rival => rival.coveted()?.bird == :you)
-  if raiders.is_empty() { return none }
-  seen = raiders.first_where(rival => app.outlook.sees(app.morning.cell_of(rival.bird)))
-  if seen is some(rival) {
-    "{rival.bird.title} wants your place."
-  } else {
-    "A rival has seen you eating."
-  }
-}
-
-fn guard_notice(app: App) -> Text? {
-  guard = try nearest_guard(app)
-  "{guard.bird.title} guards for {guard.guards_for.with_noun("minute", "minutes")}."
-}
-
-// The square of the straight line from the player.
-spec fn distance_to(app: App, rival: Rival) -> Int {
-  (from, to) = (app.morning.cell_of(:you), app.morning.cell_of(rival.bird))
-  (to.x - from.x) * (to.x - from.x) + (to.y - from.y) * (to.y - from.y)
-}
-
-fn nearest_guard(app: App) -> Rival? {
-  // It never gives away a rival that's out of sight.
-  claim if result is some(guard) {
-    app.morning.rivals.has(guard)
-      and guard.guards_for > 0
-      and app.outlook.sees(app.morning.cell_of(guard.bird))
-  }
-
-  // No guard in sight is nearer, or as near and smaller.
-  claim every other in app.morning.rivals {
-    if other.guards_for > 0 and app.outlook.sees(app.morning.cell_of(other.bird)) {
-      result is some(guard)
-        and (distance_to(app, guard) < distance_to(app, other)
-          or (distance_to(app, guard) == distance_to(app, other)
-            and Int(guard.bird) <= Int(other.bird)))
-    }
-  }
-
-  you = app.morning.cell_of(:you)
-  guards = app.morning.rivals.filter(
-    rival => rival.is_guarding() and app.outlook.sees(app.morning.cell_of(rival.bird))
-  )
-  guards.min_by(guard => (app.morning.cell_of(guard.bird).squared_distance(you), Int(guard.bird)))
 }
 
 fn clock(minute: Size) -> Text { "{dawn_hour + minute / 60}:{(minute % 60).zero_pad(2)}" }

@@ -1,7 +1,7 @@
 // The keys and the window. What each part of the screen shows is tested in screen/.
 import ./app { after_waiting }
-import ./balance
 import ./flock
+import ./herd
 import ./screen/reader { Screen, Window, after_keys, escape }
 
 test "the screen shows the time, the egret and the keys" {
@@ -117,53 +117,6 @@ test "grasshoppers are seen to leap to their marks, and then the screen is still
   expect screens[0] != screens[4]
     and window.game.morning.minute == minute
     and window.session.next_timeout() is none
-}
-
-test "catches, warnings and being driven off are all reported" {
-  var said = Set<Str>()
-  for seed in 0..10 {
-    var app = App.new(u32(seed))
-    while not app.morning.is_over() {
-      app.play(balance.choose(app, :choose_cows))
-      line = news(app)
-      expect line.char_count() <= field.columns
-      is_wanted = app.morning.rivals.any(rival => rival.coveted()?.bird == :you)
-      expect (line.contains("wants your place") or line.contains("seen you eating")) == is_wanted
-
-      for words in [
-        "Snap! 1 grasshopper.",
-        "wants your place",
-        "seen you eating",
-        "drives you off",
-      ] {
-        if line.contains(words) { said.add(words) }
-      }
-    }
-  }
-
-  expect said.size == 4
-}
-
-test "a warning isn't pushed off the screen when two cows nearly tread on me" {
-  var app = App.new(333)
-  while app.morning.minute < 178 { app.play(balance.choose(app, :choose_cows)) }
-  expect app.morning.events.count(event => event is :nearly_trodden(:you, _)) == 2
-  expect Screen.of(app).news().ends_with("Sedge wants your place.")
-}
-
-test "the news has each kind of thing that happened to me, and fits in one line" (
-  drawn: List<morning.Event>,
-) {
-  // A bird that's driven off misses that minute's landing.
-  was_driven = drawn.any(event => event is :driven_off(:you, _))
-  events = drawn.filter(event => not (was_driven and event is :caught(_))).first_items(99)
-  threat = each("A rival has seen you eating.", "Sedge guards for 15 minutes.")
-  line = report(events, threat)
-  expect line.char_count() <= 80 and line.ends_with(threat)
-  expect line.contains("Snap!")
-    == events.any(event => event is :caught(caught) and caught.bird == :you)
-  expect line.contains("drives you off") == events.any(event => event is :driven_off(:you, _))
-  expect line.contains("treads on you") == events.any(event => event is :nearly_trodden(:you, _))
 }
 
 test "S waits, as the guide says" { expect Screen.of(after_keys(1, "S")).clock() == "6:01" }

@@ -1,5 +1,6 @@
 // The news line: a guard's minutes, warnings, and the reason for a refused move.
-import ../app
+import ../app { App }
+import ../balance
 import ../flock { Bird }
 import ../grid
 import ../morning
@@ -112,4 +113,11 @@ test "no refused move hides either warning" {
   }
 
   expect kept.size == 2
+}
+
+test "a warning isn't pushed off the screen when two cows nearly tread on me" {
+  var app = App.new(333)
+  while app.morning.minute < 178 { app.play(balance.choose(app, :choose_cows)) }
+  expect app.morning.events.count(event => event is :nearly_trodden(:you, _)) == 2
+  expect Screen.of(app).news().ends_with("Sedge wants your place.")
 }
