@@ -1,6 +1,7 @@
 // The state of the interface around a morning, which may be one of a week.
 import ./diary { Action, Diary }
 import ./flock { Bird }
+import ./guide
 import ./morning { Morning, Move }
 import ./outlook { Outlook, Sighting }
 import ./refusal { Refusal }
@@ -10,8 +11,6 @@ import ./week { Choice, Week }
 // How many frames it takes to show a grasshopper crossing from the hoof to its mark.
 pub const leap_frames = 5
 
-pub type GuidePage = morning_rules | cow_rules | week_rules
-
 pub type App {
   pub readonly seed: u32,  // this pasture's
   pub readonly morning: Morning,
@@ -19,7 +18,7 @@ pub type App {
   pub readonly week: Week? = none,
   pub readonly refusal: Refusal? = none,  // why the last key did nothing
   pub readonly leap_frame: Size? = none,  // This is only for show, and never holds up a key.
-  pub guide: GuidePage? = none,
+  pub guide: guide.Page? = none,
 }
   // Today's catch is in the reserve just when it's nine o'clock.
   claim if @week is some(week) { (week.catches.size == week.day) == (@morning.minute >= 180) }
@@ -160,6 +159,8 @@ pub fn App.advance_leaps(edit self) {
   frame = @leap_frame else return
   @leap_frame = if frame + 1 < leap_frames { frame + 1 } else { none }
 }
+
+pub fn App.open_guide(edit self) { @guide = guide.first_page }
 
 // Starts the same morning again, or the same week.
 pub fn App.replay(edit self) {

@@ -47,7 +47,7 @@ fn open_week(path: Path, seed: u32) -> Game {
 }
 
 fn with_guide(take app: App) -> App {
-  app.guide = :morning_rules
+  app.open_guide()
   app
 }
 

@@ -9,7 +9,7 @@ const sight = 6
 const memory_minutes = 15
 const spot_radius = 4  // Catches that are this near to each other count as one spot.
 const envy = 4         // how many more catches than its own make a spot worth taking
-const guarding_minutes = 15
+pub const guarding_minutes = 15
 const driving_distance = 3
 const patience = 15  // how many minutes without a catch make a rival try another cow
 const lead = 3       // how far ahead of its cow a rival tries to stand

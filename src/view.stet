@@ -1,10 +1,11 @@
 // How the screen is laid out, and what each key does.
 import extra/term_ui as ui
 import extra/tui { Frame, Key, Style }
-import ./app { App, GuidePage, leap_frames }
+import ./app { App, leap_frames }
 import ./cards
 import ./field
 import ./grid
+import ./guide
 import ./morning { Move }
 import ./news
 import ./pages
@@ -65,28 +66,16 @@ pub fn show(edit app: App) {
   })
 }
 
-table page_after(page: GuidePage, is_week: Bool) -> GuidePage? {
-  :morning_rules | _    => :cow_rules
-  :cow_rules     | true => :week_rules
-  _              | _    => none
-}
-
 // Esc only closes the guide, so that backing out of it can't throw a morning away.
-fn show_guide(edit app: App, page: GuidePage) {
-  next = page_after(page, app.week is not none)
+fn show_guide(edit app: App, page: guide.Page) {
+  next = page.next(is_week: app.week is not none)
   ui.intercept_keys(event => {
     :key(key, :plain) = event else return false
     app.guide = if key is :escape { none } else { next }
     true
   })
 
-  match page {
-    :morning_rules => pages.guide()
-    :cow_rules => pages.cow_guide()
-    :week_rules => pages.week_guide()
-  }
-
-  pages.guide_prompt(next)
+  guide.show(page, next)
 }
 
 fn show_play(edit app: App) {
@@ -97,7 +86,7 @@ fn show_play(edit app: App) {
     true
   })
 
-  if ui.is_pressed(:char('?')) { app.guide = :morning_rules }
+  if ui.is_pressed(:char('?')) { app.open_guide() }
   if app.leap_frame is not none and ui.every("leap", leap_frame_time) { app.advance_leaps() }
 
   field_canvas((edit frame) => {
