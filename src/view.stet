@@ -8,7 +8,7 @@ import ./grid
 import ./guide
 import ./morning { Move }
 import ./news
-import ./pages
+import ./results
 import ./week
 
 const faint = Style { dim: true }
@@ -114,7 +114,7 @@ fn show_choices(edit app: App, reserve: Int) {
   })
 
   field_canvas((edit frame) => field.draw_without_landings(edit frame, app.morning, app.outlook))
-  pages.day_results(app.morning, reserve)
+  results.show_day(app.morning, reserve)
   ui.label(if app.refusal is some(refusal) { news.reason(refusal) } else { "" })
   ui.label("t stay here   n fly on   Esc quit", style: faint)
 }
@@ -133,10 +133,10 @@ fn show_results(edit app: App) {
 
   field_canvas((edit frame) => field.reveal_all(edit frame, app.morning))
   if app.week is some(played) {
-    pages.week_results(app.morning, played)
+    results.show_week(app.morning, played)
     ui.label("n new week   r this week again   Esc quit", style: faint)
   } else {
-    pages.results(app.morning, app.seed)
+    results.show_morning(app.morning, app.seed)
     ui.label("n next morning   r this one again   Esc quit", style: faint)
   }
 }

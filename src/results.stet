@@ -32,7 +32,7 @@ fn show_uneaten(swarm: Swarm) {
 }
 
 // The results take the place of the cows' cards, so that the field stays in view.
-pub fn results(morning: Morning, seed: u32) {
+pub fn show_morning(morning: Morning, seed: u32) {
   ui.label("The herd lies down in the heat. {verdict(morning.swarm.eaten_by(:you))}", style: bold)
   show_catches(morning.swarm)
   show_uneaten(morning.swarm)
@@ -40,13 +40,13 @@ pub fn results(morning: Morning, seed: u32) {
 }
 
 // The player may stay, so this mustn't say what's left in the grass.
-pub fn day_results(morning: Morning, reserve: Int) {
+pub fn show_day(morning: Morning, reserve: Int) {
   ui.label("The herd lies down in the heat. Your reserve is {reserve}.", style: bold)
   show_catches(morning.swarm)
   ui.label("Stay here for tomorrow, or fly to a fresh pasture, which costs {week.flight_cost}.")
 }
 
-pub fn week_results(morning: Morning, played: Week) {
+pub fn show_week(morning: Morning, played: Week) {
   outcome = if played.stage() is :won { "won" } else { "lost" }
   ui.label(
     "The week is {outcome}, with a reserve of {played.reserve}. It began with morning {played.diary.seed}.",
