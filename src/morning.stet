@@ -376,6 +376,7 @@ fn Morning.land_leaps(edit self) {
       and rival.memory == (old @rivals[r]).memory_after(made, @cell_of(rival.bird), @minute)
   }
 
+  // This says less of its memory, but ties that to the events, which `play`'s last claim needs.
   claim every r, rival in @rivals {
     every seen in rival.memory {
       (old @rivals[r].memory).has(seen)

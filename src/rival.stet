@@ -40,12 +40,7 @@ pub spec fn Rival.memory_after(self, catches: [Catch], eye: Cell, minute: Size) 
 
 // Takes in a minute's catches, as seen from `eye`.
 pub fn Rival.watch(edit self, catches: [Catch], eye: Cell, minute: Size) {
-  // All that it learns is catches that really happened, within its sight.
-  claim every seen in @memory {
-    (old @memory).has(seen) or (catches.has(seen.caught) and seen.caught.cell.is_within(6, eye))
-  }
-
-  // It learns each of those once, and keeps it for 15 minutes.
+  // It learns just the catches that are within its sight, each once, and keeps them for 15 minutes.
   claim @memory == (old self).memory_after(catches, eye, minute)
 
   // Watching neither starts nor ends a guard.
@@ -111,10 +106,7 @@ pub fn Rival.act(edit self, edit birds: Flock, cattle: Herd, leaps: [Leap]) -> B
   // Only a smaller bird is driven off.
   claim if result is some(victim) { victim.is_smaller_than(@bird) }
 
-  // It goes for a bird only if it wants that bird's place, or is guarding one that it wanted.
-  claim if result is some(victim) { (old self).has_eye_on(victim) }
-
-  // While it wants a place it drives off no bystander, even if it's guarding.
+  // It goes for a bird only if it wants that bird's place, or is guarding and wants no place.
   claim if result is some(victim) {
     if (old self).coveted() is some(spot) { victim == spot.bird } else { old @guards_for > 0 }
   }

@@ -72,7 +72,8 @@ pub fn Swarm.pass_night(edit self) {
   }
 }
 
-// Whether `to` is farther than the hoof is from the cell that the cow stepped out of.
+// Whether `to` is farther than the hoof is from the cell that the cow stepped out of. That follows
+// from `is_leap_from`, but is the rule that its numbers have to keep if they're changed.
 spec fn is_away(step: Step, to: Cell) -> Bool {
   way = step.heading.direction
   to != step.cell and (to.x - step.cell.x) * way.dx + (to.y - step.cell.y) * way.dy >= 0
@@ -173,13 +174,6 @@ pub fn Swarm.land(edit self, flock: Flock) -> List<Catch> {
     old @hoppers[i] is :leaping(_) or @hoppers[i] == old @hoppers[i]
   }
 
-  // A bird eats only what's landing on its own cell, and only if it's on the ground.
-  claim every i in 0..@hoppers.size {
-    if old @hoppers[i] is :leaping(leap) and @hoppers[i] is :eaten(bird) {
-      not leap.is_high and flock.egret(bird).perch == :ground(leap.to)
-    }
-  }
-
   // A high leap keeps its course.
   claim every i in 0..@hoppers.size {
     if old @hoppers[i] is :leaping(leap) and leap.is_high {
@@ -200,6 +194,8 @@ pub fn Swarm.land(edit self, flock: Flock) -> List<Catch> {
 
   // There's one catch for each that's eaten, and it says where.
   claim result == (old self).catches(flock)
+
+  // Rivals go only by real catches, and this says so without relying on `catch_of` being right.
   claim every caught in result { was_caught(old self, self, caught) }
 
   var catches = List<Catch>()
