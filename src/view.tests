@@ -1,8 +1,8 @@
 // The keys and the window. What each part of the screen shows is tested in screen/.
 import ./app { after_waiting }
 import ./flock
-import ./herd
 import ./screen/reader { Screen, Window, after_keys, escape }
+import ./herd
 
 test "the screen shows the time, the egret and the keys" {
   var window = Window(App.new(1))

@@ -1,6 +1,5 @@
 // What the guide says, and the keys that open it and turn its pages.
 import ../app { App }
-import ./model { grass }
 import ./reader { Screen, Window, escape, guide_pages, guide_words, typed, week_after }
 import ./steps { step_rules }
 
